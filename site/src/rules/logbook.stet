@@ -1,0 +1,78 @@
+// Everything that the owner has written down. This is what's saved, and all else is derived from
+// it.
+import json { Json }
+import time
+import ./cistern { Cistern, Depth, Tenths }
+
+pub type LogDate = time.Date where 1950 <= it.year <= 2099, "Enter a date from 1950 to 2099."
+pub type Rainfall = Tenths where 0 <= it <= 2000, "Enter 0 to 2,000 mm."
+pub type Load = Int where 1 <= it <= 1_000_000, "Enter 1 to 1,000,000 liters."
+pub type Reserve = Int where 0 <= it <= 1_000_000, "Enter 0 to 1,000,000 liters."
+pub type People = Int where 0 <= it <= 500, "Enter 0 to 500 people."
+pub type Guests = Int where 1 <= it <= 500, "Enter 1 to 500 guests."
+pub type RoofArea = Int where 1 <= it <= 20_000, "Enter 1 to 20,000 m²."
+pub type Notice = Int where 1 <= it <= 60, "Enter 1 to 60 days."
+
+pub data House {
+  name: Text,
+  cistern: Cistern,
+  roof_area: RoofArea,
+  load: Load,
+  reserve: Reserve,
+  notice_days: Notice,
+}
+
+// One day's line in the log. The dip closes the day, so it includes the day's rain, and also its
+// delivery unless `came_after_dip` is set. A delivery on a day that's still to come is an order.
+// `household` counts the people who stay without a booking, and stands until it's next logged.
+pub data Entry {
+  depth: Depth? = none,
+  rain: Rainfall? = none,
+  delivery: Load? = none,
+  came_after_dip: Bool = false,
+  household: People? = none,
+}
+
+pub fn Entry.is_blank(self) -> Bool {
+  @depth is none and @rain is none and @delivery is none and @household is none
+}
+
+// Guests are counted on each day whose night they spend here, which leaves out the day they go.
+pub data Booking { name: Text, arrives: LogDate, leaves: LogDate, guests: Guests }
+  where arrives < leaves
+
+pub fn Booking.nights(self) -> Int { time.days_between(@arrives, @leaves) }
+
+pub data Logbook {
+  house: House,
+  entries: Map<LogDate, Entry> = Map(),
+  bookings: Map<Text, Booking> = Map(),
+  is_sample: Bool = false,
+}
+
+pub Logbook is Json
+
+pub fn Logbook.entry(self, date: LogDate) -> Entry { @entries.get(date) else Entry {} }
+
+pub fn Logbook.entries_in_order(self) -> List<(LogDate, Entry)> {
+  @entries.map((date, entry) => (date, entry)).sorted_by(((date, _)) => date)
+}
+
+// A blank entry removes the day's line.
+pub fn Logbook.replace(edit self, date: LogDate, entry: Entry) {
+  if entry.is_blank() { @entries.swap_remove(date) } else { @entries[date] = entry }
+}
+
+// Adds to a day's line, so that the morning's rain isn't lost when the evening's dip is logged.
+pub fn Logbook.add(edit self, date: LogDate, added: Entry) {
+  var entry = @entry(date)
+  if added.depth is not none { entry.depth = added.depth }
+  if added.rain is not none { entry.rain = added.rain }
+  if added.household is not none { entry.household = added.household }
+  if added.delivery is not none { entry.delivery = added.delivery }
+  if added.depth is not none or added.delivery is not none {
+    entry.came_after_dip = added.came_after_dip
+  }
+
+  @replace(date, entry)
+}
