@@ -1,0 +1,78 @@
+// Accounts for every liter between one dip and the next.
+import time
+import ./cistern { Liters, Tenths }
+import ./logbook { Logbook }
+import ./rates { Rates }
+import ./timeline { DayFacts }
+import ./water { Flow }
+
+pub data Dip { date: time.Date, volume: Liters }
+
+// What was measured and logged from one dip to the next.
+pub data Interval { from: Dip, to: Dip, days: List<DayFacts> }
+
+pub fn Interval.rain(self) -> Tenths { @days.sum(day => Tenths.units(day.rain.units)) }
+pub fn Interval.nights(self) -> Int { @days.sum(day => day.people) }
+pub fn Interval.delivered(self) -> Liters { @days.sum(day => day.delivery) }
+
+// Returns the dips up to today, oldest first.
+pub fn dips(book: Logbook, today: time.Date) -> List<Dip> {
+  var found = List<Dip>()
+  for (date, entry) in book.entries_in_order() {
+    if date <= today and entry.depth is some(depth) {
+      found.push(Dip { date, volume: book.house.cistern.volume(depth) })
+    }
+  }
+
+  found
+}
+
+pub fn intervals(book: Logbook, readings: [Dip]) -> List<Interval> {
+  // Each interval opens where the one before it closed, so no liter falls between two of them.
+  claim result.size == max(readings.size - 1, 0)
+  claim every i in 0..result.size {
+    result[i].from == readings[i] and result[i].to == readings[i + 1]
+  }
+
+  [first, ..] = readings else return []
+  day_of = readings.map(dip => time.days_between(first.date, dip.date))
+  days = timeline.days_after(book, first.date, day_of[readings.size - 1])
+  List.filled_by(readings.size - 1, i => {
+    Interval { from: readings[i], to: readings[i + 1], days: days[day_of[i]..day_of[i + 1]] }
+  })
+}
+
+// The remainder is positive if the dipstick found more water than the flows account for.
+pub type Balance {
+  pub readonly opening: Liters,
+  pub readonly flow: Flow,
+  pub readonly unexplained: Int,
+  pub readonly closing: Liters,
+}
+  claim @opening
+      + @flow.rain_stored
+      + @flow.delivery_stored
+      - @flow.used
+      - @flow.lost
+      + @unexplained
+    == @closing
+
+pub fn Interval.run(self, rates: Rates, capacity: Liters) -> water.Run {
+  water.run(@from.volume, @days.map(facts => rates.apply(facts)), capacity)
+}
+
+pub fn Interval.balance(self, rates: Rates, capacity: Liters) -> Balance {
+  claim result.opening == @from.volume and result.closing == @to.volume
+  claim result.flow == @run(rates, capacity).total
+
+  // The remainder can't hide water that had no room: the flows alone leave a level that's possible.
+  claim 0 <= result.closing - result.unexplained <= capacity
+
+  run = @run(rates, capacity)
+  Balance {
+    opening: @from.volume,
+    flow: run.total,
+    unexplained: @to.volume - run.level,
+    closing: @to.volume,
+  }
+}
