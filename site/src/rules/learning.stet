@@ -1,0 +1,118 @@
+// Chooses the intervals that are fit to learn from. Water that overflowed leaves no trace on the
+// dipstick, so learning from such an interval would blame the guests, the roof or a leak for it.
+import time
+import ./cistern { Liters }
+import ./ledger { Interval }
+import ./logbook { House }
+import ./model { Lesson, Model }
+import ./regression
+import ./water
+
+// Habits and gutters change, so only the last three years are learned from.
+const memory_days = 3 * 365
+
+// `odd` has the first day of each interval that's too far from its neighbors to be believed.
+pub data Learned { model: Model, taught_by: List<Interval>, odd: List<time.Date> }
+
+pub fn learn(house: House, intervals: [Interval]) -> Learned {
+  spec capacity = house.cistern.capacity()
+  claim every interval in result.taught_by {
+    spec flow = interval.run(result.model.rates_from(interval.from.date), capacity).total
+    flow.rain_overflowed == 0 and flow.delivery_spilled == 0
+  }
+
+  // Whether an interval overflowed depends on the rates, so a rough fit comes first.
+  recent = intervals.filter(interval => not is_forgotten(interval, intervals))
+  guess = Model.of(model.guesses(house), [])
+  first = rough_fit(house, clear_ones(house, recent, guess), guess)
+  clear = clear_ones(house, recent, first)
+  rough = rough_fit(house, clear, first)
+
+  odd = find_odd(lessons(house, clear, rough), rough)
+  var taught_by = clear.filter(interval => not odd.has(interval.from.date))
+  changes = model.find_changes(house, lessons(house, taught_by, rough))
+  loop {
+    fitted = model.fit(house, lessons(house, taught_by, rough), changes)
+    if taught_by.all(interval => is_clear(house, interval, fitted)) {
+      return Learned { model: fitted, taught_by, odd }
+    }
+
+    taught_by = clear_ones(house, taught_by, fitted)
+  }
+}
+
+pub type Standing = taught | brimming | dry | odd | forgotten
+
+// Says whether an interval was learned from, and if it wasn't, why.
+pub fn Learned.standing(self, house: House, interval: Interval, all: [Interval]) -> Standing {
+  date = interval.from.date
+  if @taught_by.any(taught => taught.from.date == date) { return :taught }
+  if @odd.has(date) { return :odd }
+  if is_forgotten(interval, all) { return :forgotten }
+
+  run = interval.run(@model.rates_from(date), house.cistern.capacity())
+  if may_have_run_dry(interval, run) { :dry } else { :brimming }
+}
+
+fn is_forgotten(interval: Interval, all: [Interval]) -> Bool {
+  newest = all.last() else return false
+  time.days_between(interval.to.date, newest.to.date) > memory_days
+}
+
+fn lessons(house: House, intervals: [Interval], rough: Model) -> List<Lesson> {
+  intervals.map(interval => Lesson.of(interval, house, rough))
+}
+
+fn rough_fit(house: House, intervals: [Interval], rough: Model) -> Model {
+  samples = model.samples(lessons(house, intervals, rough))
+  Model.of(regression.robust_fit(samples, model.guesses(house)), [])
+}
+
+fn clear_ones(house: House, intervals: [Interval], assumed: Model) -> List<Interval> {
+  intervals.filter(interval => is_clear(house, interval, assumed))
+}
+
+// An interval is clear if the water stayed away from both the overflow pipe and the floor.
+fn is_clear(house: House, interval: Interval, assumed: Model) -> Bool {
+  run = interval.run(assumed.rates_from(interval.from.date), house.cistern.capacity())
+  if run.total.rain_overflowed > 0 or run.total.delivery_spilled > 0 { return false }
+
+  not came_near_the_brim(interval, run) and not may_have_run_dry(interval, run)
+}
+
+// The rates may be off, so this allows for more rain than they predict, and for any water that the
+// closing dip found beyond that.
+fn came_near_the_brim(interval: Interval, run: water.Run) -> Bool {
+  margin = run.capacity / 100 + run.total.rain_stored / 8 + max(interval.to.volume - run.level, 0)
+  run.steps.any(step => step.flow.rain_stored > 0 and step.closing + margin >= run.capacity)
+}
+
+// If nothing came in and there's water left, the cistern can't have been empty in between.
+fn may_have_run_dry(interval: Interval, run: water.Run) -> Bool {
+  was_refilled = run.total.rain_stored + run.total.delivery_stored > 0
+  interval.to.volume == 0 or (run.total.unmet > 0 and was_refilled)
+}
+
+// A misread dip or a load that nobody logged stands out from the intervals on both sides of it. A
+// new leak doesn't, since they're off in the same direction, and so it's kept.
+fn find_odd(all: [Lesson], rough: Model) -> List<time.Date> {
+  estimates = [rough.roof_yield, rough.use_per_person, rough.latest_loss()]
+  surprises = model.samples(all).map(sample => sample.surprise(estimates))
+  usual = usual_surprise(surprises)
+
+  var odd = List<time.Date>()
+  for i, surprise in surprises {
+    neighbors = [surprises.get(i - 1) else 0.0, surprises.get(i + 1) else 0.0]
+    has_company = neighbors.any(neighbor => neighbor * surprise > surprise * surprise / 3.0)
+    if surprise.abs() > 5.0 * usual and not has_company { odd.push(all[i].from) }
+  }
+
+  odd
+}
+
+// For normal noise, the standard deviation is about one and a half times the median size.
+fn usual_surprise(surprises: [F64]) -> F64 {
+  var sizes = surprises.map(surprise => surprise.abs())
+  sizes.sort_with((a, b) => a < b)
+  max(1.5 * (sizes.get(sizes.size / 2) else 0.0), 1.0)
+}

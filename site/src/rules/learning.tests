@@ -1,0 +1,70 @@
+import ./cistern { Tenths }
+import ./helpers { empty_book, on }
+import ./logbook { Entry, Logbook }
+import ./rates { Rates }
+import ./timeline { later }
+
+const truth = Rates { roof_yield: 80, use_per_person: 100, loss: 0 }
+
+// Logs thirty weeks of an exact house, with a dip every seventh day. The level is worked out here,
+// without the code under test.
+fn weekly_log(storm_in: fn(Int) -> Int) -> Logbook {
+  var book = empty_book(), level = 15_000
+  start = on("2026-01-01")
+  book.add(start, Entry { depth: 150, household: 1 })
+  for day in 1..=210 {
+    week = (day - 1) / 7
+    people = 1 + week % 4
+    rain = if day % 7 == 2 { storm_in(week) } else { 0 }
+    level = min(level - 100 * people + 80 * rain, 30_000)
+    var entry = Entry { household: people, rain: Tenths.units(rain * 10) }
+    if day % 7 == 0 { entry.depth = Tenths.units(level / 10) }
+    book.add(later(start, day), entry)
+  }
+
+  book
+}
+
+fn showers(week: Int) -> Int { week % 3 * 20 }
+
+fn study(book: Logbook) -> (Rates, List<(Int, Standing)>) {
+  all = ledger.intervals(book, ledger.dips(book, on("2040-01-01")))
+  learned = learn(book.house, all)
+  weeks = List.filled_by(all.size, week => (week, learned.standing(book.house, all[week], all)))
+  (learned.model.rates_from(on("2040-01-01")), weeks.filter(((_, standing)) => standing != :taught))
+}
+
+test "with nothing logged, the rates are the first guesses" {
+  expect study(empty_book()) == (Rates { roof_yield: 100, use_per_person: 150, loss: 0 }, [])
+}
+
+test "an exact log gives the true rates" { expect study(weekly_log(showers)) == (truth, []) }
+
+test "storms that overflow between dips change none of the rates" {
+  book = weekly_log(week => if week == 9 or week == 21 { 400 } else { week % 2 * 20 })
+  expect study(book) == (truth, [(9, :brimming), (21, :brimming)])
+}
+
+test "a misread dip is set aside with the interval on each side of it" {
+  var book = weekly_log(showers)
+  book.add(on("2026-03-12"), Entry { depth: 40 })
+  expect study(book) == (truth, [(9, :odd), (10, :odd)])
+}
+
+test "a load that was logged but never came is set aside" {
+  var book = weekly_log(showers)
+  book.add(on("2026-03-10"), Entry { delivery: 6000 })
+  expect study(book) == (truth, [(9, :odd)])
+}
+
+test "an interval that ends empty says nothing about use" {
+  var book = weekly_log(showers)
+  book.add(on("2027-06-01"), Entry { depth: 0 })
+  expect study(book) == (truth, [(30, :dry)])
+}
+
+test "intervals that ended over three years before the last dip are forgotten" {
+  var book = weekly_log(showers)
+  book.add(on("2029-01-10"), Entry { depth: 0 })
+  expect study(book) == (truth, [(0, :forgotten), (30, :dry)])
+}
