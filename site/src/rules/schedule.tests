@@ -1,0 +1,65 @@
+const usual = Terms { capacity: 10_000, load: 5000, reserve: 1000, first_day: 0 }
+
+fn dry(length: Size) -> List<Day> { List.filled(length, Day { demand: 500 }) }
+
+fn load_days(opening: Liters, years: [List<Day>], terms: Terms = usual) -> List<Int> {
+  has_load = make(opening, years, years[0].size, terms).has_load
+  List.filled_by(has_load.size, day => day).filter(day => has_load[day])
+}
+
+test "a load comes three days before the reserve would be touched" {
+  // From 8,000 liters, day 13 closes on the reserve, and day 14 would close below it.
+  expect load_days(8000, [dry(30)]) == [11, 21]
+}
+
+test "no load is suggested if the water lasts" { expect load_days(8000, [dry(14)]).is_empty() }
+
+test "a load waits until it fits in the wettest year too" {
+  var wet = dry(20)
+  wet[0].runoff = 1000
+  wet[9].runoff = 2500
+  expect load_days(8000, [dry(20), wet]) == [13]
+}
+
+test "no load is suggested if it never fits, however badly it's needed" {
+  expect load_days(0, [dry(20)], terms: Terms { ..usual, load: 10_001 }).is_empty()
+}
+
+test "a load that's ordered in time isn't suggested again" {
+  var year = dry(24)
+  year[14].delivery = 5000
+  expect load_days(8000, [year]).is_empty()
+}
+
+test "a load isn't suggested sooner than the tanker can come" {
+  expect load_days(0, [dry(5)], terms: Terms { ..usual, first_day: 2 }) == [2]
+}
+
+test "with no reserve, a load comes before the taps run dry" {
+  expect load_days(4000, [dry(10)], terms: Terms { ..usual, reserve: 0 }) == [5]
+}
+
+data Weather { demand: u8, ordered: u8, dry_runoff: u8, wet_runoff: u8 }
+
+test "a suggested load fits when each year is played again by hand" (
+  days: List<Weather>,
+  load: u8,
+) {
+  terms = Terms { capacity: 400, load, reserve: 150, first_day: 0 }
+  years = [false, true].map(is_wet => {
+    days.map(day => {
+      runoff = if is_wet { day.wet_runoff } else { day.dry_runoff / 4 }
+      Day { delivery: day.ordered / 8, demand: day.demand, runoff }
+    })
+  })
+
+  has_load = make(200, years, days.size, terms).has_load
+  for year in years {
+    var level = 200
+    for at, day in year {
+      level += day.delivery + (if has_load[at] { load } else { 0 })
+      if has_load[at] { expect level <= 400 }
+      level = min(max(min(level, 400) - day.demand, 0) + day.runoff, 400)
+    }
+  }
+}
