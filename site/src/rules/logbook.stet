@@ -2,7 +2,7 @@
 // it.
 import json { Json }
 import time
-import ./cistern { Cistern, Depth, Tenths }
+import ./cistern { Cistern, Depth, Liters, Tenths }
 
 pub type LogDate = time.Date where 1950 <= it.year <= 2099, "Enter a date from 1950 to 2099."
 pub type Rainfall = Tenths where 0 <= it <= 2000, "Enter 0 to 2,000 mm."
@@ -35,6 +35,10 @@ pub data Entry {
 
 pub fn Entry.is_blank(self) -> Bool {
   @depth is none and @rain is none and @delivery is none and @household is none
+}
+
+pub fn Entry.delivery_after_dip(self) -> Liters {
+  if @came_after_dip and @depth is not none { @delivery else 0 } else { 0 }
 }
 
 // Guests are counted on each day whose night they spend here, which leaves out the day they go.

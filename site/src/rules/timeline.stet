@@ -14,7 +14,7 @@ pub fn days_after(book: Logbook, date: time.Date, count: Size) -> List<DayFacts>
     if edit days.get(at) is some(day) { day.rain = entry.rain else 0 }
 
     // A load that came after the dip belongs to the interval that the dip opens.
-    delivered_at = if entry.came_after_dip and entry.depth is not none { at + 1 } else { at }
+    delivered_at = if entry.delivery_after_dip() > 0 { at + 1 } else { at }
     if edit days.get(delivered_at) is some(day) { day.delivery += (entry.delivery else 0) }
   }
 

@@ -1,0 +1,119 @@
+// Brings the last dip up to today, and runs the coming bookings through each past year's rain.
+import time
+import ./advice { Advice }
+import ./cistern { Liters, Tenths }
+import ./ledger { Dip }
+import ./logbook { Logbook }
+import ./rain_years { RainYear, days_ahead }
+import ./rates { Rates }
+import ./schedule { Terms }
+import ./timeline { DayFacts }
+import ./water { Day, Run }
+
+// One year's rain, played without the suggested loads and with them.
+pub data Replay { key label: Text, rain: Tenths, idle: Run, planned: Run }
+
+// `level` is today's, and the lists of days begin tomorrow.
+pub data Outlook {
+  today: time.Date,
+  last_dip: Dip,
+  level: Liters,
+  terms: Terms,
+  days: List<DayFacts>,
+  has_history: Bool,
+  replays: List<Replay>,
+  has_load: List<Bool>,
+  advice: Advice,
+}
+
+pub fn look_ahead(book: Logbook, rates: Rates, last_dip: Dip, today: time.Date) -> Outlook {
+  // The load that the page tells the owner to order spills nothing in any year that it shows.
+  claim if result.advice is :order(suggestion) {
+    every replay in result.replays {
+      replay.planned.steps[suggestion.day].flow.delivery_spilled == 0
+    }
+  }
+
+  house = book.house
+  capacity = house.cistern.capacity()
+  terms = Terms {
+    capacity,
+    load: house.load,
+    reserve: house.reserve,
+    first_day: house.notice_days - 1,
+  }
+
+  (level, days) = catch_up(book, rates, last_dip, today)
+
+  var weather = rain_years.past_years(book, today)
+  has_history = not weather.is_empty()
+  if not has_history { weather.push(rain_years.rainless_year()) }
+
+  years = weather.map(year => with_rain(days, year, rates))
+  idle = years.map(year => water.run(level, year, capacity))
+  plan = schedule.make(level, years, days_ahead, terms)
+  replays = List.filled_by(weather.size, y => {
+    rain = weather[y].rain.sum(day => Tenths.units(day.units))
+    Replay { label: weather[y].label, rain, idle: idle[y], planned: plan.runs[y] }
+  })
+
+  Outlook {
+    today,
+    last_dip,
+    level,
+    terms,
+    days,
+    has_history,
+    replays,
+    has_load: plan.has_load,
+    advice: advice.advise(years, idle, plan.has_load, terms),
+  }
+}
+
+// Returns today's level, and the days that follow.
+fn catch_up(
+  book: Logbook,
+  rates: Rates,
+  last_dip: Dip,
+  today: time.Date,
+) -> (Liters, List<DayFacts>) {
+  capacity = book.house.cistern.capacity()
+  since = timeline.days_after(book, last_dip.date, time.days_between(last_dip.date, today))
+  level = water.run(last_dip.volume, since.map(day => rates.apply(day)), capacity).level
+
+  // The timeline counts a load that came after today's dip as tomorrow's, but it's in already.
+  var ahead = timeline.days_after(book, today, days_ahead)
+  just_in = book.entries.get(today)?.delivery_after_dip() else 0
+  ahead[0].delivery -= just_in
+  (min(level + just_in, capacity), ahead)
+}
+
+fn with_rain(days: [DayFacts], year: RainYear, rates: Rates) -> List<Day> {
+  List.filled_by(days.size, day => rates.apply(DayFacts { ..days[day], rain: year.rain[day] }))
+}
+
+pub fn Outlook.date(self, day: Int) -> time.Date { timeline.later(@today, day + 1) }
+
+// A load that's coming. `spill` is the most of it that any year has no room for.
+pub data Arrival { day: Size, liters: Liters, is_ordered: Bool, spill: Liters }
+
+pub fn Outlook.arrivals(self) -> List<Arrival> {
+  var found = List<Arrival>()
+  for day, facts in @days {
+    spill = @replays.map(replay => replay.planned.steps[day].flow.delivery_spilled).max() else 0
+    if facts.delivery > 0 {
+      found.push(Arrival { day, liters: facts.delivery, is_ordered: true, spill })
+    }
+
+    if @has_load[day] {
+      found.push(Arrival { day, liters: @terms.load, is_ordered: false, spill })
+    }
+  }
+
+  found
+}
+
+// Returns the first day on which some year is below the reserve even with the suggested loads.
+pub fn Outlook.first_shortfall(self) -> Size? {
+  @replays.filter_map(replay => advice.first_low(replay.planned, 0, @terms)).min()
+}
