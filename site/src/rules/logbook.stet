@@ -4,9 +4,11 @@ import json { Json }
 import time
 import ./cistern { Cistern, Depth, Liters, Tenths }
 
+pub const max_load = 1_000_000
+
 pub type LogDate = time.Date where 1950 <= it.year <= 2099, "Enter a date from 1950 to 2099."
 pub type Rainfall = Tenths where 0 <= it <= 2000, "Enter 0 to 2,000 mm."
-pub type Load = Int where 1 <= it <= 1_000_000, "Enter 1 to 1,000,000 liters."
+pub type Load = Int where 1 <= it <= max_load, "Enter 1 to 1,000,000 liters."
 pub type Reserve = Int where 0 <= it <= 1_000_000, "Enter 0 to 1,000,000 liters."
 pub type People = Int where 0 <= it <= 500, "Enter 0 to 500 people."
 pub type Guests = Int where 1 <= it <= 500, "Enter 1 to 500 guests."

@@ -1,0 +1,30 @@
+// Shared by the page tests, whose clock starts on Monday 1 March 2027.
+import json
+import test_tabs { BrowserTab, open_tab }
+import ./rules/helpers { empty_book, on }
+import ./rules/logbook { Entry, Logbook }
+
+pub fn open_with(book: Logbook, screen: Str = "outlook") -> BrowserTab {
+  tab = open_tab("/?screen={screen}")
+  tab.store(:unsent, "logbook", json.encode(book))
+  tab.reload()
+  tab
+}
+
+pub fn saved_book(tab: BrowserTab) -> Logbook {
+  json.try_decode<Logbook>(tab.stored(:unsent, "logbook") else "") else panic("nothing is saved")
+}
+
+// With a single dip, the first guesses stand: 100 liters a millimeter, and 300 a day for two
+// people. So today's level is 11,400. Of the two past years, one is dry and one has 100 mm on 3
+// March.
+pub fn two_year_book() -> Logbook {
+  var book = empty_book()
+  book.add(on("2027-02-27"), Entry { depth: 120, household: 2 })
+  for date in ["2025-02-01", "2025-08-01", "2026-02-01", "2026-08-01", "2027-02-01"] {
+    book.add(on(date), Entry { rain: 0 })
+  }
+
+  book.add(on("2026-03-03"), Entry { rain: 100 })
+  book
+}

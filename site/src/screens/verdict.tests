@@ -1,0 +1,67 @@
+import test_tabs { css, wait }
+import ../pages { open_with, saved_book, two_year_book }
+import ../rules/helpers { empty_book, on }
+import ../rules/logbook { Entry }
+
+with test_tabs
+
+test "the verdict gives the day, the reasons and today's level" {
+  tab = open_with(two_year_book())
+  expect tab.texts(css("h1")) == ["Have the tanker come on Saturday 27 March"]
+  expect tab.texts(css(".reason")) == [
+    "In the hardest of 2 past years, you'd be below the reserve on 30 Mar. The whole 10,000 L should fit from 7 Mar, and on the day there'd be at least 6,100 L of room to spare.",
+  ]
+  expect tab.texts(css(".call-by")) == ["Call by 25 Mar, in 24 days"]
+  expect tab.texts(css(".today dd")) == [
+    "11,400 L", "38% of 30,000 L", "18,600 L", "A load would fit", "12,000 L", "Taken 2 days ago",
+  ]
+  expect tab.texts(css(".section .figure")) == ["30 cm", "114 cm", "200 cm", "300 cm"]
+}
+
+test "the water is drawn to its depth" {
+  // The 300 cm are 141.6 units high, from a floor at 372, so 114 cm come to 318.2.
+  outline = open_with(two_year_book()).attribute(css(".section .water"), "d") else ""
+  expect outline.starts_with("M268.0 372.0L") and outline.contains("L268.0 318.2L32.0 318.2L")
+}
+
+test "a double click orders one load, and the verdict moves on to the next" {
+  tab = open_with(two_year_book())
+  tab.double_click("Mark as ordered")
+  expect saved_book(tab).entries.filter((_, entry) => entry.delivery is not none).keys()
+    == [on("2027-03-27")]
+  expect tab.texts(css("h1")) == ["Have another tanker come on Thursday 29 April"]
+}
+
+test "a load that can't fit is never offered" {
+  var book = two_year_book()
+  book.house.load = 28_000
+  tab = open_with(book)
+  expect tab.texts(css("h1")) == ["You may need water by Tuesday 30 March"]
+  expect tab.has_text(css(".reason"), "room for only 17,000 L of the 28,000 L load")
+  expect not tab.is_visible("Mark as ordered")
+}
+
+test "an order that may spill gets a warning" {
+  var book = two_year_book()
+  book.add(on("2027-03-05"), Entry { delivery: 10_000 })
+  expect open_with(book)
+    .is_visible("The load that's ordered for 5 Mar may not fit. Up to 500 L could spill.")
+}
+
+test "a thin log says what it's assuming" {
+  var book = empty_book()
+  book.add(on("2027-02-01"), Entry { depth: 60, household: 1 })
+  expect open_with(book).texts(css(".verdict .alert")) == [
+    "You may be below the reserve on 2 Mar, before a new order could come.",
+    "The last dip is over three weeks old. Take a new one before you order.",
+    "There isn't a whole year of rain in the log yet, so this assumes none. Real rain would leave less room.",
+    "There are few dips to learn from so far, so the rates are still largely guesses.",
+  ]
+}
+
+test "a page that's left open moves on at midnight" {
+  tab = open_with(two_year_book())
+  wait(16h)
+  expect tab.texts(css(".today dd"))[0] == "11,100 L"
+  expect tab.texts(css(".call-by")) == ["Call by 25 Mar, in 23 days"]
+}
