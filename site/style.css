@@ -35,6 +35,7 @@ main.flow { max-width: 74rem; margin-inline: auto }
   border-radius: 16px;
 }
 
+.panel > * { margin-block: 0 }
 .panel hgroup p { max-width: 46rem }
 
 .eyebrow {
@@ -52,3 +53,48 @@ main.flow { max-width: 74rem; margin-inline: auto }
 .tone-people { --tone: var(--people) }
 .tone-loss { --tone: var(--loss) }
 .tone-plain { --tone: var(--muted-foreground) }
+
+/* Charts. These rules are shared, since each screen draws its own marks inside a plot's frame. */
+.plot { padding: 0.5rem 0.5rem 0.25rem 3.25rem; font-size: 0.75rem; color: var(--muted-foreground) }
+.plot.has-x-ticks { padding-bottom: 1.6rem }
+.plot-area { position: relative; height: var(--plot-height, clamp(13rem, 30vw, 20rem)) }
+.plot.strip { --plot-height: 3.25rem; margin-top: 0.75rem }
+.plot svg { display: block; width: 100%; height: 100%; overflow: visible }
+.plot path { fill: none; stroke: var(--tone); stroke-linejoin: round; vector-effect: non-scaling-stroke }
+.plot .gridline { stroke: var(--border) }
+.plot .trace { stroke-width: 1.6 }
+.plot .limit { stroke-dasharray: 5 4; stroke-width: 1.2 }
+.plot .area { fill: var(--tone); fill-opacity: 0.14; stroke: none }
+.plot .area.solid { fill-opacity: 0.6 }
+.plot .dots { stroke-width: 6; stroke-linecap: round }
+.plot .spikes { stroke-width: 2 }
+
+.x-tick, .y-tick, .rule-label { position: absolute; white-space: nowrap; pointer-events: none }
+.y-tick { right: calc(100% + 0.5rem); translate: 0 -50% }
+.x-tick { top: calc(100% + 0.35rem); translate: -50% 0 }
+
+.rule-label {
+  left: 0.4rem;
+  translate: 0 -110%;
+  padding-inline: 0.2rem;
+  border-radius: 4px;
+  font-weight: 600;
+  color: var(--tone);
+  background: color-mix(in oklab, var(--paper) 75%, transparent);
+}
+
+.cursor { position: absolute; inset: 0; cursor: crosshair; touch-action: pan-y }
+.cursor > div { position: absolute; inset-block: 0; border-left: 1px solid var(--foreground); opacity: 0.45 }
+
+.readout { min-height: 1.5em; font-size: 0.9rem; font-variant-numeric: tabular-nums }
+.keys { display: flex; flex-wrap: wrap; gap: 0.25rem 1.1rem; font-size: 0.8rem; color: var(--muted-foreground) }
+.key { display: inline-flex; align-items: center; gap: 0.4rem }
+.key i { flex: none; width: 0.7rem; height: 0.7rem; border-radius: 3px; background: var(--tone) }
+.key .key-line { width: 1rem; height: 2px }
+.key .key-dot { width: 0.5rem; height: 0.5rem; border-radius: 50% }
+.key .key-wash { opacity: 0.25 }
+
+@media (max-width: 40rem) {
+  .crowded .x-tick:nth-child(even) { display: none }
+  .readout { min-height: 4.5em }
+}

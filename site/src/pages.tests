@@ -1,6 +1,6 @@
 // Shared by the page tests, whose clock starts on Monday 1 March 2027.
 import json
-import test_tabs { BrowserTab, open_tab }
+import test_tabs { BrowserTab, css, open_tab }
 import ./rules/helpers { empty_book, on }
 import ./rules/logbook { Entry, Logbook }
 
@@ -28,3 +28,22 @@ pub fn two_year_book() -> Logbook {
   book.add(on("2026-03-03"), Entry { rain: 100 })
   book
 }
+
+// Reads a plot's path back as figures, given what its right edge, its bottom and its top stand for.
+pub fn plotted(
+  tab: BrowserTab,
+  selector: Str,
+  width: Int,
+  high: Int,
+  low: Int = 0,
+) -> List<(Int, Int)> {
+  path = tab.attribute(css(selector), "d") else panic("no such path")
+  corners = path.replace("h0", "").replace("z", "").replace("M", "L").split('L').list()
+  corners.filter_map(corner => {
+    (x, y) = corner.cut(' ')
+    (across, down) = (try x.to_float(), try (try y).to_float())
+    some((nearest(across * F64(width) / 100.0), high - nearest(down * F64(high - low) / 100.0)))
+  })
+}
+
+fn nearest(value: F64) -> Int { value.round().to_int() else panic("not a number") }

@@ -1,0 +1,41 @@
+import test_tabs { css }
+import ../pages { open_with, plotted, two_year_book }
+import ../rules/helpers { booking }
+
+with test_tabs
+
+// Levels are read in hundreds of liters, since a path is only drawn to a few liters.
+test "a year's line follows its rain, with the suggested loads or without them" {
+  tab = open_with(two_year_book())
+  tab.click("2026–27")
+  wet = plotted(tab, ".year.picked", 365, 300)
+  expect wet[..3] == [(0, 114), (1, 111), (2, 208)] and wet[25..27] == [(25, 139), (26, 236)]
+  expect plotted(tab, ".loads", 365, 300)[..2] == [(26, 0), (59, 0)]
+
+  tab.click("Without")
+  tab.click("2025–26")
+  dry = plotted(tab, ".year.picked", 365, 300)
+  expect dry[2] == (2, 108) and dry[26] == (26, 36) and dry[365] == (365, 0)
+  expect plotted(tab, ".loads", 365, 300).is_empty()
+}
+
+test "the limits and the window are drawn where the verdict says" {
+  tab = open_with(two_year_book())
+  expect plotted(tab, ".replay .limit.tone-tanker", 365, 300)[0] == (0, 200)
+  expect plotted(tab, ".replay .limit.tone-loss", 365, 300)[0] == (0, 30)
+  expect plotted(tab, ".window", 365, 300) == [(6, 0), (6, 300), (29, 300), (29, 0)]
+}
+
+test "the arrow keys read out a day, for all the years or for one" {
+  var book = two_year_book()
+  book.bookings["pair"] = booking("2027-03-08", "2027-03-09", 2)
+  tab = open_with(book)
+  expect plotted(tab, ".headcount", 365, 4).filter(((_, y)) => y == 4) == [(6, 4), (7, 4)]
+
+  tab.press_in("Day of the coming year", "up")
+  expect tab.texts(css(".readout")) == ["8 Mar 2027: 9,000 to 19,000 L, 4 people staying"]
+  tab.click("2026–27")
+  tab.press_in("Day of the coming year", "left")
+  expect tab.texts(css(".readout"))
+    == ["7 Mar 2027: 19,600 L with 2026–27's rain, 2 people staying"]
+}
