@@ -98,3 +98,10 @@ main.flow { max-width: 74rem; margin-inline: auto }
   .crowded .x-tick:nth-child(even) { display: none }
   .readout { min-height: 4.5em }
 }
+
+/* A narrow panel beside a wide one. */
+.pair { display: grid; grid-template-columns: minmax(0, 1fr); gap: 1.5rem }
+
+@media (min-width: 62rem) {
+  .pair { grid-template-columns: minmax(0, 1fr) minmax(0, 1.75fr) }
+}

@@ -2,7 +2,7 @@
 import locale
 import storage
 import time
-import ./rules/logbook { LogDate, max_load }
+import ./rules/logbook { Entry, LogDate, max_load }
 import ./rules/sample
 import ./rules/study { Study }
 
@@ -33,4 +33,12 @@ pub fn order(date: LogDate) {
     entry.delivery = min((entry.delivery else 0) + it.house.load, max_load)
     it.replace(date, entry)
   })
+}
+
+pub fn cancel_order(date: LogDate) {
+  @saved.change(it => it.replace(date, Entry {
+    ..it.entry(date),
+    delivery: none,
+    came_after_dip: false,
+  }))
 }

@@ -6,12 +6,13 @@ import ./ledger { Dip }
 import ./logbook { Logbook }
 import ./rain_years { RainYear, days_ahead }
 import ./rates { Rates }
-import ./schedule { Terms }
+import ./schedule { Schedule, Terms }
 import ./timeline { DayFacts }
 import ./water { Day, Run }
 
-// One year's rain, played without the suggested loads and with them.
-pub data Replay { key label: Text, rain: Tenths, idle: Run, planned: Run }
+// One year's rain, played without the suggested loads and with them. `hindsight` is the schedule
+// that would do if it were known that just this year's rain was coming.
+pub data Replay { key label: Text, rain: Tenths, idle: Run, planned: Run, hindsight: Schedule }
 
 // `level` is today's, and the lists of days begin tomorrow.
 pub data Outlook {
@@ -54,7 +55,8 @@ pub fn look_ahead(book: Logbook, rates: Rates, last_dip: Dip, today: time.Date) 
   plan = schedule.make(level, years, days_ahead, terms)
   replays = List.filled_by(weather.size, y => {
     rain = weather[y].rain.sum(day => Tenths.units(day.units))
-    Replay { label: weather[y].label, rain, idle: idle[y], planned: plan.runs[y] }
+    hindsight = schedule.make(level, years[y..y + 1], days_ahead, terms)
+    Replay { label: weather[y].label, rain, idle: idle[y], planned: plan.runs[y], hindsight }
   })
 
   Outlook {

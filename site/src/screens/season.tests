@@ -1,0 +1,36 @@
+import test_tabs { css }
+import ../pages { open_with, saved_book, two_year_book }
+import ../rules/helpers { on }
+import ../rules/logbook { Entry }
+
+with test_tabs
+
+test "each year has its rain, its overflow, the day that it runs low and its loads" {
+  var book = two_year_book()
+  book.add(on("2026-03-03"), Entry { rain: 250 })
+
+  // The house uses 109,500 liters, and starts 8,400 above its reserve. The storm finds room for
+  // 19,200 of its 25,000, after which the water lasts 90 days.
+  expect open_with(book).texts(css(".past-years td")) == [
+    "2025–26", "0 mm", "0 L", "30 Mar 2027", "11",
+    "2026–27", "250 mm", "5,800 L", "2 Jun 2027", "9",
+  ]
+}
+
+test "a suggestion becomes an order, which can be canceled" {
+  tab = open_with(two_year_book())
+  expect tab.texts(css(".arrivals strong"))[..3] == ["27 Mar", "29 Apr", "1 Jun"]
+  tab.click("Mark as ordered")
+  expect tab.texts(css(".arrivals small"))[..2] == ["10,000 L ordered", "suggested"]
+  tab.click("Cancel the order for 27 Mar 2027")
+  expect tab.texts(css(".arrivals small"))[..2] == ["suggested", "suggested"]
+  expect saved_book(tab) == two_year_book()
+}
+
+test "the list says when its loads won't be enough" {
+  var book = two_year_book()
+  expect open_with(book).count(css(".shortfall")) == 0
+  book.house.load = 28_000
+  tab = open_with(book)
+  expect tab.has_text(css(".shortfall"), "On 30 Mar 2027 the hardest year still falls below")
+}
