@@ -105,3 +105,10 @@ main.flow { max-width: 74rem; margin-inline: auto }
 @media (min-width: 62rem) {
   .pair { grid-template-columns: minmax(0, 1fr) minmax(0, 1.75fr) }
 }
+
+/* Forms. */
+form.panel { max-width: none }
+form.panel h1 { font-size: 1.4rem }
+.fields { display: grid; grid-template-columns: repeat(2, minmax(0, 1fr)); gap: 1rem; align-items: start }
+.fields input, .fields select { width: 100%; min-width: 0 }
+input:user-invalid { border-color: var(--loss) }

@@ -2,6 +2,7 @@
 import locale
 import storage
 import time
+import widgets/toasts
 import ./rules/logbook { Entry, LogDate, max_load }
 import ./rules/sample
 import ./rules/study { Study }
@@ -25,6 +26,31 @@ live saved = storage.slot("logbook", sample.logbook(@today), area: :unsent)
 pub live book = @saved.value
 pub live is_unreadable = @saved.is_unreadable
 pub live findings = Study.of(@book, @today)
+
+pub fn add_entry(date: LogDate, entry: Entry, notice: Str) {
+  before = @book.entry(date)
+  @saved.change(it => it.add(date, entry))
+  offer_undo(date, before, notice)
+}
+
+pub fn replace_entry(date: LogDate, entry: Entry, notice: Str) {
+  before = @book.entry(date)
+  @saved.change(it => it.replace(date, entry))
+  offer_undo(date, before, notice)
+}
+
+// Undo leaves alone a day that has been changed again since.
+action offer_undo(date: LogDate, before: Entry, notice: Text) {
+  overlap if running
+
+  after = @book.entry(date)
+  if not await toasts.show_with_button(notice, "Undo") { return }
+  if @book.entry(date) == after {
+    @saved.change(it => it.replace(date, before))
+  } else {
+    toasts.show("That day has been changed since, so nothing was undone.", kind: :warning)
+  }
+}
 
 // A day may already have a load on order, and then this one comes as well.
 pub fn order(date: LogDate) {

@@ -43,6 +43,15 @@ pub fn Entry.delivery_after_dip(self) -> Liters {
   if @came_after_dip and @depth is not none { @delivery else 0 } else { 0 }
 }
 
+pub type Mistake = nothing_entered | not_yet_measured | deeper_than_cistern
+
+// A delivery or a headcount can be logged ahead of time, but a dip or a rainfall can't.
+pub fn Entry.mistake(self, date: time.Date, today: time.Date, cistern: Cistern) -> Mistake? {
+  if @is_blank() { return :nothing_entered }
+  if date > today and (@depth is not none or @rain is not none) { return :not_yet_measured }
+  if (@depth else 0).units > 10 * cistern.height { :deeper_than_cistern } else { none }
+}
+
 // Guests are counted on each day whose night they spend here, which leaves out the day they go.
 pub data Booking { name: Text, arrives: LogDate, leaves: LogDate, guests: Guests }
   where arrives < leaves

@@ -1,0 +1,104 @@
+import test_tabs { BrowserTab, css, wait }
+import ../pages { open_with, saved_book }
+import ../rules/helpers { empty_book, on }
+
+with test_tabs
+
+fn cells(tab: BrowserTab) -> List<Text> { tab.texts(css(".entries tbody td")) }
+
+fn with_one_day() -> BrowserTab {
+  var book = empty_book()
+  book.add(on("2027-02-20"), Entry { depth: 150, rain: 4 })
+  open_with(book, screen: "log")
+}
+
+test "a first dip is listed, survives a reload and starts the outlook" {
+  tab = open_with(empty_book())
+  tab.click("Log a dip")
+  expect tab.is_visible("Nothing is logged yet.")
+  tab.type("Dipstick (cm)", "123.5")
+  expect tab.texts(css(".as-liters")) == ["That's 12,350 L"]
+  tab.type("Rain (mm)", "6")
+  tab.type("Delivery (L)", "8000")
+  tab.type("People staying", "3")
+  tab.click("A tanker came after this day's dip")
+  tab.click("Add to the log")
+  expect tab.value("Dipstick (cm)") == ""
+
+  tab.reload()
+  expect cells(tab) == ["1 Mar 2027", "123.5 cm", "12,350 L", "6 mm", "8,000 L", "3", ""]
+  tab.click("Outlook")
+  expect tab.texts(css(".today dd"))[0] == "20,350 L"
+}
+
+test "a blank, impossible or premature entry is refused, and says why" {
+  tab = open_with(empty_book(), screen: "log")
+  tab.click("Add to the log")
+  expect tab.is_visible("Fill in at least one of the four fields.")
+  tab.type("Dipstick (cm)", "300.1")
+  tab.click("Add to the log")
+  expect tab.is_visible("The cistern overflows at 300 cm, so a dip can't be deeper.")
+  tab.type("Dipstick (cm)", "300")
+  tab.type(css("[type=date]"), "2027-03-02")
+  tab.click("Add to the log")
+  expect tab.is_visible("A dip or a rainfall can't be logged for a day that's still to come.")
+  tab.type(css("[type=date]"), "2027-03-01")
+  tab.type("Rain (mm)", each("-3", "lots"))
+  tab.click("Add to the log")
+  expect saved_book(tab).entries.is_empty()
+}
+
+test "logging a day again says what's there, keeps the other fields and can be undone" {
+  tab = with_one_day()
+  tab.type("Rain (mm)", "9")
+  tab.type(css("[type=date]"), "2027-02-20")
+  expect tab.has_text(css(".already"), "This day already has a dip of 150 cm and 4 mm of rain.")
+  tab.click("Add to the log")
+  expect cells(tab)[..4] == ["20 Feb 2027", "150 cm", "15,000 L", "9 mm"]
+  tab.click("Undo")
+  expect cells(tab)[3] == "4 mm"
+}
+
+test "the newest day is first, and a delivery that's still to come is an order" {
+  tab = with_one_day()
+  tab.type(css("[type=date]"), "2027-04-02")
+  tab.type("Delivery (L)", "5000")
+  tab.click("Add to the log")
+  expect cells(tab)[..8] == ["2 Apr 2027", "", "", "", "ordered 5,000 L", "", "", "20 Feb 2027"]
+}
+
+test "a day can be corrected, and a correction that's abandoned leaves no trace" {
+  tab = with_one_day()
+  depth = css("dialog [aria-label='Dipstick (cm)']")
+  tab.click("Change 20 Feb 2027")
+  tab.type(depth, "99")
+  tab.press("escape")
+  tab.click("Change 20 Feb 2027")
+  expect tab.value(depth) == "150.0"
+  tab.type(depth, "")
+  tab.click("Save")
+  expect saved_book(tab).entry(on("2027-02-20")) == Entry { rain: 4 }
+}
+
+test "a deleted day comes back with Undo, unless it has been logged again" {
+  tab = with_one_day()
+  tab.click("Change 20 Feb 2027")
+  tab.click("Delete")
+  expect saved_book(tab).entries.is_empty()
+
+  is_logged_again = each(false, true)
+  if is_logged_again {
+    tab.type(css("[type=date]"), "2027-02-20")
+    tab.type("Dipstick (cm)", "160")
+    tab.click("Add to the log")
+  }
+
+  tab.click(css(".toast:last-of-type button", text: "Undo"))
+  expect cells(tab)[1] == if is_logged_again { "160 cm" } else { "150 cm" }
+}
+
+test "a form that's left open overnight logs the new day" {
+  tab = with_one_day()
+  wait(16h)
+  expect tab.value(css("[type=date]")) == "2027-03-02"
+}
