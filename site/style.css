@@ -22,9 +22,11 @@ h1, h2, .brand { font-family: var(--font-heading); letter-spacing: -0.01em }
 h1 { font-size: clamp(1.7rem, 4vw, 2.4rem); line-height: 1.12 }
 h2 { font-size: 1.4rem }
 .brand { font-size: 1.2rem; color: var(--water) }
-main.flow { max-width: 74rem; margin-inline: auto }
+main.flow { display: grid; grid-template-columns: minmax(0, 1fr); gap: 1.5rem; align-content: start; max-width: 74rem; margin-inline: auto }
+main.flow > * { margin-block: 0 }
 
 .panel {
+  --background: var(--paper);
   display: grid;
   grid-template-columns: minmax(0, 1fr);
   gap: 1rem;
@@ -55,10 +57,10 @@ main.flow { max-width: 74rem; margin-inline: auto }
 .tone-plain { --tone: var(--muted-foreground) }
 
 /* Charts. These rules are shared, since each screen draws its own marks inside a plot's frame. */
-.plot { padding: 0.5rem 0.5rem 0.25rem 3.25rem; font-size: 0.75rem; color: var(--muted-foreground) }
+.plot { padding: 0.9rem 0.5rem 0.25rem 3.25rem; font-size: 0.75rem; color: var(--muted-foreground) }
 .plot.has-x-ticks { padding-bottom: 1.6rem }
 .plot-area { position: relative; height: var(--plot-height, clamp(13rem, 30vw, 20rem)) }
-.plot.strip { --plot-height: 3.25rem; margin-top: 0.75rem }
+.plot.strip { --plot-height: 3.25rem }
 .plot svg { display: block; width: 100%; height: 100%; overflow: visible }
 .plot path { fill: none; stroke: var(--tone); stroke-linejoin: round; vector-effect: non-scaling-stroke }
 .plot .gridline { stroke: var(--border) }
@@ -111,4 +113,5 @@ form.panel { max-width: none }
 form.panel h1 { font-size: 1.4rem }
 .fields { display: grid; grid-template-columns: repeat(2, minmax(0, 1fr)); gap: 1rem; align-items: start }
 .fields input, .fields select { width: 100%; min-width: 0 }
+.fields small { color: var(--muted-foreground) }
 input:user-invalid { border-color: var(--loss) }

@@ -122,7 +122,7 @@ fn check(entry: Entry, date: LogDate) -> Text? {
   }
 }
 
-fn summary(entry: Entry) -> Text {
+pub fn summary(entry: Entry) -> Text {
   var parts = List<Text>()
   if entry.depth is some(depth) { parts.push("a dip of {tenths(depth)} cm") }
   if entry.rain is some(rain) { parts.push("{tenths(rain)} mm of rain") }

@@ -6,10 +6,12 @@ import ../rules/logbook { Entry, LogDate, Rainfall }
 import ../store
 import ../words { full_date, liters, tenths }
 import ./entry_form { EditEntry, NewEntry }
+import ./history_chart { HistoryChart }
 
 pub view LogScreen() {
   <div class="pair">
     <NewEntry/>
+    <HistoryChart/>
   </div>
   <Entries/>
 }
@@ -38,6 +40,7 @@ fn entry_row(date: LogDate, entry: Entry, cistern: Cistern) -> EntryRow {
 
 view Entries() {
   var editing: LogDate? = none
+  var query = data_table.Query { page_size: 10 }
 
   live rows =
     store.book.entries.map((date, entry) => entry_row(date, entry, store.book.house.cistern))
@@ -50,7 +53,14 @@ view Entries() {
     data_table.column("people", "People"),
     data_table.actions_column("Change"),
   ]
-  live table = data_table.table(@rows, row => "{row.date}", @columns, default_sort: "-date")
+  live table = data_table.table(
+    @rows,
+    row => "{row.date}",
+    @columns,
+    @query,
+    default_sort: "-date",
+    on.query: @query = value,
+  )
 
   <section class="panel entries">
     <h2>"The log"</h2>

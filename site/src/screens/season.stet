@@ -71,7 +71,7 @@ pub view Years(ahead: Outlook) {
     data_table.column("year", "Rain of"),
     data_table.column("rain", "Rain"),
     data_table.column("overflow", "Overflows"),
-    data_table.column("low_on", "Water lasts until", numeric: true),
+    data_table.column("low_on", "Lasts until", numeric: true),
     data_table.column("loads", "More loads"),
   ]
   live table = data_table.table(@rows, row => row.year, @columns, is_paged: false)
