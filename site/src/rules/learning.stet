@@ -28,9 +28,14 @@ pub fn learn(house: House, intervals: [Interval]) -> Learned {
   clear = clear_ones(house, recent, first)
   rough = rough_fit(house, clear, first)
 
-  odd = find_odd(lessons(house, clear, rough), rough)
+  // A leak that starts partway makes good intervals look odd, so they're judged a second time once
+  // its date is known.
+  candidates = lessons(house, clear, rough)
+  odd = find_odd(candidates, fit_without(house, candidates, find_odd(candidates, rough)))
+  changes = fit_without(house, candidates, odd).changes
+
+  // Leaving out an interval moves the rates, which can make another one overflow.
   var taught_by = clear.filter(interval => not odd.has(interval.from.date))
-  changes = model.find_changes(house, lessons(house, taught_by, rough))
   loop {
     fitted = model.fit(house, lessons(house, taught_by, rough), changes)
     if taught_by.all(interval => is_clear(house, interval, fitted)) {
@@ -68,6 +73,11 @@ fn rough_fit(house: House, intervals: [Interval], rough: Model) -> Model {
   Model.of(regression.robust_fit(samples, model.guesses(house)), [])
 }
 
+fn fit_without(house: House, all: [Lesson], odd: [time.Date]) -> Model {
+  kept = all.filter(lesson => not odd.has(lesson.from))
+  model.fit(house, kept, model.find_changes(house, kept))
+}
+
 fn clear_ones(house: House, intervals: [Interval], assumed: Model) -> List<Interval> {
   intervals.filter(interval => is_clear(house, interval, assumed))
 }
@@ -95,15 +105,16 @@ fn may_have_run_dry(interval: Interval, run: water.Run) -> Bool {
 
 // A misread dip or a load that nobody logged stands out from the intervals on both sides of it. A
 // new leak doesn't, since they're off in the same direction, and so it's kept.
-fn find_odd(all: [Lesson], rough: Model) -> List<time.Date> {
-  estimates = [rough.roof_yield, rough.use_per_person, rough.latest_loss()]
-  surprises = model.samples(all).map(sample => sample.surprise(estimates))
+fn find_odd(all: [Lesson], assumed: Model) -> List<time.Date> {
+  estimates = [assumed.roof_yield, assumed.use_per_person] + assumed.losses
+  surprises = model.samples(all, assumed.changes).map(sample => sample.surprise(estimates))
   usual = usual_surprise(surprises)
+  daily = List.filled_by(all.size, i => surprises[i] * all[i].spread / all[i].days)
 
   var odd = List<time.Date>()
   for i, surprise in surprises {
-    neighbors = [surprises.get(i - 1) else 0.0, surprises.get(i + 1) else 0.0]
-    has_company = neighbors.any(neighbor => neighbor * surprise > surprise * surprise / 3.0)
+    neighbors = [daily.get(i - 1) else 0.0, daily.get(i + 1) else 0.0]
+    has_company = neighbors.any(neighbor => neighbor * daily[i] > daily[i] * daily[i] / 3.0)
     if surprise.abs() > 5.0 * usual and not has_company { odd.push(all[i].from) }
   }
 
