@@ -3,6 +3,7 @@ import calls { CallError }
 import icons { Icon }
 import site
 import widgets/toasts
+import ./screens/ledger_screen { LedgerScreen }
 import ./screens/log_screen { LogScreen }
 import ./screens/outlook_screen { OutlookScreen }
 
@@ -11,6 +12,7 @@ const config = site.Config { base: "./" }
 table Screen | label: Str {
   outlook    | "Outlook"
   log        | "Log"
+  ledger     | "Ledger"
 }
 
 view Home(screen: Screen = :outlook) at "/" {
@@ -30,6 +32,7 @@ view Home(screen: Screen = :outlook) at "/" {
       match screen {
         :outlook => <OutlookScreen/>
         :log => <LogScreen/>
+        :ledger => <LedgerScreen/>
       }
     </main>
     <toasts.ToastList/>
@@ -40,6 +43,7 @@ view ScreenIcon(screen: Screen) {
   match screen {
     :outlook => <Icon name={icons.sun}/>
     :log => <Icon name={icons.notebook_pen}/>
+    :ledger => <Icon name={icons.scale}/>
   }
 }
 

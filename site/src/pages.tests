@@ -1,8 +1,10 @@
 // Shared by the page tests, whose clock starts on Monday 1 March 2027.
 import json
 import test_tabs { BrowserTab, css, open_tab }
+import ./rules/cistern { Tenths }
 import ./rules/helpers { empty_book, on }
-import ./rules/logbook { Entry, Logbook }
+import ./rules/logbook { Entry, Load, Logbook }
+import ./rules/timeline { later }
 
 pub fn open_with(book: Logbook, screen: Str = "outlook") -> BrowserTab {
   tab = open_tab("/?screen={screen}")
@@ -26,6 +28,27 @@ pub fn two_year_book() -> Logbook {
   }
 
   book.add(on("2026-03-03"), Entry { rain: 100 })
+  book
+}
+
+// Twenty exact weeks up to 27 February. The roof gives 80 liters a millimeter, a person uses 100 a
+// day, and from 2 January a leak takes 200 a day. Odd weeks have 60 mm of rain, the headcount goes
+// 1, 2, 3, 4, and there's a load of 5,000 liters in the last week but one and the last but four.
+pub fn leaking_book() -> Logbook {
+  var book = empty_book(), level = 12_000
+  start = on("2026-10-10")
+  book.add(start, Entry { depth: 120 })
+  for week in 0..20 {
+    (people, rain) = (1 + week % 4, 60 * (week % 2))
+    load = if week == 15 or week == 18 { 5000 } else { 0 }
+    level += 80 * rain + load - 700 * people - (if week >= 12 { 1400 } else { 0 })
+    book.add(later(start, 7 * week + 1), Entry { household: people, delivery: Load.of(load) })
+    book.add(later(start, 7 * week + 7), Entry {
+      rain: Tenths.units(10 * rain),
+      depth: Tenths.units(level / 10),
+    })
+  }
+
   book
 }
 

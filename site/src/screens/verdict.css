@@ -3,6 +3,8 @@
 h1 em { font-style: normal; color: var(--tanker); white-space: nowrap }
 .reason { font-size: 1.05rem; line-height: 1.55 }
 
+.leak { display: flex; gap: 0.5rem; align-items: center; color: var(--loss) }
+
 .today {
   display: grid;
   grid-template-columns: repeat(3, auto);

@@ -22,6 +22,15 @@ pub view Verdict(ahead: Outlook) {
         :enough => <EnoughAdvice ahead={ahead}/>
       }
       for caution in cautions(ahead) { <p class="alert warning">{caution}</p> }
+      if store.findings.learned.model.leak() == :likely {
+        <p class="leak">
+          <Icon name={icons.droplets}/>
+          <span>
+            "A steady loss of {liters(store.findings.rates.loss)} a day suggests a leak. "
+            <a href="?screen=ledger">"See the evidence"</a>
+          </span>
+        </p>
+      }
       <Today ahead={ahead}/>
     </div>
     <Section house={store.book.house} level={ahead.level}/>

@@ -1,0 +1,5 @@
+import ./findings { Findings }
+
+pub view LedgerScreen() {
+  <Findings/>
+}
