@@ -15,6 +15,7 @@
   --loss: light-dark(#bd2f66, #f47ba8);
   --whitewash: light-dark(#f8f5ef, #14181d);
   --paper: light-dark(#fff, #1c2229);
+  --background: var(--paper);
 }
 
 body, .shell, .shell > header { background: var(--whitewash) }
@@ -26,7 +27,6 @@ main.flow { display: grid; grid-template-columns: minmax(0, 1fr); gap: 1.5rem; a
 main.flow > * { margin-block: 0 }
 
 .panel {
-  --background: var(--paper);
   display: grid;
   grid-template-columns: minmax(0, 1fr);
   gap: 1rem;

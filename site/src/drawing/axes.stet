@@ -68,9 +68,10 @@ fn round_step(at_least: Int) -> Int {
 }
 
 // Marks the first of the month, for a plot of `days` days from `first`. January shows its year.
-pub fn month_ticks(first: time.Date, days: Int) -> List<Tick> {
+pub fn month_ticks(first: time.Date, days: Int, most: Int = 12) -> List<Tick> {
+  least_apart = days.ceil_div(31 * most)
   months_apart =
-    [1, 2, 3, 6, 12].first_where(months => days <= months * 400) else (12 * (days / 2400))
+    [1, 2, 3, 6].first_where(months => months >= least_apart) else (12 * least_apart.ceil_div(12))
   var ticks = List<Tick>()
   for at in 0..days {
     date = later(first, at)

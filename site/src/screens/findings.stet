@@ -95,7 +95,7 @@ view Loss() {
     <Scatter
       caption="Liters lost a day, over time"
       axes={@axes}
-      x_ticks={month_ticks(@first, @axes.width)}
+      x_ticks={month_ticks(@first, @axes.width, most: 5)}
       points={@points}
       line={loss_line(@learned.model, @first, @axes.width)}
     />

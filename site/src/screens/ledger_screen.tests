@@ -1,0 +1,77 @@
+import test_tabs { BrowserTab, css, open_tab }
+import ../pages { leaking_book, open_with, two_year_book }
+import ../rules/helpers { on }
+import ../rules/logbook { Entry }
+
+with test_tabs
+
+fn amounts(tab: BrowserTab) -> List<Text> { tab.texts(css(".statement .amount")) }
+
+test "the latest interval is shown first, and Earlier steps back from it" {
+  tab = open_with(leaking_book(), screen: "ledger")
+  expect tab.is_disabled("Later")
+  expect amounts(tab) == ["23,200 L", "+4,800 L", "0 L", "−2,800 L", "−1,400 L", "0 L", "23,800 L"]
+  expect tab.texts(css(".statement small"))[1..5]
+    == ["60 mm at 80 L", "By tanker", "28 nights at 100 L", "7 days at 200 L"]
+
+  tab.click("Earlier")
+  expect tab.texts(css(".period")) == ["13 Feb – 20 Feb 2027"]
+  expect amounts(tab) == ["21,700 L", "0 L", "+5,000 L", "−2,100 L", "−1,400 L", "0 L", "23,200 L"]
+}
+
+test "each bar starts where the one above it ended" {
+  tab = open_with(leaking_book(), screen: "ledger")
+
+  // The scale runs from 18,399 to the peak of 28,000, and the use comes off the top of that.
+  expect tab.attribute(css(".statement .tone-people .track div"), "style")
+    == "left: 70.8%; width: 29.1%;"
+}
+
+test "overflow is shown beside the balance and not in it, and changes no rate" {
+  var book = leaking_book()
+  book.add(on("2027-02-28"), Entry { rain: 200 })
+  book.add(on("2027-03-01"), Entry { depth: 293 })
+  tab = open_with(book, screen: "ledger")
+  expect tab.texts(css(".intervals td"))[..10] == [
+    "27 Feb – 1 Mar 2027",
+    "23,800",
+    "+6,800",
+    "0",
+    "−800",
+    "−400",
+    "−100",
+    "29,300",
+    "9,200",
+    "Near full",
+  ]
+  expect tab.has_text(css(".remarks"), "Another 9,200 L of rain overflowed, and isn't counted.")
+  expect tab.texts(css(".rate strong")) == ["80 L", "100 L", "200 L"]
+}
+
+test "a row that's out of line is flagged, and opens its statement" {
+  var book = leaking_book()
+  book.add(on("2027-01-12"), Entry { delivery: 4000 })
+  tab = open_with(book, screen: "ledger")
+  expect tab.texts(css(".intervals .badge")) == ["Check this"]
+  tab.click("9 Jan – 16 Jan 2027")
+  expect tab.has_text(css(".remarks"), "Was a dip misread")
+}
+
+fn number(cell: Str) -> Int {
+  cell.replace(",", "").replace("−", "-").to_int() else panic("not a number")
+}
+
+test "the sample's rows add up as they're printed, and each opens where the last one closed" {
+  tab = open_tab("/?screen=ledger")
+  rows = tab.texts(css(".intervals td")).chunks(10).map(row => row[1..8].map(cell => number(cell)))
+  expect rows.size == 10
+  for i, row in rows {
+    expect row[..6].sum() == row[6]
+    if i > 0 { expect rows[i - 1][0] == row[6] }
+  }
+}
+
+test "with one dip there's nothing to balance" {
+  tab = open_with(two_year_book(), screen: "ledger")
+  expect tab.is_visible("After your second dip, every liter between the two is accounted for here.")
+}
