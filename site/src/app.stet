@@ -3,6 +3,7 @@ import calls { CallError }
 import icons { Icon }
 import site
 import widgets/toasts
+import ./screens/bookings_screen { BookingsScreen }
 import ./screens/ledger_screen { LedgerScreen }
 import ./screens/log_screen { LogScreen }
 import ./screens/outlook_screen { OutlookScreen }
@@ -12,6 +13,7 @@ const config = site.Config { base: "./" }
 table Screen | label: Str {
   outlook    | "Outlook"
   log        | "Log"
+  bookings   | "Bookings"
   ledger     | "Ledger"
 }
 
@@ -32,6 +34,7 @@ view Home(screen: Screen = :outlook) at "/" {
       match screen {
         :outlook => <OutlookScreen/>
         :log => <LogScreen/>
+        :bookings => <BookingsScreen/>
         :ledger => <LedgerScreen/>
       }
     </main>
@@ -43,6 +46,7 @@ view ScreenIcon(screen: Screen) {
   match screen {
     :outlook => <Icon name={icons.sun}/>
     :log => <Icon name={icons.notebook_pen}/>
+    :bookings => <Icon name={icons.bed_double}/>
     :ledger => <Icon name={icons.scale}/>
   }
 }

@@ -3,7 +3,7 @@ import locale
 import storage
 import time
 import widgets/toasts
-import ./rules/logbook { Entry, LogDate, max_load }
+import ./rules/logbook { Booking, Entry, LogDate, max_load }
 import ./rules/sample
 import ./rules/study { Study }
 
@@ -68,3 +68,14 @@ pub fn cancel_order(date: LogDate) {
     came_after_dip: false,
   }))
 }
+
+pub action remove_booking(id: Text) {
+  overlap if running
+
+  removed = @saved.change(it => it.bookings.swap_remove(id)) else return
+  if await toasts.show_with_button("Removed the booking for {removed.name}.", "Undo") {
+    save_booking(id, removed)
+  }
+}
+
+pub fn save_booking(id: Str, booking: Booking) { @saved.change(it => it.bookings[id] = booking) }

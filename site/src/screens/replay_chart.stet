@@ -1,5 +1,6 @@
 // The coming year's level, with one line for each past year's rain. Today is at x = 0.
-import ../drawing/axes { Axes, month_ticks, round_ticks }
+import ../drawing/axes { Axes, round_ticks }
+import ../drawing/people_plot { PeoplePlot }
 import ../drawing/plot { Cursor, Key, Plot, RuleLabel }
 import ../rules/outlook { Outlook }
 import ../words { full_date, liters, people }
@@ -66,7 +67,11 @@ pub view ReplayChart(ahead: Outlook) {
           />
         }
       </Plot>
-      <PeoplePlot ahead={ahead} class="strip"/>
+      <PeoplePlot
+        today={ahead.today}
+        counts={ahead.days.map(day => Int(day.people))}
+        class="strip"
+      />
     </div>
     <p class="readout">{@reading}</p>
     <div class="row">
@@ -93,21 +98,6 @@ pub view ReplayChart(ahead: Outlook) {
       }
     </div>
   </section>
-}
-
-view PeoplePlot(ahead: Outlook, ...Plot) {
-  live counts = ahead.days.map(day => Int(day.people))
-  live axes = Axes { width: @counts.size, high: max(@counts.max() else 0, 1) }
-
-  <Plot
-    label="People staying"
-    axes={@axes}
-    x_ticks={month_ticks(ahead.today, @axes.width)}
-    y_ticks={round_ticks(0, @axes.high, most: 3)}
-    ...
-  >
-    <path class="area solid headcount tone-people" d={@axes.skyline(@counts)}/>
-  </Plot>
 }
 
 fn levels(ahead: Outlook, with_loads: Bool) -> List<List<Int>> {
