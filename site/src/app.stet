@@ -4,9 +4,11 @@ import icons { Icon }
 import site
 import widgets/toasts
 import ./screens/bookings_screen { BookingsScreen }
+import ./screens/house_screen { HouseScreen, StartScreen }
 import ./screens/ledger_screen { LedgerScreen }
 import ./screens/log_screen { LogScreen }
 import ./screens/outlook_screen { OutlookScreen }
+import ./store
 
 const config = site.Config { base: "./" }
 
@@ -15,6 +17,8 @@ table Screen | label: Str {
   log        | "Log"
   bookings   | "Bookings"
   ledger     | "Ledger"
+  house      | "Cistern"
+  start      | "Start"
 }
 
 view Home(screen: Screen = :outlook) at "/" {
@@ -23,7 +27,7 @@ view Home(screen: Screen = :outlook) at "/" {
     <header>
       <a class="brand" href="?screen=outlook"><Icon name={icons.droplet}/>"Island Cistern Log"</a>
       <nav>
-        for other in Screen.all {
+        for other in Screen.all if other != :start {
           <a href="?screen={other.name}" aria-current={if other == screen { "page" }}>
             <ScreenIcon screen={other}/>{other.label}
           </a>
@@ -31,15 +35,33 @@ view Home(screen: Screen = :outlook) at "/" {
       </nav>
     </header>
     <main class="flow">
+      if store.book.is_sample and screen != :start { <SampleBanner/> }
       match screen {
         :outlook => <OutlookScreen/>
         :log => <LogScreen/>
         :bookings => <BookingsScreen/>
         :ledger => <LedgerScreen/>
+        :start if store.book.is_sample => <StartScreen/>
+        :house | :start => <HouseScreen/>
       }
     </main>
     <toasts.ToastList/>
   </div>
+}
+
+view SampleBanner() {
+  if store.is_unreadable {
+    <p class="alert danger" role="alert">
+      "The log that's saved in this browser couldn't be read. Restore a backup from the Cistern screen."
+    </p>
+  }
+  <aside class="sample">
+    <p>
+      <strong>"This is an invented guesthouse."</strong>
+      " See how its dips, rain and bookings time the next tanker."
+    </p>
+    <a class="button small" href="?screen=start">"Start my own log"</a>
+  </aside>
 }
 
 view ScreenIcon(screen: Screen) {
@@ -48,6 +70,7 @@ view ScreenIcon(screen: Screen) {
     :log => <Icon name={icons.notebook_pen}/>
     :bookings => <Icon name={icons.bed_double}/>
     :ledger => <Icon name={icons.scale}/>
+    :house | :start => <Icon name={icons.cylinder}/>
   }
 }
 

@@ -3,7 +3,7 @@ import locale
 import storage
 import time
 import widgets/toasts
-import ./rules/logbook { Booking, Entry, LogDate, max_load }
+import ./rules/logbook { Booking, Entry, House, LogDate, Logbook, People, max_load }
 import ./rules/sample
 import ./rules/study { Study }
 
@@ -79,3 +79,15 @@ pub action remove_booking(id: Text) {
 }
 
 pub fn save_booking(id: Str, booking: Booking) { @saved.change(it => it.bookings[id] = booking) }
+
+pub fn save_house(house: House) { @saved.change(it => it.house = house) }
+
+// Another tab may have started a real log meanwhile, and then that's kept.
+pub fn start_log(house: House, household: People) {
+  date = LogDate.of(@today) else panic("the device's clock is wrong")
+  @saved.change(it => {
+    if not it.is_sample { return }
+    it = Logbook { house }
+    it.add(date, Entry { household })
+  })
+}
