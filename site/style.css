@@ -108,10 +108,14 @@ main.flow > * { margin-block: 0 }
   .pair { grid-template-columns: minmax(0, 1fr) minmax(0, 1.75fr) }
 }
 
+.halves { display: grid; grid-template-columns: repeat(auto-fit, minmax(min(24rem, 100%), 1fr)); gap: 1.5rem }
+.panel > button { justify-self: start }
+
 /* Forms. */
 form.panel { max-width: none }
 form.panel h1 { font-size: 1.4rem }
 .fields { display: grid; grid-template-columns: repeat(2, minmax(0, 1fr)); gap: 1rem; align-items: start }
+.fields.level { align-items: end }
 .fields input, .fields select { width: 100%; min-width: 0 }
 .fields small { color: var(--muted-foreground) }
 input:user-invalid { border-color: var(--loss) }

@@ -2,6 +2,7 @@
 import calls { CallError }
 import icons { Icon }
 import site
+import widgets/dialog
 import widgets/toasts
 import ./screens/bookings_screen { BookingsScreen }
 import ./screens/house_screen { HouseScreen, StartScreen }
@@ -11,6 +12,9 @@ import ./screens/outlook_screen { OutlookScreen }
 import ./store
 
 const config = site.Config { base: "./" }
+
+// Erasing the log or restoring a backup over it takes a yes from the owner.
+claim before store.replace_book(_) { dialog.confirm returned true }
 
 table Screen | label: Str {
   outlook    | "Outlook"
@@ -46,6 +50,7 @@ view Home(screen: Screen = :outlook) at "/" {
       }
     </main>
     <toasts.ToastList/>
+    <dialog.ConfirmDialog/>
   </div>
 }
 

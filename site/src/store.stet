@@ -4,6 +4,7 @@ import storage
 import time
 import widgets/toasts
 import ./rules/logbook { Booking, Entry, House, LogDate, Logbook, People, max_load }
+import ./rules/rain_file
 import ./rules/sample
 import ./rules/study { Study }
 
@@ -91,3 +92,11 @@ pub fn start_log(house: House, household: People) {
     it.add(date, Entry { household })
   })
 }
+
+// Returns how many days were added.
+pub fn add_rain(readings: [rain_file.Reading]) -> Int {
+  date = @today
+  @saved.change(it => rain_file.merge(edit it, readings, date))
+}
+
+pub fn replace_book(other: Logbook) { @saved.set(other) }

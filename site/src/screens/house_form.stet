@@ -14,10 +14,10 @@ pub view HouseForm(title: Str, edit draft: Draft, on.save: House, children: view
     if @problem is none { on.save(house) }
   }
 
-  <div class="describe">
+  <div class="halves">
     <form class="panel" on.submit={submit()}>
       <h1>{title}</h1>
-      <div class="fields">
+      <div class="fields level">
         <label>"Name" <input autocomplete="off" maxlength="60" value={edit @draft.name}/></label>
         <label>
           "Shape"
@@ -32,7 +32,7 @@ pub view HouseForm(title: Str, edit draft: Draft, on.save: House, children: view
         </label>
       </div>
       <h2>"The tanker"</h2>
-      <div class="fields">
+      <div class="fields level">
         <label>
           "A full load (L)" <input inputmode="numeric" required value={edit @draft.load}/>
         </label>

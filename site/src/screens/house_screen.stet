@@ -3,6 +3,7 @@ import widgets/toasts
 import ../rules/house_draft { Draft }
 import ../rules/logbook { House, People }
 import ../store
+import ./files { Backup, PastRain }
 import ./house_form { HouseForm }
 
 pub view HouseScreen() {
@@ -38,6 +39,10 @@ pub view HouseScreen() {
       <small class="muted">"Every past dip is worked out again from these measures."</small>
     </div>
   </HouseForm>
+  <div class="halves">
+    <PastRain/>
+    <Backup/>
+  </div>
 }
 
 pub view StartScreen() {

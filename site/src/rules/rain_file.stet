@@ -1,0 +1,57 @@
+// Reads a weather station's rainfall, so that there are years to replay from the first day.
+import csv
+import time
+import ./cistern { Tenths }
+import ./logbook { Entry, LogDate, Logbook, Rainfall }
+
+pub data Reading { date: LogDate, rain: Rainfall }
+pub data BadLine { line: Int }
+
+// Each row is a date and its millimeters, and the first may be a heading. A file with more columns
+// is refused, since there's no telling which of them is the rain.
+pub fn read(text: Str) -> List<Reading> fails BadLine {
+  var rows = csv.reader(text, csv.guess_separator(text)), readings = List<Reading>()
+  while rows.next() catch error { fail BadLine { line: error.line } } {
+    [date_cell, rain_cell] = rows.row else fail BadLine { line: rows.line }
+    date = read_date(date_cell.trim()) else {
+      if rows.row_number == 1 { continue }
+      fail BadLine { line: rows.line }
+    }
+
+    // A station leaves a day blank when its gauge was out of order.
+    if rain_cell.is_blank() { continue }
+    readings.push(Reading {
+      date,
+      rain: read_rain(rain_cell.trim()) else fail BadLine { line: rows.line },
+    })
+  }
+
+  readings
+}
+
+// Takes 2024-01-31, or 31/1/2024 as it's written in Greece.
+fn read_date(cell: Str) -> LogDate? {
+  if cell.split('/').list() is [day, month, year] {
+    return LogDate.of(try time.Date.of(try year.to_int(), try month.to_int(), try day.to_int()))
+  }
+
+  LogDate.of(try time.Date.parse(cell))
+}
+
+fn read_rain(cell: Str) -> Rainfall? {
+  millimeters = try cell.replace(",", ".").to_float()
+  Rainfall.of(try Tenths.from_float(millimeters, :half_up))
+}
+
+// The owner's own gauge is closer to the roof, so a day that has rain already is left alone.
+// Returns how many days were added.
+pub fn merge(edit book: Logbook, readings: [Reading], today: time.Date) -> Int {
+  var added = 0
+  for reading in readings {
+    if reading.date > today or book.entry(reading.date).rain is not none { continue }
+    book.add(reading.date, Entry { rain: reading.rain })
+    added += 1
+  }
+
+  added
+}

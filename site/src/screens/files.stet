@@ -1,0 +1,110 @@
+// Brings in past rain, and takes the log in and out of this browser.
+import browser
+import icons { Icon }
+import json
+import uploads
+import widgets/dialog
+import widgets/toasts
+import ../rules/logbook { Logbook }
+import ../rules/rain_file
+import ../rules/rain_years
+import ../rules/sample
+import ../store
+
+pub view PastRain() {
+  var outcome = ""
+  var has_failed = false
+
+  live years = rain_years.past_years(store.book, store.today).size
+
+  action bring_in(file: File) {
+    queue if running
+
+    text = await Files.read_text(file)
+    (@outcome, @has_failed) = add_rain_from(text)
+  }
+
+  <section class="panel past-rain">
+    <h2>"Past rain"</h2>
+    <p>
+      "The log has {@years.with_noun("whole year", "whole years")} of rain to replay. For more, add a "
+      "nearby weather station's CSV file, with two columns: the date, and millimeters. Days that you "
+      "logged yourself are kept."
+    </p>
+    <pre>"date,mm\n2024-01-30,12.4\n31/1/2024,0"</pre>
+    <uploads.FileButton
+      accept=".csv,.txt,.tsv"
+      multiple={false}
+      on.files={for file in value { bring_in(file) }}
+    >
+      <Icon name={icons.cloud_rain}/>"Add a rain file"
+    </uploads.FileButton>
+    <p role="status" class.danger={@has_failed}>{@outcome}</p>
+  </section>
+}
+
+// Returns what to tell the owner, and whether the file was refused.
+fn add_rain_from(text: Text?) -> (Text, Bool) {
+  readable = text else return ("That isn't a UTF-8 text file, so nothing was added.", true)
+  readings = rain_file.read(readable) catch bad {
+    return ("Line {bad.line} isn't a date and a rainfall, so nothing was added.", true)
+  }
+
+  added = store.add_rain(readings)
+  skipped = readings.size - added
+  rest = if skipped == 0 { "" } else { " Left out {skipped} already logged or still to come." }
+  ("Added {added.with_noun("day", "days")} of rainfall.{rest}", false)
+}
+
+pub view Backup() {
+  <section class="panel">
+    <h2>"Backup"</h2>
+    <p>
+      "The log is kept in this browser and nowhere else. Download a copy now and then, and restore "
+      "it to move to another device."
+    </p>
+    <div class="row">
+      <button on.click={download()}><Icon name={icons.download}/>"Download a backup"</button>
+      <uploads.FileButton
+        accept=".json"
+        multiple={false}
+        on.files={for file in value { restore(file) }}
+      >
+        <Icon name={icons.upload}/>"Restore a backup"
+      </uploads.FileButton>
+      <button class="danger" on.click={erase()}>"Erase the log"</button>
+    </div>
+  </section>
+}
+
+fn download() {
+  Files.download(File([json.encode(store.book)], "cistern-log-{store.today}.json"))
+}
+
+action restore(file: File) {
+  skip if running
+
+  text = await Files.read_text(file) else ""
+  book = json.try_decode<Logbook>(text)
+    else return toasts.show("That file isn't a backup from this page.", kind: :error)
+
+  detail = "The backup of {book.house.name} has {book.entries.size.with_noun("logged day", "logged days")}. What's here now will be lost."
+  if await dialog.confirm(
+    "Replace the log?",
+    detail: detail,
+    accept: "Replace",
+    is_destructive: true,
+  ) {
+    store.replace_book(book)
+    toasts.show("Restored.", kind: :success)
+  }
+}
+
+action erase() {
+  skip if running
+
+  detail = "Every dip, rainfall and booking will be lost, and the sample will come back."
+  if await dialog.confirm("Erase the log?", detail: detail, accept: "Erase", is_destructive: true) {
+    store.replace_book(sample.logbook(store.today))
+  }
+}

@@ -1,0 +1,53 @@
+import json
+import test_tabs { BrowserTab, css }
+import ../pages { leaking_book, open_with, saved_book, two_year_book }
+
+with test_tabs
+
+fn choose(tab: BrowserTab, accept: Str, name: Str, text: Str) {
+  tab.add_file(name, "text/plain", text.bytes)
+  tab.type(css("input[accept^='{accept}']"), name)
+}
+
+test "a station's file adds a year to replay, and adding it twice changes nothing" {
+  tab = open_with(two_year_book(), screen: "house")
+  expect tab.has_text(css(".past-rain"), "The log has 2 whole years")
+  rain = "date,mm\n2024-02-01,4\n2024-08-01,0\n2026-03-03,1"
+  choose(tab, ".csv", "rain.csv", rain)
+  expect tab.is_visible("Added 2 days of rainfall. Left out 1 already logged or still to come.")
+  expect tab.has_text(css(".past-rain"), "The log has 3 whole years")
+  choose(tab, ".csv", "rain.csv", rain)
+  expect tab.has_text(css(".past-rain"), "Added 0 days")
+}
+
+test "a file with a bad line adds nothing at all" {
+  tab = open_with(two_year_book(), screen: "house")
+  choose(tab, ".csv", "rain.csv", "2024-02-01,4\n2024-02-02,heavy")
+  expect tab.is_visible("Line 2 isn't a date and a rainfall, so nothing was added.")
+  expect saved_book(tab) == two_year_book()
+}
+
+test "a backup has the whole log, and brings it back after it's been erased" {
+  tab = open_with(leaking_book(), screen: "house")
+  tab.click("Download a backup")
+  [backup] = tab.downloads() else panic("one download")
+  expect backup.name == "cistern-log-2027-03-01.json"
+
+  tab.click("Erase the log")
+  tab.click("Erase")
+  expect tab.value("Name") == "Meltemi Rooms"
+  choose(tab, ".json", backup.name, backup.text())
+  tab.click("Replace")
+  expect saved_book(tab) == leaking_book() and tab.value("Name") == "Test"
+}
+
+test "saying no, or choosing the wrong file, leaves the log alone" {
+  tab = open_with(two_year_book(), screen: "house")
+  tab.click("Erase the log")
+  tab.click("Cancel")
+  choose(tab, ".json", "other.json", json.encode(leaking_book()))
+  tab.click("Cancel")
+  choose(tab, ".json", "recipe.json", `{"eggs": 2}`)
+  expect tab.is_visible("That file isn't a backup from this page.")
+  expect saved_book(tab) == two_year_book()
+}
