@@ -40,7 +40,7 @@ pub view ReplayChart(ahead: Outlook) {
         if ahead.advice is :order(suggestion) {
           <path
             class="area window tone-tanker"
-            d={window(@axes, suggestion.earliest, suggestion.low_day)}
+            d={window(@axes, suggestion.earliest, suggestion.day)}
           />
         }
         for y, line in @lines key y {
@@ -120,8 +120,9 @@ fn limits(ahead: Outlook) -> List<Limit> {
   all.filter(limit => 0 <= limit.at <= terms.capacity)
 }
 
+// A day runs from the level that it opens with to the one that it closes with.
 fn window(axes: Axes, first_day: Int, last_day: Int) -> Text {
-  (left, right) = (first_day + 1, last_day + 1)
+  (left, right) = (first_day, last_day + 1)
   "{axes.line([(left, 0), (left, axes.high), (right, axes.high), (right, 0)])}z"
 }
 

@@ -23,7 +23,7 @@ test "the limits and the window are drawn where the verdict says" {
   tab = open_with(two_year_book())
   expect plotted(tab, ".replay .limit.tone-tanker", 365, 300)[0] == (0, 200)
   expect plotted(tab, ".replay .limit.tone-loss", 365, 300)[0] == (0, 30)
-  expect plotted(tab, ".window", 365, 300) == [(6, 0), (6, 300), (29, 300), (29, 0)]
+  expect plotted(tab, ".window", 365, 300) == [(5, 0), (5, 300), (26, 300), (26, 0)]
 }
 
 test "the arrow keys read out a day, for all the years or for one" {
