@@ -28,12 +28,15 @@ pub data Outlook {
 }
 
 pub fn look_ahead(book: Logbook, rates: Rates, last_dip: Dip, today: time.Date) -> Outlook {
-  // The load that the page tells the owner to order spills nothing in any year that it shows.
+  // The load that the page tells the owner to order goes in whole in every year that it shows.
   claim if result.advice is :order(suggestion) {
     every replay in result.replays {
-      replay.planned.steps[suggestion.day].flow.delivery_spilled == 0
+      spec flow = replay.planned.steps[suggestion.day].flow
+      flow.delivery_stored >= book.house.load and flow.delivery_spilled == 0
     }
   }
+
+  claim result.replays.size > 0 and result.terms.capacity == book.house.cistern.capacity()
 
   house = book.house
   capacity = house.cistern.capacity()

@@ -59,6 +59,7 @@ pub fn replay(opening: Liters, year: [Day], has_load: [Bool], terms: Terms) -> R
     spec arriving = year[day].delivery + (if has_load[day] { terms.load } else { 0 })
     step.opening == level_after(opening, year, has_load[..day], terms)
       and step.flow.delivery_spilled == max(step.opening + arriving - terms.capacity, 0)
+      and step.flow.delivery_stored + step.flow.delivery_spilled == arriving
   }
 
   var run = Run(opening, terms.capacity)
@@ -78,10 +79,17 @@ pub fn make(opening: Liters, years: [List<Day>], length: Size, terms: Terms) -> 
   require opening <= terms.capacity and years.all(year => year.size == length)
   claim result.has_load.size == length and result.runs.size == years.size
 
-  // Whichever year's rain comes, nothing spills on the day of a suggested load.
+  claim every day in 0..length {
+    result.has_load[day] == is_due(opening, years, result.has_load[..day], terms)
+  }
+
+  // Whichever year's rain comes, all of a suggested load goes in, and nothing spills that day.
   claim every day in 0..length {
     every run in result.runs {
-      if result.has_load[day] { run.steps[day].flow.delivery_spilled == 0 }
+      spec flow = run.steps[day].flow
+      if result.has_load[day] {
+        flow.delivery_stored >= terms.load and flow.delivery_spilled == 0
+      }
     }
   }
 
