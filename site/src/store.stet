@@ -7,6 +7,7 @@ import ./rules/logbook { Booking, Entry, House, LogDate, Logbook, People, max_lo
 import ./rules/rain_file
 import ./rules/sample
 import ./rules/study { Study }
+import ./words { full_date }
 
 pub var today = local_today()
 
@@ -63,11 +64,8 @@ pub fn order(date: LogDate) {
 }
 
 pub fn cancel_order(date: LogDate) {
-  @saved.change(it => it.replace(date, Entry {
-    ..it.entry(date),
-    delivery: none,
-    came_after_dip: false,
-  }))
+  without_load = Entry { ..@book.entry(date), delivery: none, came_after_dip: false }
+  replace_entry(date, without_load, "Removed the load for {full_date(date)}.")
 }
 
 pub action remove_booking(id: Text) {

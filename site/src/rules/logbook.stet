@@ -73,6 +73,16 @@ pub fn Logbook.entries_in_order(self) -> List<(LogDate, Entry)> {
   @entries.map((date, entry) => (date, entry)).sorted_by(((date, _)) => date)
 }
 
+// An order counts as delivered once its day has passed. So if the tanker came a little early or
+// late, this finds the order that would otherwise be counted as a second load.
+pub fn Logbook.delivery_near(self, date: LogDate) -> LogDate? {
+  loads = @entries.filter_map((other, entry) => {
+    entry.delivery.map(_ => (time.days_between(date, other).abs(), other))
+  })
+
+  loads.filter(((days, _)) => 1 <= days <= 4).min().map(((_, other)) => other)
+}
+
 // A blank entry removes the day's line.
 pub fn Logbook.replace(edit self, date: LogDate, entry: Entry) {
   if entry.is_blank() { @entries.swap_remove(date) } else { @entries[date] = entry }

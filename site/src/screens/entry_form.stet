@@ -38,6 +38,20 @@ pub view NewEntry() {
       </p>
     }
     <EntryFields entry={edit @entry}/>
+    if @entry.delivery is not none
+        and @date is some(day)
+        and store.book.delivery_near(day) is some(other) {
+      <div class="alert warning twice">
+        <div class="stack">
+          <p>
+            "A load is also down for {full_date(other)}. If this is the same one, it would count twice."
+          </p>
+          <button type="button" class="small" on.click={store.cancel_order(other)}>
+            "Remove that load"
+          </button>
+        </div>
+      </div>
+    }
     if @problem is some(message) { <p class="alert danger" role="alert">{message}</p> }
     <button class="primary">"Add to the log"</button>
   </form>

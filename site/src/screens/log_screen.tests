@@ -102,3 +102,17 @@ test "a form that's left open overnight logs the new day" {
   wait(16h)
   expect tab.value(css("[type=date]")) == "2027-03-02"
 }
+
+test "a tanker that came late isn't counted twice" {
+  var book = empty_book()
+  book.add(on("2027-02-20"), Entry { delivery: 10_000 })
+  book.add(on("2027-02-27"), Entry { delivery: 10_000, rain: 2 })
+  tab = open_with(book, screen: "log")
+  tab.type("Delivery (L)", "9500")
+  expect tab.has_text(css(".twice"), "A load is also down for 27 Feb 2027.")
+  tab.click("Remove that load")
+  expect tab.count(css(".twice")) == 0
+  tab.click("Add to the log")
+  expect saved_book(tab).entries_in_order().map(((_, entry)) => entry)
+    == [Entry { delivery: 10_000 }, Entry { rain: 2 }, Entry { delivery: 9500 }]
+}
