@@ -1,0 +1,75 @@
+import test_tabs { css, open_tab }
+import ./pages { leaking_book, open_with, saved_book, two_year_book }
+import ./rules/cistern { Cistern }
+import ./rules/helpers { booking, empty_book, on }
+import ./rules/logbook { Entry }
+
+with test_tabs
+
+const screens: List<Text> = ["Outlook", "Log", "Bookings", "Ledger", "Cistern"]
+
+test "a first visit shows the sample with a delivery to order, and saves nothing" {
+  tab = open_tab("/")
+  expect tab.has_text(css(".sample"), "This is an invented guesthouse.")
+  expect tab.is_visible("Mark as ordered") and tab.stored(:unsent, "logbook") is none
+}
+
+test "the screen survives a reload, and Back returns to the one before" {
+  tab = open_with(two_year_book())
+  tab.click("Bookings")
+  tab.reload()
+  expect tab.texts(css("nav [aria-current]")) == ["Bookings"]
+  tab.back()
+  expect tab.texts(css("nav [aria-current]")) == ["Outlook"]
+}
+
+test "every screen fits a phone" {
+  set_time_limit(120s)
+  tab = open_tab("/")
+  tab.resize(360, 740)
+  for screen in screens + ["Start my own log"] {
+    tab.click(screen)
+    expect not tab.overflows_horizontally(css("html"))
+  }
+}
+
+test "two tabs with forms open at once each keep what the other saved" {
+  first = open_with(empty_book(), screen: "log")
+  second = open_tab("/?screen=log")
+  first.type("Dipstick (cm)", "100")
+  second.type("Rain (mm)", "7")
+  first.click("Add to the log")
+  second.click("Add to the log")
+  expect saved_book(first).entries.values() == [Entry { depth: 100, rain: 7 }]
+  expect first.texts(css(".entries tbody td"))[1..4] == ["100 cm", "10,000 L", "7 mm"]
+}
+
+test "a saved log that can't be read is reported, and isn't overwritten by looking" {
+  tab = open_tab("/")
+  tab.store(:unsent, "logbook", "\{ damaged")
+  tab.reload()
+  expect tab.has_text(css("main"), "The log that's saved in this browser couldn't be read.")
+  expect tab.stored(:unsent, "logbook") == "\{ damaged"
+}
+
+test "every screen can draw the smallest and the largest house" {
+  set_time_limit(120s)
+  var book = leaking_book()
+  book.house.cistern = each(
+    Cistern { shape: :barrel(10), height: 10 },
+    Cistern { shape: :box(5000, 5000), height: 5000 },
+  )
+  book.add(on("1950-01-01"), Entry { depth: 0, rain: 2000, delivery: 1_000_000 })
+  book.bookings["forever"] = booking("1950-01-01", "2099-12-31", 500)
+  tab = open_with(book)
+  for screen in screens {
+    tab.click(screen)
+    expect tab.count(css("h1")) == 1
+  }
+}
+
+test "clicking and typing at random never breaks the page" {
+  set_time_limit(120s)
+  open_with(leaking_book(), screen: each("outlook", "log", "bookings", "ledger", "house"))
+    .run_random_steps(40)
+}
