@@ -23,7 +23,16 @@ h1, h2, .brand { font-family: var(--font-heading); letter-spacing: -0.01em }
 h1 { font-size: clamp(1.7rem, 4vw, 2.4rem); line-height: 1.12 }
 h2 { font-size: 1.4rem }
 .brand { font-size: 1.2rem; color: var(--water) }
-main.flow { display: grid; grid-template-columns: minmax(0, 1fr); gap: 1.5rem; align-content: start; max-width: 74rem; margin-inline: auto }
+
+main.flow {
+  display: grid;
+  grid-template-columns: minmax(0, 1fr);
+  gap: 1.5rem;
+  align-content: start;
+  max-width: 74rem;
+  margin-inline: auto;
+}
+
 main.flow > * { margin-block: 0 }
 
 .panel {
@@ -98,7 +107,7 @@ main.flow > * { margin-block: 0 }
 
 @media (max-width: 40rem) {
   .crowded .x-tick:nth-child(even) { display: none }
-  .readout { min-height: 4.5em }
+  .readout { min-height: 3em }
 }
 
 /* A narrow panel beside a wide one. */

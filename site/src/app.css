@@ -9,4 +9,5 @@
   background: color-mix(in oklab, var(--water) 11%, var(--paper));
 }
 
+.sample p { margin: 0 }
 .sample .button { background: var(--paper); color: var(--water) }

@@ -18,7 +18,7 @@ const days_of_dips = 2 * 364
 const wet_day_chance = [0.33, 0.3, 0.22, 0.12, 0.06, 0.02, 0.0, 0.005, 0.04, 0.13, 0.22, 0.33]
 const check_in_chance = [0.0, 0.005, 0.01, 0.05, 0.12, 0.25, 0.6, 0.8, 0.25, 0.07, 0.005, 0.01]
 
-const wetness_of_winters = [1.0, 0.62, 1.3, 0.85, 1.12, 0.74, 1.2]
+const wetness_of_winters = [1.1, 0.8, 1.0, 1.5, 1.3, 0.9, 1.2]
 
 const surnames: List<Text> = [
   "Andersen", "Bianchi", "Costa", "Dubois", "Eriksson", "Fischer", "Georgiou", "Haddad", "Ivanova",
