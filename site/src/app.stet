@@ -1,7 +1,6 @@
 // The frame around the screens. The address names the screen, so Back and reloading both work.
 import calls { CallError }
 import icons { Icon }
-import site
 import widgets/dialog
 import widgets/toasts
 import ./screens/bookings_screen { BookingsScreen }
@@ -10,8 +9,6 @@ import ./screens/ledger_screen { LedgerScreen }
 import ./screens/log_screen { LogScreen }
 import ./screens/outlook_screen { OutlookScreen }
 import ./store
-
-const config = site.Config { base: "./" }
 
 // Erasing the log or restoring a backup over it takes a yes from the owner.
 claim before store.replace_book(_) { dialog.confirm returned true }

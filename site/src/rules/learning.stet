@@ -1,7 +1,6 @@
 // Chooses the intervals that are fit to learn from. Water that overflowed leaves no trace on the
 // dipstick, so learning from such an interval would blame the guests, the roof or a leak for it.
 import time
-import ./cistern { Liters }
 import ./ledger { Interval }
 import ./logbook { House }
 import ./model { Lesson, Model }
