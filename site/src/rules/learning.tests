@@ -68,3 +68,11 @@ test "intervals that ended over three years before the last dip are forgotten" {
   book.add(on("2029-01-10"), Entry { depth: 0 })
   expect study(book) == (truth, [(0, :forgotten), (30, :dry)])
 }
+
+test "a storm that comes within a hair of the overflow isn't trusted either" {
+  // The log ends at 11,900 liters, and this storm takes it to 29,940.
+  var book = weekly_log(showers)
+  book.add(on("2026-07-31"), Entry { rain: 228 })
+  book.add(on("2026-08-01"), Entry { depth: 297.4 })
+  expect study(book) == (truth, [(30, :brimming)])
+}

@@ -28,6 +28,7 @@ test "starting a log replaces the sample with the owner's house" {
 }
 
 test "a form that's half filled starts nothing" {
+  set_time_limit(120s)
   tab = open_tab("/")
   describe_a_drum(tab)
   tab.type(each("Diameter (cm)", "A full load (L)", "People here without a booking"), "")

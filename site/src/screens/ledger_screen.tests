@@ -44,6 +44,7 @@ test "overflow is shown beside the balance and not in it, and changes no rate" {
     "9,200",
     "Near full",
   ]
+  expect amounts(tab) == ["23,800 L", "+6,800 L", "0 L", "−800 L", "−400 L", "−100 L", "29,300 L"]
   expect tab.has_text(css(".remarks"), "Another 9,200 L of rain overflowed, and isn't counted.")
   expect tab.texts(css(".rate strong")) == ["80 L", "100 L", "200 L"]
 }

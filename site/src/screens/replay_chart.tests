@@ -19,10 +19,12 @@ test "a year's line follows its rain, with the suggested loads or without them" 
   expect plotted(tab, ".loads", 365, 300).is_empty()
 }
 
-test "the limits and the window are drawn where the verdict says" {
+test "the limits, the range of years and the window are drawn where the verdict says" {
   tab = open_with(two_year_book())
   expect plotted(tab, ".replay .limit.tone-tanker", 365, 300)[0] == (0, 200)
   expect plotted(tab, ".replay .limit.tone-loss", 365, 300)[0] == (0, 30)
+  band = plotted(tab, ".replay .area.tone-water", 365, 300)
+  expect band.filter(((x, _)) => x == 2) == [(2, 208), (2, 108)]
   expect plotted(tab, ".window", 365, 300) == [(5, 0), (5, 300), (26, 300), (26, 0)]
 }
 

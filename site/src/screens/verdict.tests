@@ -65,3 +65,11 @@ test "a page that's left open moves on at midnight" {
   expect tab.texts(css(".today dd"))[0] == "11,100 L"
   expect tab.texts(css(".call-by")) == ["Call by 25 Mar, in 23 days"]
 }
+
+test "a nearly full cistern in an empty house has no room for a load, and no need of one" {
+  var book = two_year_book()
+  book.add(on("2027-03-01"), Entry { depth: 201, household: 0 })
+  tab = open_with(book)
+  expect tab.texts(css("h1")) == ["No tanker is needed"]
+  expect tab.texts(css(".today dd"))[2..4] == ["9,900 L", "Less than a load"]
+}
