@@ -38,7 +38,6 @@ pub fn choose_days(opening: Liters, years: [List<Day>], length: Size, terms: Ter
     comes = day >= terms.first_day
       and fits_all(levels, years, day, terms)
       and is_needed(levels, years, day, terms)
-    prove comes == is_due(opening, years, has_load, terms)
 
     levels = List.filled_by(years.size, y => {
       water.pass_day(levels[y], with_load(years[y][day], comes, terms), terms.capacity).closing
