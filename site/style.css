@@ -33,7 +33,7 @@ main.flow {
   margin-inline: auto;
 }
 
-main.flow > * { margin-block: 0 }
+main.flow > :not(dialog) { margin-block: 0 }
 
 .panel {
   display: grid;

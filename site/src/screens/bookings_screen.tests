@@ -52,6 +52,7 @@ test "a booking can be changed, removed and brought back" {
   book.bookings["one"] = booking("2027-04-01", "2027-04-03", 2)
   tab = open_with(book, screen: "bookings")
   tab.click("Change Guests, 1 Apr 2027")
+  expect tab.bounding_box(css("dialog[open]")).y > 50.0
   tab.type(css("dialog [name=guests]"), "5")
   tab.click("Save")
   tab.click("Change Guests, 1 Apr 2027")

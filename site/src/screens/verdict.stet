@@ -51,8 +51,10 @@ view OrderAdvice(ahead: Outlook, suggestion: Suggestion) {
   <h1>"Have {@which} tanker come on " <em>{spelled_out(@date)}</em></h1>
   <p class="reason">
     "{driest(ahead)}, you'd be below the reserve on {day_and_month(ahead.date(suggestion.low_day))}. "
-    "The whole {liters(ahead.terms.load)} should fit from {day_and_month(ahead.date(suggestion.earliest))}, "
-    "and on the day there'd be at least {liters(suggestion.spare_room)} of room to spare."
+    "The whole " <b>{liters(ahead.terms.load)}</b>
+    " should fit from {day_and_month(ahead.date(suggestion.earliest))}, "
+    "and on the day there'd be at least " <b>{liters(suggestion.spare_room)}</b>
+    " of room to spare."
   </p>
   <div class="row">
     // The second click of a double click would order the load after this one.
