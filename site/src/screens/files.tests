@@ -1,6 +1,8 @@
 import json
 import test_tabs { BrowserTab, css }
 import ../pages { leaking_book, open_with, saved_book, two_year_book }
+import ../rules/helpers { empty_book, on }
+import ../rules/logbook { Entry }
 
 with test_tabs
 
@@ -18,6 +20,31 @@ test "a station's file adds a year to replay, and adding it twice changes nothin
   expect tab.has_text(css(".past-rain"), "The log has 3 whole years")
   choose(tab, ".csv", "rain.csv", rain)
   expect tab.has_text(css(".past-rain"), "Added 0 days")
+}
+
+test "a station that dates each storm a day early doesn't make it count twice" {
+  var book = empty_book()
+  book.add(on("2027-02-06"), Entry { depth: 100, household: 2, rain: 0 })
+  book.add(on("2027-02-10"), Entry { rain: 20 })
+  book.add(on("2027-02-13"), Entry { depth: 99 })
+  book.add(on("2027-02-17"), Entry { rain: 30 })
+  book.add(on("2027-02-20"), Entry { depth: 108 })
+  book.add(on("2027-02-24"), Entry { rain: 10 })
+  book.add(on("2027-02-27"), Entry { depth: 97 })
+  tab = open_with(book, screen: "house")
+  choose(tab, ".csv", "rain.csv", "2027-01-20,15\n2027-02-09,20\n2027-02-16,30\n2027-02-23,10")
+  message = tab.texts(css(".past-rain [role=status]"))[0]
+
+  tab.click("Ledger")
+  expect tab.texts(css(".rate strong"))[0] == "100 L"
+  for interval in 0..3 {
+    if interval > 0 { tab.click("Earlier") }
+    expect tab.texts(css(".statement .amount"))[5] == "0 L"
+  }
+
+  expect message.starts_with("Added 1 day of rainfall. Left out 3 ")
+  book.add(on("2027-01-20"), Entry { rain: 15 })
+  expect saved_book(tab) == book
 }
 
 test "a file with a bad line adds nothing at all" {
