@@ -46,6 +46,13 @@ fn read_rain(cell: Str) -> Rainfall? {
 // The owner's own gauge is closer to the roof, so a day that has rain already is left alone.
 // Returns how many days were added.
 pub fn merge(edit book: Logbook, readings: [Reading], today: time.Date) -> Int {
+  // A file never changes a day whose rain the log already tells, even if only by its silence.
+  claim every date: LogDate {
+    if (old book).entry(date).rain is not none or is_covered(old book, date) {
+      book.entry(date) == (old book).entry(date)
+    }
+  }
+
   var added = 0
   for reading in readings {
     if reading.date > today or book.entry(reading.date).rain is not none { continue }
@@ -54,4 +61,21 @@ pub fn merge(edit book: Logbook, readings: [Reading], today: time.Date) -> Int {
   }
 
   added
+}
+
+// The day is after a dip, and between two days with rain logged that are at most 240 days apart.
+spec fn is_covered(book: Logbook, date: LogDate) -> Bool {
+  day = date.day_number()
+  is_after_a_dip = any dipped, entry in book.entries {
+    entry.depth is not none and dipped.day_number() < day
+  }
+
+  is_after_a_dip and any from, first in book.entries {
+    any to, last in book.entries {
+      first.rain is not none
+        and last.rain is not none
+        and from.day_number() < day < to.day_number()
+        and to.day_number() - from.day_number() <= 240
+    }
+  }
 }
