@@ -44,6 +44,19 @@ deliveries, less the use and the steady loss, plus the unexplained remainder, is
 whole liters. It's also proved that those two volumes are the dips', that each interval opens where the
 last one closed, and that the flows alone never leave a level above full or below empty.
 
+**A rain file never changes a stretch that the log already covers.** A file's day is left out if it
+already has rain or is still to come. It's also left out when both of these are true, as the log stood
+before the file:
+
+- The day is after the first dip.
+- It lies between two days that have rain logged, and that are at most 240 days apart. A logged 0
+  counts, and so does rain from an earlier file.
+
+It's proved that adding a file's days changes no day that has rain or meets both conditions, and that
+each of its other days up to today has rain afterwards. The amounts that are added, and the counts in
+the message, are only tested. The rule has a limit: a storm just before the first logged rainfall, or
+just after the last, can still count twice. So can one at either end of a silence of over 240 days.
+
 It's proved too that the function which erases the log or restores a backup is only called after a yes.
 
 The proofs are about calls that return, and don't rule out a panic. Everything else is only tested:

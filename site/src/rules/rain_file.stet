@@ -3,6 +3,7 @@ import csv
 import time
 import ./cistern { Tenths }
 import ./logbook { Entry, LogDate, Logbook, Rainfall }
+import ./rain_years { longest_dry_spell }
 
 pub data Reading { date: LogDate, rain: Rainfall }
 pub data BadLine { line: Int }
@@ -43,8 +44,9 @@ fn read_rain(cell: Str) -> Rainfall? {
   Rainfall.of(try Tenths.from_float(millimeters, :half_up))
 }
 
-// The owner's own gauge is closer to the roof, so a day that has rain already is left alone.
-// Returns how many days were added.
+// The owner's own gauge is closer to the roof, so a day that has rain already is left alone. So is
+// one that the log shows to be dry, since a station may date the same storm differently. Returns
+// how many days were added.
 pub fn merge(edit book: Logbook, readings: [Reading], today: time.Date) -> Int {
   // A file never changes a day whose rain the log already tells, even if only by its silence.
   claim every date: LogDate {
@@ -53,14 +55,82 @@ pub fn merge(edit book: Logbook, readings: [Reading], today: time.Date) -> Int {
     }
   }
 
+  // Every other day in the file has rain afterwards, unless it's still to come.
+  claim every reading in readings {
+    if reading.date <= today and not is_covered(old book, reading.date) {
+      book.entry(reading.date).rain is not none
+    }
+  }
+
+  // This comes first, so that the file's own days don't cover each other.
+  fresh = outside_log(book, readings)
+
   var added = 0
-  for reading in readings {
+  for at, reading in fresh {
+    invariant every date: LogDate {
+      if (old book).entry(date).rain is not none or is_covered(old book, date) {
+        book.entry(date) == (old book).entry(date)
+      }
+    }
+
+    invariant every done in fresh[..at] {
+      done.date > today or book.entry(done.date).rain is not none
+    }
+
     if reading.date > today or book.entry(reading.date).rain is not none { continue }
     book.add(reading.date, Entry { rain: reading.rain })
     added += 1
   }
 
   added
+}
+
+fn outside_log(book: Logbook, readings: [Reading]) -> List<Reading> {
+  claim every reading in result { not is_covered(book, reading.date) }
+  claim every reading in readings {
+    book.entry(reading.date).rain is not none
+      or is_covered(book, reading.date)
+      or result.has(reading)
+  }
+
+  first_dip = days_with(book, entry => entry.depth is not none).first() else return readings
+  rain_days = days_with(book, entry => entry.rain is not none)
+  readings.filter(reading => {
+    day = reading.date.day_number()
+    day <= first_dip or not is_in_dry_spell(day, rain_days)
+  })
+}
+
+fn days_with(book: Logbook, has: fn(Entry) -> Bool) -> List<time.DayNumber> {
+  claim every date, entry in book.entries {
+    if has(entry) { result.has(date.day_number()) }
+  }
+
+  claim every day in result {
+    any date, entry in book.entries { has(entry) and date.day_number() == day }
+  }
+
+  claim every j in 0..result.size {
+    every i in 0..j { result[i] <= result[j] }
+  }
+
+  book.entries
+    .filter_map((date, entry) => if has(entry) { some(date.day_number()) } else { none })
+    .sorted()
+}
+
+// Tells whether the logged days on either side are near enough for the silence to mean no rain.
+fn is_in_dry_spell(day: time.DayNumber, rain_days: [time.DayNumber]) -> Bool {
+  proved require every j in 0..rain_days.size {
+    every i in 0..j { rain_days[i] <= rain_days[j] }
+  }
+
+  claim result == any from in rain_days {
+    any to in rain_days { from < day <= to and to - from <= longest_dry_spell }
+  }
+
+  next = rain_days.partition_point(other => other < day)
+  0 < next < rain_days.size and rain_days[next] - rain_days[next - 1] <= longest_dry_spell
 }
 
 // The day is after a dip, and between two days with rain logged that are at most 240 days apart.

@@ -1,4 +1,6 @@
 import ./helpers { empty_book, on }
+import ./study { Study }
+import ./timeline { later }
 
 test "a file is read with or without a heading, in either country's style" {
   text = each(
@@ -34,4 +36,60 @@ test "a station's rain fills the gaps, and leaves the owner's entries and the fu
   readings = read("2026-01-01,7\n2026-01-02,8\n2026-01-03,9")
   expect merge(edit book, readings, on("2026-01-02")) == 1
   expect book.entries.values() == [Entry { rain: 3 }, Entry { depth: 100, rain: 8 }]
+}
+
+test "with no gauge, the station's newest days can be added each month" {
+  var book = empty_book()
+  today = on("2027-03-01")
+  book.add(on("2027-02-06"), Entry { depth: 100, household: 2 })
+  book.add(on("2027-02-13"), Entry { depth: 99 })
+  book.add(on("2027-02-20"), Entry { depth: 108 })
+  book.add(on("2027-02-27"), Entry { depth: 97 })
+  expect merge(edit book, read("2027-02-10,20\n2027-02-24,10\n2027-02-17,30"), today) == 3
+  expect Study.of(book, today).rates.roof_yield == 100
+
+  expect merge(edit book, read("2027-02-12,4\n2027-02-28,5"), today) == 1
+  expect book.entry(on("2027-02-12")).rain is none and book.entry(on("2027-02-28")).rain == 5
+}
+
+fn is_march_added(dipped_on: Str, rained_on: Str) -> Bool {
+  var book = empty_book()
+  book.add(on("2026-01-01"), Entry { rain: 0 })
+  book.add(on(dipped_on), Entry { depth: 100 })
+  book.add(on(rained_on), Entry { rain: 5 })
+  merge(edit book, [Reading { date: on("2026-03-01"), rain: 8 }], on("2027-03-01")) == 1
+}
+
+test is_march_added {
+  "2026-01-01", "2026-08-29" => false
+  "2026-01-01", "2026-08-30" => true
+  "2026-03-01", "2026-08-29" => true
+  "2026-02-28", "2026-08-29" => false
+}
+
+// The days are 40 apart, so they often coincide, and six steps are just 240 days.
+type Slot = Int where 0 <= it <= 15
+
+test "a file adds just the days that the rule allows, whatever order things come in" (
+  dips: List<Slot>,
+  rains: List<Slot>,
+  rows: List<(Slot, Rainfall)>,
+) {
+  dates = List.filled_by(16, slot => on("{later(on("2025-01-01"), 40 * slot)}"))
+  var book = empty_book()
+  for slot in dips { book.add(dates[slot], Entry { depth: 100 }) }
+  for slot in rains { book.add(dates[slot], Entry { rain: 0 }) }
+
+  var expected = copy book, count = 0
+  for (slot, rain) in rows {
+    is_between = rains.any(from => rains.any(to => from < slot < to and to - from <= 6))
+    if is_between and dips.any(dip => dip < slot) { continue }
+    if slot > 14 or expected.entry(dates[slot]).rain is not none { continue }
+    expected.add(dates[slot], Entry { rain })
+    count += 1
+  }
+
+  readings = rows.map(((slot, rain)) => Reading { date: dates[slot], rain })
+  expect merge(edit book, readings, dates[14]) == count
+  expect book == expected
 }

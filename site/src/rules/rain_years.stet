@@ -7,7 +7,7 @@ pub const days_ahead = 365
 const most_years = 30
 
 // An island summer can go half a year without rain. A longer silence means that nobody was logging.
-const longest_dry_spell = 240
+pub const longest_dry_spell = 240
 
 // `rain` begins on the anniversary of tomorrow.
 pub data RainYear { label: Text, rain: List<Rainfall> }

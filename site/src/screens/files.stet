@@ -28,8 +28,13 @@ pub view PastRain() {
     <h2>"Past rain"</h2>
     <p>
       "The log has {@years.with_noun("whole year", "whole years")} of rain to replay. For more, add a "
-      "nearby weather station's CSV file, with two columns: the date, and millimeters. Days that you "
-      "logged yourself are kept."
+      "nearby weather station's CSV file, with two columns: the date, and millimeters."
+    </p>
+    <p>
+      "Days that already have rain are kept. So that a storm isn't counted twice, a file's day is "
+      "also left out if it's after your first dip, and between two days with rain logged that are at "
+      "most {rain_years.longest_dry_spell} days apart. A logged 0 counts, and so does rain from an "
+      "earlier file."
     </p>
     <pre>"date,mm\n2024-01-30,12.4\n31/1/2024,0"</pre>
     <uploads.FileButton
@@ -52,7 +57,8 @@ fn add_rain_from(text: Text?) -> (Text, Bool) {
 
   added = store.add_rain(readings)
   skipped = readings.size - added
-  rest = if skipped == 0 { "" } else { " Left out {skipped} already logged or still to come." }
+  why = "already logged, still to come, or in a stretch that your rain log covers"
+  rest = if skipped == 0 { "" } else { " Left out {skipped} {why}." }
   ("Added {added.with_noun("day", "days")} of rainfall.{rest}", false)
 }
 
