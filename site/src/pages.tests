@@ -31,6 +31,15 @@ pub fn two_year_book() -> Logbook {
   book
 }
 
+// Two people use 300 liters a day of today's 6,000, so they're below the reserve on 12 March.
+pub fn ordered_book(height: Int, ordered_for: Str = "2027-03-14") -> Logbook {
+  var book = empty_book()
+  book.house.cistern.height = height
+  book.add(on("2027-03-01"), Entry { depth: 60, household: 2 })
+  book.add(on(ordered_for), Entry { delivery: 10_000 })
+  book
+}
+
 // Twenty exact weeks up to 27 February. The roof gives 80 liters a millimeter, a person uses 100 a
 // day, and from 2 January a leak takes 200 a day. Odd weeks have 60 mm of rain, the headcount goes
 // 1, 2, 3, 4, and there's a load of 5,000 liters in the last week but one and the last but four.

@@ -1,5 +1,5 @@
 import test_tabs { css, wait }
-import ../pages { open_with, saved_book, two_year_book }
+import ../pages { open_with, ordered_book, saved_book, two_year_book }
 import ../rules/helpers { empty_book, on }
 import ../rules/logbook { Entry }
 
@@ -46,6 +46,19 @@ test "an order that may spill gets a warning" {
   book.add(on("2027-03-05"), Entry { delivery: 10_000 })
   expect open_with(book)
     .is_visible("The load that's ordered for 5 Mar may not fit. Up to 500 L could spill.")
+}
+
+test "a load that would spill an order isn't suggested, and the order should come sooner" {
+  tab = open_with(ordered_book(160))
+  expect tab.texts(css("h1")) == ["You may need water by Friday 12 March"]
+  expect tab.texts(css(".reason")) == [
+    "With no rain at all, you'd be below the reserve that day. You have a load ordered for Sunday 14 March, and there isn't room for both that and another. Ask for that one to come sooner.",
+  ]
+  expect not tab.is_visible("Mark as ordered") and not tab.screen().contains("spill")
+  expect tab.texts(css(".arrivals strong"))[..2] == ["14 Mar", "11 Apr"]
+  expect tab.texts(css(".arrivals small"))[..2] == ["10,000 L ordered", "suggested"]
+  expect tab.texts(css(".past-years td"))[4] == "10"
+  expect saved_book(tab) == ordered_book(160)
 }
 
 test "a thin log says what it's assuming" {
