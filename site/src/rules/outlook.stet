@@ -36,6 +36,15 @@ pub fn look_ahead(book: Logbook, rates: Rates, last_dip: Dip, today: time.Date) 
     }
   }
 
+  // No order spills more with the suggested loads than without them, in any year that it shows.
+  claim every replay in result.replays {
+    every day in 0..days_ahead {
+      spec by_itself = replay.idle.steps[day].flow.delivery_spilled
+      replay.planned.steps[day].flow.delivery_spilled <= by_itself
+        and replay.hindsight.runs[0].steps[day].flow.delivery_spilled <= by_itself
+    }
+  }
+
   claim result.replays.size > 0 and result.terms.capacity == book.house.cistern.capacity()
 
   house = book.house
