@@ -33,11 +33,17 @@ an estimate from the learned rates. That real storms are recognized, and don't b
 tested.
 
 **A delivery is suggested only when the whole load should fit.** It's proved that a load is scheduled
-on just those days when the notice allows it, it fits in every replayed year, and some year would
-otherwise be below the reserve within three more days. The load in the headline is proved to go in
-whole in every year that's drawn. Today's level, the years' rain and the headcounts that feed this are
-only tested, and so are the "should fit from" date and the "A load fits up to" depth. A year wetter
-than any on record could still leave less room.
+on just those days when the notice allows it, it fits in every replayed year, it makes no ordered load
+spill more in any of them, and some year would otherwise be below the reserve within three more days.
+A day is judged with the loads suggested before it, and none after it. The load in the headline is
+proved to go in whole in every year that's drawn. Today's level, the years' rain, the orders and the
+headcounts that feed this are only tested, and so are the "should fit from" date and the "A load fits
+up to" depth. A year wetter than any on record could still leave less room.
+
+**A suggested load never spills one that's ordered.** It's proved that in every year that's drawn, no
+order in the next 365 days spills more with the suggested loads than without them. The same is proved
+of the loads behind each year's count of more loads, which are timed for that year's rain alone. Which
+order the page names as being in the way is only tested.
 
 **Each interval adds up exactly.** It's proved that the opening volume, plus the rain stored and the
 deliveries, less the use and the steady loss, plus the unexplained remainder, is the closing volume in
@@ -75,6 +81,12 @@ learning has been tried on simulated houses whose true rates are known, but not 
   that they leave. The first headcount also stands for the days before it.
 - A delivery that's logged for a coming day is an order, and counts as delivered once that day comes.
 - If water will be needed before a load is sure to fit, the page says so and suggests no load for then.
+- If a load would fit on the first day below the reserve that the notice allows, and only an order
+  stands in its way, the headline is "You may need water by" that day. It names the earliest order that
+  would spill more, and says to ask for that one to come sooner. The page never moves or cancels an
+  order itself. A load fits only if there's also room for any order on its own day.
+- The season's warning of a shortfall names an order if that kept a load out on the day, or on one of
+  the three before it.
 - The rates start as guesses: 80% of the roof's rain, 150 liters a person, and no loss. They're learned
   from the last three years, leaving out intervals that were near full, may have run dry, or stand far
   out from their neighbors. The steady loss may change up to three times, as when a leak starts or is

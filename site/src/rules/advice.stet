@@ -1,6 +1,6 @@
 // Turns the schedule into the one thing that the owner should do next.
 import ./cistern { Liters }
-import ./schedule { Terms }
+import ./schedule { Schedule, Terms }
 import ./water { Day, Run }
 
 // The load fits on every day from `earliest` to `day`. Without it, the driest year is below the
@@ -8,15 +8,25 @@ import ./water { Day, Run }
 pub data Suggestion { day: Size, earliest: Size, low_day: Size, spare_room: Liters }
 
 // `no_room` means that water will be needed before a whole load is sure to fit.
-pub type Advice = enough | order(Suggestion) | no_room(low_day: Size, room: Liters)
+// `order_too_late` means that a load would fit then, but would spill the order for `order_day`.
+pub type Advice =
+  | enough
+  | order(Suggestion)
+  | no_room(low_day: Size, room: Liters)
+  | order_too_late(low_day: Size, order_day: Size)
 
 // `idle` has each year's replay without any suggested load.
-pub fn advise(years: [List<Day>], idle: [Run], has_load: [Bool], terms: Terms) -> Advice {
-  claim if result is :order(suggestion) { has_load.get(suggestion.day) == true }
+pub fn advise(years: [List<Day>], idle: [Run], plan: Schedule, terms: Terms) -> Advice {
+  claim if result is :order(suggestion) { plan.has_load.get(suggestion.day) == true }
 
   low_day = idle.filter_map(run => first_low(run, terms.first_day, terms)).min() else return :enough
-  day = has_load[..low_day + 1].find(true)
-    else return :no_room(low_day, max(least_room(years, idle, low_day, terms), 0))
+  day = plan.has_load[..low_day + 1].find(true) else {
+    if plan.order_in_the_way[low_day] is some(order_day) {
+      return :order_too_late(low_day, order_day)
+    }
+
+    return :no_room(low_day, max(least_room(years, idle, low_day, terms), 0))
+  }
 
   var earliest = day
   while earliest > terms.first_day and least_room(years, idle, earliest - 1, terms) >= terms.load {

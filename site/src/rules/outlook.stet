@@ -24,6 +24,7 @@ pub data Outlook {
   has_history: Bool,
   replays: List<Replay>,
   has_load: List<Bool>,
+  order_in_the_way: List<Size?>,
   advice: Advice,
 }
 
@@ -80,7 +81,8 @@ pub fn look_ahead(book: Logbook, rates: Rates, last_dip: Dip, today: time.Date) 
     has_history,
     replays,
     has_load: plan.has_load,
-    advice: advice.advise(years, idle, plan.has_load, terms),
+    order_in_the_way: plan.order_in_the_way,
+    advice: advice.advise(years, idle, plan, terms),
   }
 }
 
@@ -130,4 +132,10 @@ pub fn Outlook.arrivals(self) -> List<Arrival> {
 // Returns the first day on which some year is below the reserve even with the suggested loads.
 pub fn Outlook.first_shortfall(self) -> Size? {
   @replays.filter_map(replay => advice.first_low(replay.planned, 0, @terms)).min()
+}
+
+// Returns the day of an order that kept out a load which would have come in time for `low_day`.
+pub fn Outlook.order_behind(self, low_day: Size) -> Size? {
+  in_time = @order_in_the_way[max(low_day - schedule.days_in_hand, 0)..low_day + 1]
+  in_time.filter_map(order => order).last()
 }

@@ -76,6 +76,19 @@ test "an order that's too early is flagged with what would spill" {
     == Arrival { day: 4, liters: 10_000, is_ordered: true, spill: 4000 }
 }
 
+test "an order is behind a shortfall even if a storm leaves no room on the day itself" {
+  var book = dipped_at(40)
+  add_two_years(edit book, 200)
+  book.add(on("2026-06-10"), Entry { delivery: 10_000 })
+
+  // A load would fit on days 1 and 2, before the storm, but the order would then spill more. With
+  // a larger storm, the wet year is full either way.
+  ahead = on_june(1, book)
+  expect ahead.advice == :no_room(4, 7000) and ahead.order_behind(4) == 8
+  book.add(on("2025-06-04"), Entry { rain: 300 })
+  expect on_june(1, book).advice is :order(Suggestion { day: 1, .. })
+}
+
 test "an empty house with a full cistern needs nothing" {
   var book = dipped_at(300)
   book.add(on("2026-06-01"), Entry { household: 0 })

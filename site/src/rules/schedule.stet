@@ -16,15 +16,24 @@ pub fn is_low(step: Step, terms: Terms) -> Bool {
 // Returns the room that's left for a load, after any that's already ordered for the day.
 pub fn room(level: Liters, day: Day, terms: Terms) -> Int { terms.capacity - level - day.delivery }
 
-// Returns, for each day, whether a load should come.
-pub fn choose_days(opening: Liters, years: [List<Day>], length: Size, terms: Terms) -> List<Bool> {
+// Returns, for each day, whether a load should come, and the order that's in its way.
+fn choose_days(
+  opening: Liters,
+  years: [List<Day>],
+  length: Size,
+  terms: Terms,
+) -> (List<Bool>, List<Size?>) {
   require opening <= terms.capacity and years.all(year => year.size == length)
-  claim result.size == length
+  claim result.0.size == length
 
-  // A load is suggested on just those days when it fits in every year and is needed in some year.
-  claim every day in 0..length { result[day] == is_due(opening, years, result[..day], terms) }
+  // A load is suggested on just those days when it fits in every year, is needed in some year, and
+  // makes no order spill more in any.
+  claim every day in 0..length {
+    result.0[day] == is_due(opening, years, result.0[..day], terms)
+  }
 
-  var has_load = List<Bool>(), levels = List.filled(years.size, opening)
+  var has_load = List<Bool>(), order_in_the_way = List<Size?>()
+  var levels = List.filled(years.size, opening)
   for day in 0..length {
     invariant has_load.size == day and levels.size == years.size
     invariant every y in 0..years.size {
@@ -35,18 +44,22 @@ pub fn choose_days(opening: Liters, years: [List<Day>], length: Size, terms: Ter
       has_load[past] == is_due(opening, years, has_load[..past], terms)
     }
 
-    comes = day >= terms.first_day
+    is_timely = day >= terms.first_day
       and fits_all(levels, years, day, terms)
       and is_needed(levels, years, day, terms)
+
+    order = if is_timely { first_order_spilled(levels, years, day, terms) } else { none }
+    comes = is_timely and order is none
 
     levels = List.filled_by(years.size, y => {
       water.pass_day(levels[y], with_load(years[y][day], comes, terms), terms.capacity).closing
     })
 
     has_load.push(comes)
+    order_in_the_way.push(order)
   }
 
-  has_load
+  (has_load, order_in_the_way)
 }
 
 // Plays one year with a load on each of the chosen days.
@@ -71,8 +84,10 @@ pub fn replay(opening: Liters, year: [Day], has_load: [Bool], terms: Terms) -> R
   run
 }
 
-// `runs` has each year's replay, with the suggested loads in it.
-pub data Schedule { has_load: List<Bool>, runs: List<Run> }
+// `runs` has each year's replay, with the suggested loads in it. On a day when a load is needed and
+// would fit but isn't suggested, `order_in_the_way` has the day of the first order that it would
+// spill.
+pub data Schedule { has_load: List<Bool>, order_in_the_way: List<Size?>, runs: List<Run> }
 
 pub fn make(opening: Liters, years: [List<Day>], length: Size, terms: Terms) -> Schedule {
   require opening <= terms.capacity and years.all(year => year.size == length)
@@ -92,8 +107,30 @@ pub fn make(opening: Liters, years: [List<Day>], length: Size, terms: Terms) -> 
     }
   }
 
-  has_load = choose_days(opening, years, length, terms)
-  Schedule { has_load, runs: years.map(year => replay(opening, year, has_load, terms)) }
+  // Nor does an order spill more on another day than it would with no suggested loads.
+  claim every y in 0..years.size {
+    spec idle = water.run(opening, years[y], terms.capacity)
+    every day in 0..length {
+      result.runs[y].steps[day].flow.delivery_spilled <= idle.steps[day].flow.delivery_spilled
+    }
+  }
+
+  (has_load, order_in_the_way) = choose_days(opening, years, length, terms)
+  prove every y in 0..years.size {
+    every day in 0..length {
+      spill_on(level_after(opening, years[y], has_load[..day], terms), years[y], day, day, terms)
+        <= water.run(opening, years[y], terms.capacity).steps[day].flow.delivery_spilled
+    }
+  } by {
+    loads_add_no_spill(opening, years[y], has_load, day, day, terms)
+    idle_spill(opening, years[y], 0, day, terms)
+  }
+
+  Schedule {
+    has_load,
+    order_in_the_way,
+    runs: years.map(year => replay(opening, year, has_load, terms)),
+  }
 }
 
 fn with_load(day: Day, comes: Bool, terms: Terms) -> Day {
@@ -136,6 +173,46 @@ fn runs_low(level: Liters, days: [Day], terms: Terms) -> Bool {
   is_low(step, terms) or runs_low(step.closing, days[1..], terms)
 }
 
+// Returns the day of the first order that would spill more, in any year, if a load came on `day`.
+fn first_order_spilled(levels: [Liters], years: [List<Day>], day: Size, terms: Terms) -> Size? {
+  require levels.size == years.size and levels.all(level => level + terms.load <= terms.capacity)
+  claim (result is none)
+    == every y in 0..levels.size { spares_orders(levels[y], years[y], day, terms) }
+
+  orders = List.filled_by(levels.size, y => first_spilled_in(years[y], levels[y], day, terms))
+  orders.filter_map(order => order).min()
+}
+
+fn first_spilled_in(year: [Day], level: Liters, from: Size, terms: Terms) -> Size? {
+  require level + terms.load <= terms.capacity
+  claim (result is none) == spares_orders(level, year, from, terms)
+
+  last_order = year.find_last_where(day => day.delivery > 0) else return none
+  var plain = level, loaded = level + terms.load
+  for day in from..=last_order {
+    invariant every later in day..year.size {
+      spill_on(level, year, from, later, terms) == spill_on(plain, year, day, later, terms)
+        and spill_on(level + terms.load, year, from, later, terms)
+          == spill_on(loaded, year, day, later, terms)
+    }
+
+    invariant every past in from..day {
+      spill_on(level + terms.load, year, from, past, terms)
+        <= spill_on(level, year, from, past, terms)
+    }
+
+    // Once the cistern has overflowed or run dry either way, the load makes no more difference.
+    if loaded == plain { return none }
+
+    plain_step = water.pass_day(plain, year[day], terms.capacity)
+    loaded_step = water.pass_day(loaded, year[day], terms.capacity)
+    if loaded_step.flow.delivery_spilled > plain_step.flow.delivery_spilled { return day }
+    (plain, loaded) = (plain_step.closing, loaded_step.closing)
+  }
+
+  none
+}
+
 // The rest of this file says in plain arithmetic what the claims above mean.
 
 // `so_far` says which of the earlier days had a load, so its size is the day in question.
@@ -150,7 +227,27 @@ spec fn is_due(opening: Int, years: [List<Day>], so_far: [Bool], terms: Terms) -
     touches_reserve(level_after(opening, year, so_far, terms), ahead, terms)
   }
 
-  day >= terms.first_day and fits and is_wanted
+  is_harmless = every year in years {
+    spares_orders(level_after(opening, year, so_far, terms), year, day, terms)
+  }
+
+  day >= terms.first_day and fits and is_wanted and is_harmless
+}
+
+spec fn spares_orders(level: Int, year: [Day], day: Int, terms: Terms) -> Bool {
+  every later in day..year.size {
+    spill_on(level + terms.load, year, day, later, terms)
+      <= spill_on(level, year, day, later, terms)
+  }
+}
+
+// What spills on day `to`, if day `from` opens at `level` and only the orders come.
+spec fn spill_on(level: Int, year: [Day], from: Int, to: Int, terms: Terms) -> Int {
+  claim if level <= terms.capacity and from <= to and year.get(to)?.delivery == 0 { result == 0 }
+
+  day = year.get(from) else return 0
+  if from >= to { return max(level + day.delivery - terms.capacity, 0) }
+  spill_on(next_level(level, day, terms), year, from + 1, to, terms)
 }
 
 spec fn level_after(opening: Int, year: [Day], has_load: [Bool], terms: Terms) -> Int {
@@ -171,4 +268,40 @@ spec fn touches_reserve(level: Int, days: [Day], terms: Terms) -> Bool {
   min(level + day.delivery, terms.capacity) < day.demand
     or next < terms.reserve
     or touches_reserve(next, days[1..], terms)
+}
+
+// Each load was judged with none after it. Adding them one at a time shows that together they spill
+// no more than no loads would.
+proof fn loads_add_no_spill(
+  opening: Int,
+  year: [Day],
+  has_load: [Bool],
+  from: Int,
+  to: Int,
+  terms: Terms,
+) {
+  require has_load.size == year.size and 0 <= from <= to < year.size
+  require every day in 0..year.size {
+    if has_load[day] {
+      spares_orders(level_after(opening, year, has_load[..day], terms), year, day, terms)
+    }
+  }
+
+  claim spill_on(level_after(opening, year, has_load[..from], terms), year, from, to, terms)
+    <= spill_on(opening, year, 0, to, terms)
+
+  if from > 0 {
+    loads_add_no_spill(opening, year, has_load, from - 1, to, terms)
+  }
+}
+
+// `spill_on` agrees with the run that has no suggested loads.
+proof fn idle_spill(opening: Liters, year: [Day], from: Int, to: Int, terms: Terms) {
+  require opening <= terms.capacity and 0 <= from <= to < year.size
+
+  spec steps = water.run(opening, year, terms.capacity).steps
+  claim spill_on(steps[from].opening, year, from, to, terms) == steps[to].flow.delivery_spilled
+
+  prove steps[from].closing == next_level(steps[from].opening, year[from], terms)
+  if from < to { idle_spill(opening, year, from + 1, to, terms) }
 }

@@ -63,3 +63,54 @@ test "a suggested load fits when each year is played again by hand" (
     }
   }
 }
+
+// Plays a year from 200 liters in a cistern of 400. Returns each day's spill, and whether it's low.
+fn by_hand(year: [Day], loads: [Int], load: Int) -> List<(Int, Bool)> {
+  var level = 200, found = List<(Int, Bool)>()
+  for at, day in year {
+    arrived = level + day.delivery + (if loads.has(at) { load } else { 0 })
+    level = min(max(min(arrived, 400) - day.demand, 0) + day.runoff, 400)
+    found.push((max(arrived - 400, 0), level < 150 or min(arrived, 400) < day.demand))
+  }
+
+  found
+}
+
+type Days = List<Weather> where it.size <= 24
+
+test "loads and the orders in their way are those found by trying each day by hand" (
+  days: Days,
+  load: u8,
+) {
+  terms = Terms { capacity: 400, load, reserve: 150, first_day: 1 }
+  years = [false, true].map(is_wet => {
+    days.map(day => {
+      runoff = if is_wet { day.wet_runoff / 2 } else { day.dry_runoff / 4 }
+      Day {
+        delivery: if day.ordered % 3 == 0 { day.ordered } else { 0 },
+        demand: day.demand / 2,
+        runoff,
+      }
+    })
+  })
+
+  plan = make(200, years, days.size, terms)
+  var loads = List<Int>()
+  for day in 0..days.size {
+    plays = years.map(year => (by_hand(year, loads, load), by_hand(year, loads + [day], load)))
+    is_low_soon = plays.any(((plain, _)) => plain[day..min(day + 4, days.size)].any(it => it.1))
+    is_timely = day >= 1 and is_low_soon and plays.all(((_, loaded)) => loaded[day].0 == 0)
+    spilled = List
+      .filled_by(days.size, at => at)
+      .first_where(at => plays.any(((plain, loaded)) => loaded[at].0 > plain[at].0))
+
+    expect plan.has_load[day] == (is_timely and spilled is none)
+    if is_timely {
+      expect plan.order_in_the_way[day] == spilled
+    } else {
+      expect plan.order_in_the_way[day] is none
+    }
+
+    if plan.has_load[day] { loads.push(day) }
+  }
+}

@@ -98,8 +98,19 @@ pub fn run(opening: Liters, days: [Day], capacity: Liters) -> Run {
   claim result.total.delivery_stored + result.total.delivery_spilled
     == days.sum(day => day.delivery)
 
+  // Each day opens where the one before it closed.
+  claim every at, step in result.steps {
+    step.opening == (if at == 0 { opening } else { result.steps[at - 1].closing })
+      and step.opening <= capacity
+      and identical(step, pass_day(step.opening, days[at], capacity))
+  }
+
   var so_far = Run(opening, capacity)
-  for day in days { so_far.pass(day) }
+  for day in days {
+    invariant so_far.level == (so_far.steps.last()?.closing else opening)
+
+    so_far.pass(day)
+  }
 
   so_far
 }

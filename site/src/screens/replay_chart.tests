@@ -1,5 +1,5 @@
 import test_tabs { css }
-import ../pages { open_with, plotted, two_year_book }
+import ../pages { open_with, ordered_book, plotted, two_year_book }
 import ../rules/helpers { booking }
 
 with test_tabs
@@ -40,4 +40,11 @@ test "the arrow keys read out a day, for all the years or for one" {
   tab.press_in("Day of the coming year", "left")
   expect tab.texts(css(".readout"))
     == ["7 Mar 2027: 19,600 L with 2026–27's rain, 2 people staying"]
+}
+
+test "a load that would spill an order isn't drawn" {
+  tab = open_with(ordered_book(160))
+  expect plotted(tab, ".loads", 365, 160)[..2] == [(13, 0), (41, 0)]
+  expect plotted(tab, ".replay .year", 365, 160)[12..14] == [(12, 24), (13, 121)]
+  expect tab.count(css(".window")) == 0
 }

@@ -28,7 +28,13 @@ pub view Loads(ahead: Outlook) {
     </ol>
     if ahead.first_shortfall() is some(day) and day >= ahead.terms.first_day {
       <p class="alert warning shortfall">
-        "On {full_date(ahead.date(day))} the hardest year still falls below the reserve, since no load is sure to fit in time."
+        "On {full_date(ahead.date(day))} the hardest year still falls below the reserve, since "
+        match ahead.order_behind(day) {
+          some(
+            order_day
+          ) => "there isn't room for both another load and the one that's ordered for {full_date(ahead.date(order_day))}."
+          none => "no load is sure to fit in time."
+        }
       </p>
     }
   </section>

@@ -1,5 +1,5 @@
 import test_tabs { css }
-import ../pages { open_with, saved_book, two_year_book }
+import ../pages { open_with, ordered_book, saved_book, two_year_book }
 import ../rules/helpers { on }
 import ../rules/logbook { Entry }
 
@@ -33,4 +33,17 @@ test "the list says when its loads won't be enough" {
   book.house.load = 28_000
   tab = open_with(book)
   expect tab.has_text(css(".shortfall"), "On 30 Mar 2027 the hardest year still falls below")
+}
+
+test "a shortfall that an order causes is put down to that order" {
+  expect open_with(ordered_book(160)).texts(css(".shortfall")) == [
+    "On 12 Mar 2027 the hardest year still falls below the reserve, since there isn't room for both another load and the one that's ordered for 14 Mar 2027.",
+  ]
+
+  // The load on 9 March lasts through 13 April, and the next would spill the order.
+  tab = open_with(ordered_book(160, ordered_for: "2027-04-16"))
+  expect tab.texts(css("h1")) == ["Have the tanker come on Tuesday 9 March"]
+  expect tab.texts(css(".arrivals strong"))[..2] == ["9 Mar", "16 Apr"]
+  expect tab.has_text(css(".shortfall"), "On 14 Apr 2027")
+  expect tab.has_text(css(".shortfall"), "ordered for 16 Apr 2027")
 }

@@ -19,6 +19,11 @@ pub view Verdict(ahead: Outlook) {
       match ahead.advice {
         :order(suggestion) => <OrderAdvice ahead={ahead} suggestion={suggestion}/>
         :no_room(low_day, room) => <NoRoomAdvice ahead={ahead} low_day={low_day} room={room}/>
+        :order_too_late(low_day, order_day) => <SoonerAdvice
+          ahead={ahead}
+          low_day={low_day}
+          order_day={order_day}
+        />
         :enough => <EnoughAdvice ahead={ahead}/>
       }
       for caution in cautions(ahead) { <p class="alert warning">{caution}</p> }
@@ -73,6 +78,15 @@ view NoRoomAdvice(ahead: Outlook, low_day: Size, room: Int) {
     "{driest(ahead)}, you'd be below the reserve that day. But there may be room for only "
     "{liters(room)} of the {liters(ahead.terms.load)} load, so no delivery is suggested. "
     "Dip again nearer the time, or ask for a smaller load."
+  </p>
+}
+
+view SoonerAdvice(ahead: Outlook, low_day: Size, order_day: Size) {
+  <h1>"You may need water by " <em>{spelled_out(ahead.date(low_day))}</em></h1>
+  <p class="reason">
+    "{driest(ahead)}, you'd be below the reserve that day. You have a load ordered for "
+    "{spelled_out(ahead.date(order_day))}, and there isn't room for both that and another. "
+    "Ask for that one to come sooner."
   </p>
 }
 

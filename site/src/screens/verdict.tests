@@ -1,7 +1,7 @@
 import test_tabs { css, wait }
 import ../pages { open_with, ordered_book, saved_book, two_year_book }
 import ../rules/helpers { empty_book, on }
-import ../rules/logbook { Entry }
+import ../rules/logbook { Entry, Logbook }
 
 with test_tabs
 
@@ -59,6 +59,53 @@ test "a load that would spill an order isn't suggested, and the order should com
   expect tab.texts(css(".arrivals small"))[..2] == ["10,000 L ordered", "suggested"]
   expect tab.texts(css(".past-years td"))[4] == "10"
   expect saved_book(tab) == ordered_book(160)
+}
+
+fn headline(book: Logbook) -> Text { open_with(book).texts(css("h1"))[0] }
+
+test "a load is suggested before an order only if both go in whole" {
+  expect headline(ordered_book(224)) == "Have the tanker come on Tuesday 9 March"
+  expect headline(ordered_book(223)) == "You may need water by Friday 12 March"
+}
+
+test "one wet year is enough to keep a load from coming before an order" {
+  var book = ordered_book(300)
+  for date in ["2025-02-01", "2025-08-01", "2026-02-01", "2026-08-01", "2027-02-01"] {
+    book.add(on(date), Entry { rain: 0 })
+  }
+
+  book.add(on("2026-03-11"), Entry { rain: 76 })
+  expect headline(book) == "Have the tanker come on Tuesday 9 March"
+  book.add(on("2026-03-11"), Entry { rain: 77 })
+  expect headline(book) == "You may need water by Friday 12 March"
+}
+
+test "once the order comes sooner, the verdict moves on to the next load" {
+  expect headline(ordered_book(160, ordered_for: "2027-03-09"))
+    == "Have another tanker come on Sunday 11 April"
+}
+
+test "an order that would spill by itself keeps its warning, and holds up no later load" {
+  var book = ordered_book(160, ordered_for: "2027-03-02")
+  book.add(on("2027-03-01"), Entry { depth: 100 })
+  tab = open_with(book)
+  expect tab.is_visible("The load that's ordered for 2 Mar may not fit. Up to 4,000 L could spill.")
+  expect tab.texts(css("h1")) == ["Have another tanker come on Sunday 11 April"]
+}
+
+test "the order that's named is the earliest that would spill, and not just the next" {
+  var book = ordered_book(160)
+  book.add(on("2027-03-13"), Entry { delivery: 100 })
+  book.add(on("2027-03-20"), Entry { delivery: 10_000 })
+  expect open_with(book).has_text(css(".reason"), "ordered for Sunday 14 March")
+}
+
+test "a load that wouldn't fit anyway isn't blamed on an order" {
+  var book = ordered_book(160)
+  book.house.load = 14_000
+  tab = open_with(book)
+  expect tab.has_text(css(".reason"), "room for only 13,000 L of the 14,000 L load")
+  expect tab.has_text(css(".shortfall"), "since no load is sure to fit in time.")
 }
 
 test "a thin log says what it's assuming" {
