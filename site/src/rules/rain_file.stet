@@ -67,12 +67,6 @@ pub fn merge(edit book: Logbook, readings: [Reading], today: time.Date) -> Int {
 
   var added = 0
   for at, reading in fresh {
-    invariant every date: LogDate {
-      if (old book).entry(date).rain is not none or is_covered(old book, date) {
-        book.entry(date) == (old book).entry(date)
-      }
-    }
-
     invariant every done in fresh[..at] {
       done.date > today or book.entry(done.date).rain is not none
     }

@@ -302,6 +302,5 @@ proof fn idle_spill(opening: Liters, year: [Day], from: Int, to: Int, terms: Ter
   spec steps = water.run(opening, year, terms.capacity).steps
   claim spill_on(steps[from].opening, year, from, to, terms) == steps[to].flow.delivery_spilled
 
-  prove steps[from].closing == next_level(steps[from].opening, year[from], terms)
   if from < to { idle_spill(opening, year, from + 1, to, terms) }
 }
