@@ -40,10 +40,10 @@ proved to go in whole in every year that's drawn. Today's level, the years' rain
 headcounts that feed this are only tested, and so are the "should fit from" date and the "A load fits
 up to" depth. A year wetter than any on record could still leave less room.
 
-**A suggested load never spills one that's ordered.** It's proved that in every year that's drawn, no
-order in the next 365 days spills more with the suggested loads than without them. The same is proved
-of the loads behind each year's count of more loads, which are timed for that year's rain alone. Which
-order the page names as being in the way is only tested.
+**A suggested load never makes an ordered one spill more.** It's proved that in every year that's
+drawn, no order in the next 365 days spills more with the suggested loads than without them. The same
+is proved of the loads behind each year's count of more loads, which are timed for that year's rain
+alone. Which order the page names as being in the way is only tested.
 
 **Each interval adds up exactly.** It's proved that the opening volume, plus the rain stored and the
 deliveries, less the use and the steady loss, plus the unexplained remainder, is the closing volume in

@@ -107,7 +107,7 @@ pub fn make(opening: Liters, years: [List<Day>], length: Size, terms: Terms) -> 
     }
   }
 
-  // Nor does an order spill more on another day than it would with no suggested loads.
+  // No order spills more than it would with no suggested loads.
   claim every y in 0..years.size {
     spec idle = water.run(opening, years[y], terms.capacity)
     every day in 0..length {

@@ -31,10 +31,10 @@ pub view PastRain() {
       "nearby weather station's CSV file, with two columns: the date, and millimeters."
     </p>
     <p>
-      "Days that already have rain are kept. So that a storm isn't counted twice, a file's day is "
-      "also left out if it's after your first dip, and between two days with rain logged that are at "
-      "most {rain_years.longest_dry_spell} days apart. A logged 0 counts, and so does rain from an "
-      "earlier file."
+      "A file's day is left out if it already has rain, or is still to come. A station may date a "
+      "storm differently, so a day is also left out if it's after your first dip and lies between "
+      "two days with rain logged that are at most {rain_years.longest_dry_spell} days apart. "
+      "A logged 0 counts, and so does rain from an earlier file."
     </p>
     <pre>"date,mm\n2024-01-30,12.4\n31/1/2024,0"</pre>
     <uploads.FileButton

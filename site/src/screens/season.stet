@@ -29,11 +29,11 @@ pub view Loads(ahead: Outlook) {
     if ahead.first_shortfall() is some(day) and day >= ahead.terms.first_day {
       <p class="alert warning shortfall">
         "On {full_date(ahead.date(day))} the hardest year still falls below the reserve, since "
-        match ahead.order_behind(day) {
-          some(
-            order_day
-          ) => "there isn't room for both another load and the one that's ordered for {full_date(ahead.date(order_day))}."
-          none => "no load is sure to fit in time."
+        if ahead.order_behind(day) is some(order_day) {
+          "there isn't room for both another load and the one that's ordered for "
+          "{full_date(ahead.date(order_day))}."
+        } else {
+          "no load is sure to fit in time."
         }
       </p>
     }
