@@ -59,9 +59,13 @@ before the file:
   counts, and so does rain from an earlier file.
 
 It's proved that adding a file's days changes no day that has rain or meets both conditions, and that
-each of its other days up to today has rain afterwards. The amounts that are added, and the counts in
-the message, are only tested. The rule has a limit: a storm just before the first logged rainfall, or
-just after the last, can still count twice. So can one at either end of a silence of over 240 days.
+each of its other days up to today has rain afterwards. It's also proved that nothing but rain changes,
+that a day only gets an amount that the file gives for it, that no day still to come gets any, and that
+the count of added days is right. Reading the file's text, that the first of two rows for a day wins,
+and the count of days left out are only tested.
+
+The rule has a limit: a storm just before the first logged rainfall, or just after the last, can still
+count twice. So can one at either end of a silence of over 240 days.
 
 It's proved too that the function which erases the log or restores a backup is only called after a yes.
 

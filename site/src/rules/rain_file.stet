@@ -62,6 +62,23 @@ pub fn merge(edit book: Logbook, readings: [Reading], today: time.Date) -> Int {
     }
   }
 
+  // A file changes nothing but rain: not the house, a booking, a dip, a delivery or a headcount.
+  claim identical(book, Logbook { ..old book, entries: book.entries })
+  claim every date: LogDate {
+    book.entry(date) == Entry { ..(old book).entry(date), rain: book.entry(date).rain }
+  }
+
+  // A day's rain only changes to an amount that the file gives for it, and never ahead of time.
+  claim every date: LogDate {
+    if book.entry(date).rain != (old book).entry(date).rain {
+      date <= today and any reading in readings {
+        reading.date == date and book.entry(date).rain == reading.rain
+      }
+    }
+  }
+
+  claim result == rain_days_in(book) - rain_days_in(old book)
+
   // This comes first, so that the file's own days don't cover each other.
   fresh = outside_log(book, readings)
 
@@ -80,7 +97,7 @@ pub fn merge(edit book: Logbook, readings: [Reading], today: time.Date) -> Int {
 }
 
 fn outside_log(book: Logbook, readings: [Reading]) -> List<Reading> {
-  claim every reading in result { not is_covered(book, reading.date) }
+  claim every reading in result { readings.has(reading) and not is_covered(book, reading.date) }
   claim every reading in readings {
     book.entry(reading.date).rain is not none
       or is_covered(book, reading.date)
@@ -142,4 +159,8 @@ spec fn is_covered(book: Logbook, date: LogDate) -> Bool {
         and to.day_number() - from.day_number() <= 240
     }
   }
+}
+
+spec fn rain_days_in(book: Logbook) -> Int {
+  book.entries.values().count(entry => entry.rain is not none)
 }
