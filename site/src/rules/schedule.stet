@@ -24,7 +24,7 @@ fn choose_days(
   terms: Terms,
 ) -> (List<Bool>, List<Size?>) {
   require opening <= terms.capacity and years.all(year => year.size == length)
-  claim result.0.size == length
+  claim result.0.size == length and result.1.size == length
 
   // A load is suggested on just those days when it fits in every year, is needed in some year, and
   // makes no order spill more in any.
@@ -32,16 +32,24 @@ fn choose_days(
     result.0[day] == is_due(opening, years, result.0[..day], terms)
   }
 
+  claim every day in 0..length {
+    is_order_in_the_way(result.1[day], opening, years, result.0[..day], terms)
+  }
+
   var has_load = List<Bool>(), order_in_the_way = List<Size?>()
   var levels = List.filled(years.size, opening)
   for day in 0..length {
-    invariant has_load.size == day and levels.size == years.size
+    invariant has_load.size == day and order_in_the_way.size == day and levels.size == years.size
     invariant every y in 0..years.size {
       levels[y] == level_after(opening, years[y], has_load, terms)
     }
 
     invariant every past in 0..day {
       has_load[past] == is_due(opening, years, has_load[..past], terms)
+    }
+
+    invariant every past in 0..day {
+      is_order_in_the_way(order_in_the_way[past], opening, years, has_load[..past], terms)
     }
 
     is_timely = day >= terms.first_day
@@ -95,6 +103,11 @@ pub fn make(opening: Liters, years: [List<Day>], length: Size, terms: Terms) -> 
 
   claim every day in 0..length {
     result.has_load[day] == is_due(opening, years, result.has_load[..day], terms)
+  }
+
+  claim result.order_in_the_way.size == length
+  claim every day in 0..length {
+    is_order_in_the_way(result.order_in_the_way[day], opening, years, result.has_load[..day], terms)
   }
 
   // Whichever year's rain comes, all of a suggested load goes in, and nothing spills that day.
@@ -179,6 +192,17 @@ fn first_order_spilled(levels: [Liters], years: [List<Day>], day: Size, terms: T
   claim (result is none)
     == every y in 0..levels.size { spares_orders(levels[y], years[y], day, terms) }
 
+  claim if result is some(order) {
+    (any y in 0..levels.size {
+      day <= order < years[y].size and spills_more(levels[y], years[y], day, order, terms)
+    })
+      and every y in 0..levels.size {
+        every sooner in day..min(order, years[y].size) {
+          not spills_more(levels[y], years[y], day, sooner, terms)
+        }
+      }
+  }
+
   orders = List.filled_by(levels.size, y => first_spilled_in(years[y], levels[y], day, terms))
   orders.filter_map(order => order).min()
 }
@@ -186,6 +210,11 @@ fn first_order_spilled(levels: [Liters], years: [List<Day>], day: Size, terms: T
 fn first_spilled_in(year: [Day], level: Liters, from: Size, terms: Terms) -> Size? {
   require level + terms.load <= terms.capacity
   claim (result is none) == spares_orders(level, year, from, terms)
+  claim if result is some(order) {
+    from <= order < year.size
+      and spills_more(level, year, from, order, terms)
+      and every sooner in from..order { not spills_more(level, year, from, sooner, terms) }
+  }
 
   last_order = year.find_last_where(day => day.delivery > 0) else return none
   var plain = level, loaded = level + terms.load
@@ -217,6 +246,14 @@ fn first_spilled_in(year: [Day], level: Liters, from: Size, terms: Terms) -> Siz
 
 // `so_far` says which of the earlier days had a load, so its size is the day in question.
 spec fn is_due(opening: Int, years: [List<Day>], so_far: [Bool], terms: Terms) -> Bool {
+  is_harmless = every year in years {
+    spares_orders(level_after(opening, year, so_far, terms), year, so_far.size, terms)
+  }
+
+  fits_and_is_wanted(opening, years, so_far, terms) and is_harmless
+}
+
+spec fn fits_and_is_wanted(opening: Int, years: [List<Day>], so_far: [Bool], terms: Terms) -> Bool {
   day = so_far.size
   fits = every year in years {
     level_after(opening, year, so_far, terms) + year[day].delivery + terms.load <= terms.capacity
@@ -227,18 +264,41 @@ spec fn is_due(opening: Int, years: [List<Day>], so_far: [Bool], terms: Terms) -
     touches_reserve(level_after(opening, year, so_far, terms), ahead, terms)
   }
 
-  is_harmless = every year in years {
-    spares_orders(level_after(opening, year, so_far, terms), year, day, terms)
+  day >= terms.first_day and fits and is_wanted
+}
+
+// An order is named just when it alone keeps a load out, and it's the first that would spill more.
+spec fn is_order_in_the_way(
+  named: Size?,
+  opening: Int,
+  years: [List<Day>],
+  so_far: [Bool],
+  terms: Terms,
+) -> Bool {
+  is_timely = fits_and_is_wanted(opening, years, so_far, terms)
+  order = named else return is_timely == is_due(opening, years, so_far, terms)
+  day = so_far.size
+  is_spilled = any year in years {
+    day <= order < year.size
+      and spills_more(level_after(opening, year, so_far, terms), year, day, order, terms)
   }
 
-  day >= terms.first_day and fits and is_wanted and is_harmless
+  is_first = every year in years {
+    every sooner in day..min(order, year.size) {
+      not spills_more(level_after(opening, year, so_far, terms), year, day, sooner, terms)
+    }
+  }
+
+  is_timely and is_spilled and is_first
 }
 
 spec fn spares_orders(level: Int, year: [Day], day: Int, terms: Terms) -> Bool {
-  every later in day..year.size {
-    spill_on(level + terms.load, year, day, later, terms)
-      <= spill_on(level, year, day, later, terms)
-  }
+  every later in day..year.size { not spills_more(level, year, day, later, terms) }
+}
+
+// More spills on day `to` if a load comes on day `from`, which opens at `level`.
+spec fn spills_more(level: Int, year: [Day], from: Int, to: Int, terms: Terms) -> Bool {
+  spill_on(level + terms.load, year, from, to, terms) > spill_on(level, year, from, to, terms)
 }
 
 // What spills on day `to`, if day `from` opens at `level` and only the orders come.
