@@ -3,6 +3,8 @@ import ./cistern { Liters }
 import ./schedule { Schedule, Terms }
 import ./water { Day, Run }
 
+part proofs/advice
+
 // The load fits on every day from `earliest` to `day`. Without it, the driest year is below the
 // reserve on `low_day`. `spare_room` is what the wettest year has left once the load is in.
 pub data Suggestion { day: Size, earliest: Size, low_day: Size, spare_room: Liters }
@@ -15,11 +17,34 @@ pub type Advice =
   | no_room(low_day: Size, room: Liters)
   | order_too_late(low_day: Size, order_day: Size)
 
-// `idle` has each year's replay without any suggested load.
-pub fn advise(years: [List<Day>], idle: [Run], plan: Schedule, terms: Terms) -> Advice {
-  claim if result is :order(suggestion) { plan.has_load.get(suggestion.day) == true }
+// `idle` has each year's replay from `opening`, without any suggested load.
+pub fn advise(
+  opening: Liters,
+  years: [List<Day>],
+  idle: [Run],
+  plan: Schedule,
+  terms: Terms,
+) -> Advice {
+  proved require opening <= terms.capacity and idle.size == years.size
+  proved require every y in 0..years.size {
+    water.follows(idle[y].steps, opening, years[y], terms.capacity)
+  }
 
-  low_day = idle.filter_map(run => first_low(run, terms.first_day, terms)).min() else return :enough
+  proved require schedule.keeps_the_rule(
+    plan.has_load, plan.order_in_the_way, opening, years, terms,
+  )
+  claim if result is :order(suggestion) { plan.has_load.get(suggestion.day) == true }
+  claim is_right(result, years, idle, plan.has_load, terms)
+
+  prove every day in 0..plan.has_load.size {
+    if not has_load_before(plan.has_load, day) {
+      agrees_with_idle(opening, years, idle, plan.has_load, day, terms)
+    }
+  } by {
+    before_any_load(opening, years, idle, plan.has_load, day, terms)
+  }
+
+  low_day = first_low_of(idle, terms.first_day, terms) else return :enough
   day = plan.has_load[..low_day + 1].find(true) else {
     if plan.order_in_the_way[low_day] is some(order_day) {
       return :order_too_late(low_day, order_day)
@@ -30,6 +55,9 @@ pub fn advise(years: [List<Day>], idle: [Run], plan: Schedule, terms: Terms) -> 
 
   var earliest = day
   while earliest > terms.first_day and least_room(years, idle, earliest - 1, terms) >= terms.load {
+    invariant terms.first_day <= earliest <= day
+    invariant every other in earliest..=day { fits_on(other, years, idle, terms) }
+
     earliest -= 1
   }
 
@@ -37,7 +65,25 @@ pub fn advise(years: [List<Day>], idle: [Run], plan: Schedule, terms: Terms) -> 
   :order(Suggestion { day, earliest, low_day, spare_room })
 }
 
+// Returns the first day, counting from `from`, on which any of the runs is low.
+pub fn first_low_of(runs: [Run], from: Size, terms: Terms) -> Size? {
+  claim if result is some(day) { is_first_low(day, from, runs, terms) }
+  claim if result is none {
+    every day: Size { day < from or not is_low_on(day, runs, terms) }
+  }
+
+  runs.filter_map(run => first_low(run, from, terms)).min()
+}
+
 pub fn first_low(run: Run, from: Size, terms: Terms) -> Size? {
+  claim if result is some(day) {
+    from <= day < run.steps.size and schedule.is_low(run.steps[day], terms)
+  }
+
+  claim every day in from..(result else run.steps.size) {
+    not schedule.is_low(run.steps[day], terms)
+  }
+
   for day in from..run.steps.size {
     if schedule.is_low(run.steps[day], terms) { return day }
   }
@@ -46,7 +92,126 @@ pub fn first_low(run: Run, from: Size, terms: Terms) -> Size? {
 }
 
 fn least_room(years: [List<Day>], runs: [Run], day: Size, terms: Terms) -> Int {
+  proved require runs.size == years.size
+    and runs.all(run => day < run.steps.size)
+    and years.all(year => day < year.size)
+  claim is_least_room(result, day, years, runs, terms)
+
   rooms =
     List.filled_by(runs.size, y => schedule.room(runs[y].steps[day].opening, years[y][day], terms))
   rooms.min() else panic("there's always a year to replay")
+}
+
+// The rest of this file says what each piece of advice means.
+
+pub spec fn is_right(
+  advice: Advice,
+  years: [List<Day>],
+  idle: [Run],
+  has_load: [Bool],
+  terms: Terms,
+) -> Bool {
+  // The owner is told of the first day, from when a tanker could come, on which any year is low.
+  low_day = low_day_of(advice)
+    else return not has_load_before(has_load, has_load.size)
+      and every day in terms.first_day..has_load.size { not is_low_on(day, idle, terms) }
+
+  is_unserved = not has_load_before(has_load, low_day + 1)
+  is_first_low(low_day, terms.first_day, idle, terms) and match advice {
+    :enough => false
+    :order(suggestion) => is_first_load(suggestion, years, idle, has_load, terms)
+    :no_room(_, room) => is_unserved and is_short_of_room(room, low_day, years, idle, terms)
+    :order_too_late(_, order_day) => is_unserved
+      and fits_on(low_day, years, idle, terms)
+      and low_day < order_day < has_load.size
+      and is_first_spilled(order_day, low_day, years, idle, terms)
+  }
+}
+
+pub spec fn low_day_of(advice: Advice) -> Int? {
+  match advice {
+    :enough => none
+    :order(suggestion) => some(suggestion.low_day)
+    :no_room(low_day, _) | :order_too_late(low_day, _) => some(low_day)
+  }
+}
+
+// It's the schedule's first load, which comes on the low day or up to three days before it.
+spec fn is_first_load(
+  suggestion: Suggestion,
+  years: [List<Day>],
+  idle: [Run],
+  has_load: [Bool],
+  terms: Terms,
+) -> Bool {
+  (day, earliest) = (suggestion.day, suggestion.earliest)
+  has_load.get(day) == true
+    and not has_load_before(has_load, day)
+    and terms.first_day <= earliest <= day <= suggestion.low_day <= day + 3
+    and (every other in earliest..=day { fits_on(other, years, idle, terms) })
+    and (earliest == terms.first_day or not fits_on(earliest - 1, years, idle, terms))
+    and is_least_room(terms.load + suggestion.spare_room, day, years, idle, terms)
+}
+
+// If an order overfills the cistern by itself, the room is given as 0.
+spec fn is_short_of_room(
+  room: Int,
+  day: Int,
+  years: [List<Day>],
+  idle: [Run],
+  terms: Terms,
+) -> Bool {
+  is_overfilled = any y in 0..years.size { room_on(day, years[y], idle[y], terms) < 0 }
+  not fits_on(day, years, idle, terms)
+    and (if is_overfilled { room == 0 } else { is_least_room(room, day, years, idle, terms) })
+}
+
+// A load on `day` would make the order for `order_day` spill more in some year, and no earlier one.
+spec fn is_first_spilled(
+  order_day: Int,
+  day: Int,
+  years: [List<Day>],
+  idle: [Run],
+  terms: Terms,
+) -> Bool {
+  is_spilled = any y in 0..years.size {
+    years[y][order_day].delivery > 0
+      and schedule.spills_more(idle[y].steps[day].opening, years[y], day, order_day, terms)
+  }
+
+  is_spilled and every y in 0..years.size {
+    every sooner in day..order_day {
+      not schedule.spills_more(idle[y].steps[day].opening, years[y], day, sooner, terms)
+    }
+  }
+}
+
+// Some year ends the day below the reserve, or can't give the guests all that they'd use.
+pub spec fn is_low_on(day: Int, runs: [Run], terms: Terms) -> Bool {
+  any run in runs {
+    run.steps.get(day) is some(step) and (step.closing < terms.reserve or step.flow.unmet > 0)
+  }
+}
+
+pub spec fn is_first_low(day: Int, from: Int, runs: [Run], terms: Terms) -> Bool {
+  from <= day
+    and is_low_on(day, runs, terms)
+    and every sooner in from..day { not is_low_on(sooner, runs, terms) }
+}
+
+spec fn has_load_before(has_load: [Bool], day: Int) -> Bool {
+  any sooner in 0..min(day, has_load.size) { has_load[sooner] }
+}
+
+spec fn fits_on(day: Int, years: [List<Day>], runs: [Run], terms: Terms) -> Bool {
+  every y in 0..years.size { room_on(day, years[y], runs[y], terms) >= terms.load }
+}
+
+spec fn is_least_room(room: Int, day: Int, years: [List<Day>], runs: [Run], terms: Terms) -> Bool {
+  (any y in 0..years.size { room_on(day, years[y], runs[y], terms) == room })
+    and every y in 0..years.size { room_on(day, years[y], runs[y], terms) >= room }
+}
+
+spec fn room_on(day: Int, year: [Day], run: Run, terms: Terms) -> Int {
+  terms.capacity - run.steps[day].opening - year[day].delivery
 }

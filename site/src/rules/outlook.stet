@@ -82,7 +82,7 @@ pub fn look_ahead(book: Logbook, rates: Rates, last_dip: Dip, today: time.Date) 
     replays,
     has_load: plan.has_load,
     order_in_the_way: plan.order_in_the_way,
-    advice: advice.advise(years, idle, plan, terms),
+    advice: advice.advise(level, years, idle, plan, terms),
   }
 }
 

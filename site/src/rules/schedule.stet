@@ -3,6 +3,8 @@
 import ./cistern { Liters }
 import ./water { Day, Run, Step }
 
+part proofs/schedule
+
 // A load is called this many days early, in case the wind keeps the boat in port.
 pub const days_in_hand = 3
 
@@ -100,15 +102,7 @@ pub data Schedule { has_load: List<Bool>, order_in_the_way: List<Size?>, runs: L
 pub fn make(opening: Liters, years: [List<Day>], length: Size, terms: Terms) -> Schedule {
   require opening <= terms.capacity and years.all(year => year.size == length)
   claim result.has_load.size == length and result.runs.size == years.size
-
-  claim every day in 0..length {
-    result.has_load[day] == is_due(opening, years, result.has_load[..day], terms)
-  }
-
-  claim result.order_in_the_way.size == length
-  claim every day in 0..length {
-    is_order_in_the_way(result.order_in_the_way[day], opening, years, result.has_load[..day], terms)
-  }
+  claim keeps_the_rule(result.has_load, result.order_in_the_way, opening, years, terms)
 
   // Whichever year's rain comes, all of a suggested load goes in, and nothing spills that day.
   claim every day in 0..length {
@@ -244,6 +238,22 @@ fn first_spilled_in(year: [Day], level: Liters, from: Size, terms: Terms) -> Siz
 
 // The rest of this file says in plain arithmetic what the claims above mean.
 
+// A load comes on just the days when it's due, and each order that keeps one out is named.
+pub spec fn keeps_the_rule(
+  has_load: [Bool],
+  order_in_the_way: [Size?],
+  opening: Int,
+  years: [List<Day>],
+  terms: Terms,
+) -> Bool {
+  order_in_the_way.size == has_load.size
+    and (every year in years { year.size == has_load.size })
+    and every day in 0..has_load.size {
+      has_load[day] == is_due(opening, years, has_load[..day], terms)
+        and is_order_in_the_way(order_in_the_way[day], opening, years, has_load[..day], terms)
+    }
+}
+
 // `so_far` says which of the earlier days had a load, so its size is the day in question.
 spec fn is_due(opening: Int, years: [List<Day>], so_far: [Bool], terms: Terms) -> Bool {
   is_harmless = every year in years {
@@ -253,7 +263,12 @@ spec fn is_due(opening: Int, years: [List<Day>], so_far: [Bool], terms: Terms) -
   fits_and_is_wanted(opening, years, so_far, terms) and is_harmless
 }
 
-spec fn fits_and_is_wanted(opening: Int, years: [List<Day>], so_far: [Bool], terms: Terms) -> Bool {
+pub spec fn fits_and_is_wanted(
+  opening: Int,
+  years: [List<Day>],
+  so_far: [Bool],
+  terms: Terms,
+) -> Bool {
   day = so_far.size
   fits = every year in years {
     level_after(opening, year, so_far, terms) + year[day].delivery + terms.load <= terms.capacity
@@ -297,7 +312,7 @@ spec fn spares_orders(level: Int, year: [Day], day: Int, terms: Terms) -> Bool {
 }
 
 // More spills on day `to` if a load comes on day `from`, which opens at `level`.
-spec fn spills_more(level: Int, year: [Day], from: Int, to: Int, terms: Terms) -> Bool {
+pub spec fn spills_more(level: Int, year: [Day], from: Int, to: Int, terms: Terms) -> Bool {
   spill_on(level + terms.load, year, from, to, terms) > spill_on(level, year, from, to, terms)
 }
 
@@ -310,7 +325,7 @@ spec fn spill_on(level: Int, year: [Day], from: Int, to: Int, terms: Terms) -> I
   spill_on(next_level(level, day, terms), year, from + 1, to, terms)
 }
 
-spec fn level_after(opening: Int, year: [Day], has_load: [Bool], terms: Terms) -> Int {
+pub spec fn level_after(opening: Int, year: [Day], has_load: [Bool], terms: Terms) -> Int {
   comes = has_load.last() else return opening
   day = year.get(has_load.size - 1) else return opening
   before = level_after(opening, year, has_load[..has_load.size - 1], terms)
@@ -322,45 +337,10 @@ spec fn next_level(level: Int, day: Day, terms: Terms) -> Int {
   min(max(filled - day.demand - day.loss, 0) + day.runoff, terms.capacity)
 }
 
-spec fn touches_reserve(level: Int, days: [Day], terms: Terms) -> Bool {
+pub spec fn touches_reserve(level: Int, days: [Day], terms: Terms) -> Bool {
   day = days.first() else return false
   next = next_level(level, day, terms)
   min(level + day.delivery, terms.capacity) < day.demand
     or next < terms.reserve
     or touches_reserve(next, days[1..], terms)
-}
-
-// Each load was judged with none after it. Adding them one at a time shows that together they spill
-// no more than no loads would.
-proof fn loads_add_no_spill(
-  opening: Int,
-  year: [Day],
-  has_load: [Bool],
-  from: Int,
-  to: Int,
-  terms: Terms,
-) {
-  require has_load.size == year.size and 0 <= from <= to < year.size
-  require every day in 0..year.size {
-    if has_load[day] {
-      spares_orders(level_after(opening, year, has_load[..day], terms), year, day, terms)
-    }
-  }
-
-  claim spill_on(level_after(opening, year, has_load[..from], terms), year, from, to, terms)
-    <= spill_on(opening, year, 0, to, terms)
-
-  if from > 0 {
-    loads_add_no_spill(opening, year, has_load, from - 1, to, terms)
-  }
-}
-
-// `spill_on` agrees with the run that has no suggested loads.
-proof fn idle_spill(opening: Liters, year: [Day], from: Int, to: Int, terms: Terms) {
-  require opening <= terms.capacity and 0 <= from <= to < year.size
-
-  spec steps = water.run(opening, year, terms.capacity).steps
-  claim spill_on(steps[from].opening, year, from, to, terms) == steps[to].flow.delivery_spilled
-
-  if from < to { idle_spill(opening, year, from + 1, to, terms) }
 }

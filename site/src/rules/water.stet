@@ -97,13 +97,7 @@ pub fn run(opening: Liters, days: [Day], capacity: Liters) -> Run {
   claim result.total.rain_stored + result.total.rain_overflowed == days.sum(day => day.runoff)
   claim result.total.delivery_stored + result.total.delivery_spilled
     == days.sum(day => day.delivery)
-
-  // Each day opens where the one before it closed.
-  claim every at, step in result.steps {
-    step.opening == (if at == 0 { opening } else { result.steps[at - 1].closing })
-      and step.opening <= capacity
-      and identical(step, pass_day(step.opening, days[at], capacity))
-  }
+  claim follows(result.steps, opening, days, capacity)
 
   var so_far = Run(opening, capacity)
   for day in days {
@@ -113,6 +107,15 @@ pub fn run(opening: Liters, days: [Day], capacity: Liters) -> Run {
   }
 
   so_far
+}
+
+// There's a step for each day, which opens where the one before it closed.
+pub spec fn follows(steps: [Step], opening: Liters, days: [Day], capacity: Liters) -> Bool {
+  steps.size == days.size and every at, step in steps {
+    step.opening == (if at == 0 { opening } else { steps[at - 1].closing })
+      and step.opening <= capacity
+      and identical(step, pass_day(step.opening, days[at], capacity))
+  }
 }
 
 fn Flow.plus(self, other: Flow) -> Flow {

@@ -1,0 +1,54 @@
+// The lemma behind the advice's claims.
+part of advice
+
+// Up to its first load, the schedule goes by the same levels that the advice quotes.
+proof fn before_any_load(
+  opening: Liters,
+  years: [List<Day>],
+  idle: [Run],
+  has_load: [Bool],
+  day: Int,
+  terms: Terms,
+) {
+  require idle.size == years.size and 0 <= day < has_load.size
+  require every y in 0..years.size {
+    years[y].size == has_load.size
+      and water.follows(idle[y].steps, opening, years[y], terms.capacity)
+  }
+
+  require not has_load_before(has_load, day)
+  claim agrees_with_idle(opening, years, idle, has_load, day, terms)
+
+  until = min(day + schedule.days_in_hand + 1, has_load.size)
+  prove every y in 0..years.size {
+    schedule.level_after(opening, years[y], has_load[..day], terms) == idle[y].steps[day].opening
+  } by {
+    schedule.idle_level(idle[y].steps, opening, years[y], has_load[..day], terms)
+  }
+
+  prove every y in 0..years.size {
+    schedule.touches_reserve(idle[y].steps[day].opening, years[y][day..until], terms)
+      == any soon in day..until { schedule.is_low(idle[y].steps[soon], terms) }
+  } by {
+    schedule.idle_low(idle[y].steps, opening, years[y], day, until, terms)
+  }
+}
+
+spec fn agrees_with_idle(
+  opening: Liters,
+  years: [List<Day>],
+  idle: [Run],
+  has_load: [Bool],
+  day: Int,
+  terms: Terms,
+) -> Bool {
+  has_same_levels = every y in 0..years.size {
+    schedule.level_after(opening, years[y], has_load[..day], terms) == idle[y].steps[day].opening
+  }
+
+  until = min(day + schedule.days_in_hand + 1, has_load.size)
+  is_low_soon = any soon in day..until { is_low_on(soon, idle, terms) }
+  is_timely = day >= terms.first_day and fits_on(day, years, idle, terms) and is_low_soon
+  has_same_levels
+    and schedule.fits_and_is_wanted(opening, years, has_load[..day], terms) == is_timely
+}
