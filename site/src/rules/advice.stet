@@ -36,6 +36,13 @@ pub fn advise(
   claim if result is :order(suggestion) { plan.has_load.get(suggestion.day) == true }
   claim is_right(result, years, idle, plan.has_load, terms)
 
+  // A low day that a tanker could be called for is never passed over.
+  claim every run in idle {
+    every day in terms.first_day..run.steps.size {
+      if schedule.is_low(run.steps[day], terms) { low_day_of(result) is some(told) and told <= day }
+    }
+  }
+
   prove every day in 0..plan.has_load.size {
     if not has_load_before(plan.has_load, day) {
       agrees_with_idle(opening, years, idle, plan.has_load, day, terms)
@@ -111,6 +118,13 @@ pub spec fn is_right(
   has_load: [Bool],
   terms: Terms,
 ) -> Bool {
+  opaque
+
+  require idle.size == years.size
+  require every y in 0..years.size {
+    years[y].size == has_load.size and idle[y].steps.size == has_load.size
+  }
+
   // The owner is told of the first day, from when a tanker could come, on which any year is low.
   low_day = low_day_of(advice)
     else return not has_load_before(has_load, has_load.size)

@@ -29,6 +29,52 @@ pub data Outlook {
 }
 
 pub fn look_ahead(book: Logbook, rates: Rates, last_dip: Dip, today: time.Date) -> Outlook {
+  claim result.today == today and result.last_dip == last_dip
+  claim (result.level, result.days) == catch_up(book, rates, last_dip, today)
+  claim result.terms == Terms {
+    capacity: book.house.cistern.capacity(),
+    load: book.house.load,
+    reserve: book.house.reserve,
+    first_day: book.house.notice_days - 1,
+  }
+
+  // There's a replay for each past year, or else for one with no rain.
+  spec past = rain_years.past_years(book, today)
+  spec rain = if past.is_empty() { [rain_years.rainless_year()] } else { past }
+  claim result.has_history == not past.is_empty() and result.replays.size == rain.size
+  claim every y, replay in result.replays { replay.label == rain[y].label }
+
+  // The season's loads, each year's own loads and the headline all follow from those years.
+  spec futures = with_each_rain(result.days, rain, rates)
+  claim result.has_load.size == days_ahead and result.plays_the_schedule(futures)
+  claim result.plays_each_year_alone(futures)
+  claim advice.is_right(result.advice, futures, result.idle_runs(), result.has_load, result.terms)
+
+  // If a year runs low on a day that a tanker could be called for, the headline names no later day.
+  claim every replay in result.replays {
+    every day in book.house.notice_days - 1..days_ahead {
+      spec step = replay.idle.steps[day]
+      if step.closing < book.house.reserve or step.flow.unmet > 0 {
+        advice.low_day_of(result.advice) is some(low_day) and low_day <= day
+      }
+    }
+  }
+
+  // Every suggested load goes in whole in every year that the page shows.
+  claim every replay in result.replays {
+    every day in 0..days_ahead {
+      spec flow = replay.planned.steps[day].flow
+      if result.has_load[day] {
+        flow.delivery_stored >= book.house.load and flow.delivery_spilled == 0
+      }
+    }
+  }
+
+  // None is for a day that's sooner than the tanker can come.
+  claim every day in 0..days_ahead {
+    if result.has_load[day] { day + 1 >= book.house.notice_days }
+  }
+
   // The load that the page tells the owner to order goes in whole in every year that it shows.
   claim if result.advice is :order(suggestion) {
     every replay in result.replays {
@@ -46,7 +92,7 @@ pub fn look_ahead(book: Logbook, rates: Rates, last_dip: Dip, today: time.Date) 
     }
   }
 
-  claim result.replays.size > 0 and result.terms.capacity == book.house.cistern.capacity()
+  claim result.replays.size > 0
 
   house = book.house
   capacity = house.cistern.capacity()
@@ -63,7 +109,7 @@ pub fn look_ahead(book: Logbook, rates: Rates, last_dip: Dip, today: time.Date) 
   has_history = not weather.is_empty()
   if not has_history { weather.push(rain_years.rainless_year()) }
 
-  years = weather.map(year => with_rain(days, year, rates))
+  years = with_each_rain(days, weather, rates)
   idle = years.map(year => water.run(level, year, capacity))
   plan = schedule.make(level, years, days_ahead, terms)
   replays = List.filled_by(weather.size, y => {
@@ -72,6 +118,7 @@ pub fn look_ahead(book: Logbook, rates: Rates, last_dip: Dip, today: time.Date) 
     Replay { label: weather[y].label, rain, idle: idle[y], planned: plan.runs[y], hindsight }
   })
 
+  prove replays.map(replay => replay.idle) == idle
   Outlook {
     today,
     last_dip,
@@ -104,8 +151,18 @@ fn catch_up(
   (min(level + just_in, capacity), ahead)
 }
 
-fn with_rain(days: [DayFacts], year: RainYear, rates: Rates) -> List<Day> {
-  List.filled_by(days.size, day => rates.apply(DayFacts { ..days[day], rain: year.rain[day] }))
+// Returns the coming days once for each year's rain.
+fn with_each_rain(days: [DayFacts], weather: [RainYear], rates: Rates) -> List<List<Day>> {
+  claim result.size == weather.size
+  claim every y, year in result {
+    year.size == days.size and every day in 0..days.size {
+      year[day] == rates.apply(DayFacts { ..days[day], rain: weather[y].rain[day] })
+    }
+  }
+
+  weather.map(year => {
+    List.filled_by(days.size, day => rates.apply(DayFacts { ..days[day], rain: year.rain[day] }))
+  })
 }
 
 pub fn Outlook.date(self, day: Int) -> time.Date { timeline.later(@today, day + 1) }
@@ -139,3 +196,25 @@ pub fn Outlook.order_behind(self, low_day: Size) -> Size? {
   in_time = @order_in_the_way[max(low_day - schedule.days_in_hand, 0)..low_day + 1]
   in_time.filter_map(order => order).last()
 }
+
+// The rest of this file says what the claims above mean.
+
+// The loads are those that the rule picks. They're in each `planned`, and none is in an `idle`.
+spec fn Outlook.plays_the_schedule(self, years: [List<Day>]) -> Bool {
+  schedule.keeps_the_rule(@has_load, @order_in_the_way, @level, years, @terms)
+    and every y, replay in @replays {
+      water.follows(replay.idle.steps, @level, years[y], @terms.capacity)
+        and schedule.is_replay(replay.planned.steps, @level, years[y], @has_load, @terms)
+    }
+}
+
+// A year's own loads are picked by the same rule, with only that year's rain.
+spec fn Outlook.plays_each_year_alone(self, years: [List<Day>]) -> Bool {
+  every y, replay in @replays {
+    own = replay.hindsight
+    schedule.keeps_the_rule(own.has_load, own.order_in_the_way, @level, years[y..y + 1], @terms)
+      and schedule.is_replay(own.runs[0].steps, @level, years[y], own.has_load, @terms)
+  }
+}
+
+spec fn Outlook.idle_runs(self) -> List<Run> { @replays.map(replay => replay.idle) }

@@ -75,14 +75,7 @@ fn choose_days(
 // Plays one year with a load on each of the chosen days.
 pub fn replay(opening: Liters, year: [Day], has_load: [Bool], terms: Terms) -> Run {
   require opening <= terms.capacity and has_load.size == year.size
-  claim result.steps.size == year.size
-  claim every day in 0..year.size {
-    spec step = result.steps[day]
-    spec arriving = year[day].delivery + (if has_load[day] { terms.load } else { 0 })
-    step.opening == level_after(opening, year, has_load[..day], terms)
-      and step.flow.delivery_spilled == max(step.opening + arriving - terms.capacity, 0)
-      and step.flow.delivery_stored + step.flow.delivery_spilled == arriving
-  }
+  claim is_replay(result.steps, opening, year, has_load, terms)
 
   var run = Run(opening, terms.capacity)
   for day, comes in has_load {
@@ -103,6 +96,9 @@ pub fn make(opening: Liters, years: [List<Day>], length: Size, terms: Terms) -> 
   require opening <= terms.capacity and years.all(year => year.size == length)
   claim result.has_load.size == length and result.runs.size == years.size
   claim keeps_the_rule(result.has_load, result.order_in_the_way, opening, years, terms)
+  claim every y in 0..years.size {
+    is_replay(result.runs[y].steps, opening, years[y], result.has_load, terms)
+  }
 
   // Whichever year's rain comes, all of a suggested load goes in, and nothing spills that day.
   claim every day in 0..length {
@@ -252,6 +248,25 @@ pub spec fn keeps_the_rule(
       has_load[day] == is_due(opening, years, has_load[..day], terms)
         and is_order_in_the_way(order_in_the_way[day], opening, years, has_load[..day], terms)
     }
+}
+
+// The steps are those of the year's days, with a load added on just the chosen ones.
+pub spec fn is_replay(
+  steps: [Step],
+  opening: Int,
+  year: [Day],
+  has_load: [Bool],
+  terms: Terms,
+) -> Bool {
+  steps.size == year.size and has_load.size == year.size and every day, step in steps {
+    arriving = year[day].delivery + (if has_load[day] { terms.load } else { 0 })
+    step.opening == level_after(opening, year, has_load[..day], terms)
+      and step.closing == level_after(opening, year, has_load[..day + 1], terms)
+      and step.flow.delivery_spilled == max(step.opening + arriving - terms.capacity, 0)
+      and step.flow.delivery_stored + step.flow.delivery_spilled == arriving
+      and step.flow.unmet == max(year[day].demand - step.opening - step.flow.delivery_stored, 0)
+      and step.flow.rain_stored + step.flow.rain_overflowed == year[day].runoff
+  }
 }
 
 // `so_far` says which of the earlier days had a load, so its size is the day in question.
