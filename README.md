@@ -89,8 +89,9 @@ learning has been tried on simulated houses whose true rates are known, but not 
   stands in its way, the headline is "You may need water by" that day. It names the earliest order that
   would spill more, and says to ask for that one to come sooner. The page never moves or cancels an
   order itself. A load fits only if there's also room for any order on its own day.
-- The season's warning of a shortfall names an order if that kept a load out on the day, or on one of
-  the three before it.
+- The headline and the season's warning of a shortfall each name the first low day that the notice
+  allows. A low day before that gets a warning of its own. The season's warning names an order if that
+  kept a load out on the day, or on one of the three before it.
 - The rates start as guesses: 80% of the roof's rain, 150 liters a person, and no loss. They're learned
   from the last three years, leaving out intervals that were near full, may have run dry, or stand far
   out from their neighbors. The steady loss may change up to three times, as when a leak starts or is

@@ -186,13 +186,26 @@ pub fn Outlook.arrivals(self) -> List<Arrival> {
   found
 }
 
-// Returns the first day on which some year is below the reserve even with the suggested loads.
-pub fn Outlook.first_shortfall(self) -> Size? {
-  @replays.filter_map(replay => advice.first_low(replay.planned, 0, @terms)).min()
+// Returns the first day, counting from `from`, on which some year is below the reserve even with the
+// suggested loads.
+pub fn Outlook.first_shortfall(self, from: Size = 0) -> Size? {
+  claim if result is some(day) {
+    from <= day and any replay in @replays { falls_short(replay, day, @terms) }
+  }
+
+  claim every replay in @replays {
+    every day in from..(result else replay.planned.steps.size) { not falls_short(replay, day, @terms) }
+  }
+
+  @replays.filter_map(replay => advice.first_low(replay.planned, from, @terms)).min()
 }
 
 // Returns the day of an order that kept out a load which would have come in time for `low_day`.
 pub fn Outlook.order_behind(self, low_day: Size) -> Size? {
+  spec first = max(low_day - 3, 0)
+  claim (result is none) == every day in first..=low_day { @order_in_the_way[day] is none }
+  claim result is none or any day in first..=low_day { @order_in_the_way[day] == result }
+
   in_time = @order_in_the_way[max(low_day - schedule.days_in_hand, 0)..low_day + 1]
   in_time.filter_map(order => order).last()
 }
@@ -215,6 +228,11 @@ spec fn Outlook.plays_each_year_alone(self, years: [List<Day>]) -> Bool {
     schedule.keeps_the_rule(own.has_load, own.order_in_the_way, @level, years[y..y + 1], @terms)
       and schedule.is_replay(own.runs[0].steps, @level, years[y], own.has_load, @terms)
   }
+}
+
+spec fn falls_short(replay: Replay, day: Int, terms: Terms) -> Bool {
+  step = replay.planned.steps.get(day) else return false
+  step.closing < terms.reserve or step.flow.unmet > 0
 }
 
 spec fn Outlook.idle_runs(self) -> List<Run> { @replays.map(replay => replay.idle) }

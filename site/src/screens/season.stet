@@ -26,14 +26,17 @@ pub view Loads(ahead: Outlook) {
         <Ticket arrival={arrival} date={ahead.date(arrival.day)}/>
       }
     </ol>
-    if ahead.first_shortfall() is some(day) and day >= ahead.terms.first_day {
+    // The verdict warns of the days before a tanker could come.
+    if ahead.first_shortfall(from: ahead.terms.first_day) is some(day) {
       <p class="alert warning shortfall">
-        "On {full_date(ahead.date(day))} the hardest year still falls below the reserve, since "
+        "On {full_date(ahead.date(day))} the hardest year still falls below the reserve, "
         if ahead.order_behind(day) is some(order_day) {
-          "there isn't room for both another load and the one that's ordered for "
+          "since there isn't room for both another load and the one that's ordered for "
           "{full_date(ahead.date(order_day))}."
+        } else if ahead.has_load[day] {
+          "even with that day's load."
         } else {
-          "no load is sure to fit in time."
+          "since no load is sure to fit in time."
         }
       </p>
     }

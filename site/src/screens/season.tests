@@ -47,3 +47,23 @@ test "a shortfall that an order causes is put down to that order" {
   expect tab.has_text(css(".shortfall"), "On 14 Apr 2027")
   expect tab.has_text(css(".shortfall"), "ordered for 16 Apr 2027")
 }
+
+test "being low before a tanker could come doesn't hide a shortfall later in the season" {
+  var book = ordered_book(160, ordered_for: "2027-04-09")
+  book.add(on("2027-03-01"), Entry { depth: 32 })
+
+  // Today's 3,200 liters and the load on 3 March last through 4 April.
+  tab = open_with(book)
+  expect tab.texts(css("h1")) == ["Have the tanker come on Wednesday 3 March"]
+  expect tab.is_visible("You may be below the reserve on 2 Mar, before a new order could come.")
+  expect tab.texts(css(".shortfall")) == [
+    "On 5 Apr 2027 the hardest year still falls below the reserve, since there isn't room for both another load and the one that's ordered for 9 Apr 2027.",
+  ]
+}
+
+test "a shortfall on a day that has a load isn't put down to a lack of room" {
+  var book = two_year_book()
+  book.house.reserve = 25_000
+  expect open_with(book).texts(css(".shortfall"))
+    == ["On 3 Mar 2027 the hardest year still falls below the reserve, even with that day's load."]
+}
