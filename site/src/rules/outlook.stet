@@ -171,6 +171,14 @@ pub fn Outlook.date(self, day: Int) -> time.Date { timeline.later(@today, day + 
 pub data Arrival { day: Size, liters: Liters, is_ordered: Bool, spill: Liters }
 
 pub fn Outlook.arrivals(self) -> List<Arrival> {
+  // The list has every order and every suggested load, and nothing else.
+  claim every day, facts in @days {
+    (facts.delivery == 0 or any it in result { it.day == day and it.is_ordered })
+      and (not @has_load[day] or any it in result { it.day == day and not it.is_ordered })
+  }
+
+  claim every it in result { @is_coming(it) }
+
   var found = List<Arrival>()
   for day, facts in @days {
     spill = @replays.map(replay => replay.planned.steps[day].flow.delivery_spilled).max() else 0
@@ -186,15 +194,17 @@ pub fn Outlook.arrivals(self) -> List<Arrival> {
   found
 }
 
-// Returns the first day, counting from `from`, on which some year is below the reserve even with the
-// suggested loads.
+// Returns the first day, counting from `from`, on which some year is below the reserve even with
+// the suggested loads.
 pub fn Outlook.first_shortfall(self, from: Size = 0) -> Size? {
   claim if result is some(day) {
     from <= day and any replay in @replays { falls_short(replay, day, @terms) }
   }
 
   claim every replay in @replays {
-    every day in from..(result else replay.planned.steps.size) { not falls_short(replay, day, @terms) }
+    every day in from..(result else replay.planned.steps.size) {
+      not falls_short(replay, day, @terms)
+    }
   }
 
   @replays.filter_map(replay => advice.first_low(replay.planned, from, @terms)).min()
@@ -228,6 +238,18 @@ spec fn Outlook.plays_each_year_alone(self, years: [List<Day>]) -> Bool {
     schedule.keeps_the_rule(own.has_load, own.order_in_the_way, @level, years[y..y + 1], @terms)
       and schedule.is_replay(own.runs[0].steps, @level, years[y], own.has_load, @terms)
   }
+}
+
+spec fn Outlook.is_coming(self, arrival: Arrival) -> Bool {
+  facts = @days.get(arrival.day) else return false
+  spills =
+    @replays.map(replay => replay.planned.steps.get(arrival.day)?.flow.delivery_spilled else 0)
+  arrival.spill == (spills.max() else 0)
+    and if arrival.is_ordered {
+      arrival.liters == facts.delivery and arrival.liters > 0
+    } else {
+      arrival.liters == @terms.load and @has_load.get(arrival.day) == true
+    }
 }
 
 spec fn falls_short(replay: Replay, day: Int, terms: Terms) -> Bool {
