@@ -17,6 +17,24 @@ pub fn Interval.delivered(self) -> Liters { @days.sum(day => day.delivery) }
 
 // Returns the dips up to today, oldest first.
 pub fn dips(book: Logbook, today: time.Date) -> List<Dip> {
+  claim every date, entry in book.entries {
+    if date <= today and entry.depth is not none {
+      any dip in result { dip.date == date }
+    }
+  }
+
+  claim every dip in result {
+    dip.date <= today and any date, entry in book.entries {
+      date == dip.date
+        and entry.depth is some(depth)
+        and dip.volume == book.house.cistern.volume(depth)
+    }
+  }
+
+  claim every j in 0..result.size {
+    every i in 0..j { result[i].date.day_number() < result[j].date.day_number() }
+  }
+
   var found = List<Dip>()
   for (date, entry) in book.entries_in_order() {
     if date <= today and entry.depth is some(depth) {
@@ -34,12 +52,21 @@ pub fn intervals(book: Logbook, readings: [Dip]) -> List<Interval> {
     result[i].from == readings[i] and result[i].to == readings[i + 1]
   }
 
+  claim every interval in result { interval.has_logged_days(book) }
+
   [first, ..] = readings else return []
   day_of = readings.map(dip => time.days_between(first.date, dip.date))
   days = timeline.days_after(book, first.date, day_of[readings.size - 1])
   List.filled_by(readings.size - 1, i => {
     Interval { from: readings[i], to: readings[i + 1], days: days[day_of[i]..day_of[i + 1]] }
   })
+}
+
+// It has each day after its first dip and up to its second, with what the log tells of that day.
+pub spec fn Interval.has_logged_days(self, book: Logbook) -> Bool {
+  eve = @from.date.day_number()
+  @days.size == @to.date.day_number() - eve
+    and every at, facts in @days { timeline.is_as_logged(facts, book, eve + 1 + at) }
 }
 
 // The remainder is positive if the dipstick found more water than the flows account for.

@@ -70,6 +70,12 @@ pub Logbook is Json
 pub fn Logbook.entry(self, date: LogDate) -> Entry { @entries.get(date) else Entry {} }
 
 pub fn Logbook.entries_in_order(self) -> List<(LogDate, Entry)> {
+  claim every date, entry in @entries { result.has((date, entry)) }
+  claim every (date, entry) in result { @entries.get(date) == entry }
+  claim every j in 0..result.size {
+    every i in 0..j { result[i].0.day_number() < result[j].0.day_number() }
+  }
+
   @entries.map((date, entry) => (date, entry)).sorted_by(((date, _)) => date)
 }
 
