@@ -20,6 +20,8 @@ pub fn learn(house: House, intervals: [Interval]) -> Learned {
     flow.rain_overflowed == 0 and flow.delivery_spilled == 0
   }
 
+  claim every interval in result.taught_by { intervals.has(interval) }
+
   // Whether an interval overflowed depends on the rates, so a rough fit comes first.
   recent = intervals.filter(interval => not is_forgotten(interval, intervals))
   guess = Model.of(model.guesses(house), [])
@@ -49,6 +51,8 @@ pub type Standing = taught | brimming | dry | odd | forgotten
 
 // Says whether an interval was learned from, and if it wasn't, why.
 pub fn Learned.standing(self, house: House, interval: Interval, all: [Interval]) -> Standing {
+  claim (result == :taught) == any taught in @taught_by { taught.from.date == interval.from.date }
+
   date = interval.from.date
   if @taught_by.any(taught => taught.from.date == date) { return :taught }
   if @odd.has(date) { return :odd }

@@ -140,6 +140,12 @@ fn catch_up(
   last_dip: Dip,
   today: time.Date,
 ) -> (Liters, List<DayFacts>) {
+  spec logged = timeline.days_after(book, today, days_ahead)
+  spec already_in = book.entries.get(today)?.delivery_after_dip() else 0
+  claim result.1.size == days_ahead and result.1[1..] == logged[1..]
+  claim result.1[0].people == logged[0].people
+    and result.1[0].delivery == logged[0].delivery - already_in
+
   capacity = book.house.cistern.capacity()
   since = timeline.days_after(book, last_dip.date, time.days_between(last_dip.date, today))
   level = water.run(last_dip.volume, since.map(day => rates.apply(day)), capacity).level

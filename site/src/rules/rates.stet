@@ -7,6 +7,12 @@ import ./water { Day }
 pub data Rates { roof_yield: Liters, use_per_person: Liters, loss: Liters }
 
 pub fn Rates.apply(self, facts: DayFacts) -> Day {
+  claim result.delivery == facts.delivery and result.loss == @loss
+  claim result.demand == facts.people * @use_per_person
+
+  // The runoff is right to the nearest liter. Rain is counted in tenths of a millimeter.
+  claim -5 < 10 * result.runoff - facts.rain.units * @roof_yield <= 5
+
   Day {
     delivery: facts.delivery,
     demand: facts.people * @use_per_person,

@@ -25,6 +25,52 @@ pub data Study {
 }
 
 pub fn Study.of(book: Logbook, today: time.Date) -> Study {
+  spec full = book.house.cistern.capacity()
+
+  // There's an account from each of the log's dips to the next, with the days as they were logged.
+  claim result.dips == ledger.dips(book, today)
+  claim result.accounts.size == max(result.dips.size - 1, 0)
+  claim every i, account in result.accounts {
+    account.interval.from == result.dips[i]
+      and account.interval.to == result.dips[i + 1]
+      and account.interval.has_logged_days(book)
+  }
+
+  // The rates are learned from all of those intervals, and each is balanced at its own date's.
+  claim identical(result.learned, learning.learn(book.house, ledger.intervals(book, result.dips)))
+  claim every account in result.accounts {
+    account.rates == result.learned.model.rates_from(account.interval.from.date)
+      and account.balance == account.interval.balance(account.rates, full)
+      and account.levels
+        == account.interval.run(account.rates, full).steps.map(step => step.closing)
+  }
+
+  // What the owner reads in an account takes the one dip to the next, to the liter.
+  claim every i, account in result.accounts {
+    spec flow = account.balance.flow
+    result.dips[i].volume
+        + flow.rain_stored
+        + flow.delivery_stored
+        - flow.used
+        - flow.lost
+        + account.balance.unexplained
+      == result.dips[i + 1].volume
+  }
+
+  // No account that's marked as learned from shows any water going over the top.
+  claim every account in result.accounts {
+    if account.standing == :taught {
+      account.balance.flow.rain_overflowed == 0 and account.balance.flow.delivery_spilled == 0
+    }
+  }
+
+  // The outlook starts from the newest dip, at today's rates.
+  claim result.rates == result.learned.model.rates_from(today)
+  claim (result.outlook is none) == result.dips.is_empty()
+  claim if result.dips.last() is some(last_dip) {
+    result.outlook == outlook.look_ahead(book, result.rates, last_dip, today)
+  }
+
   capacity = book.house.cistern.capacity()
   dips = ledger.dips(book, today)
   intervals = ledger.intervals(book, dips)

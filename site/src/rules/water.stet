@@ -76,6 +76,7 @@ pub type Run {
 }
   claim @level <= @capacity
   claim @opening + change(@total) == @level
+  claim is_total(@total, @steps)
 
 pub fn Run.new(opening: Liters, capacity: Liters) -> Run {
   require opening <= capacity
@@ -116,6 +117,17 @@ pub spec fn follows(steps: [Step], opening: Liters, days: [Day], capacity: Liter
       and step.opening <= capacity
       and identical(step, pass_day(step.opening, days[at], capacity))
   }
+}
+
+// No liter is moved from one heading to another as the days are added up.
+spec fn is_total(total: Flow, steps: [Step]) -> Bool {
+  total.rain_stored == steps.sum(step => step.flow.rain_stored)
+    and total.rain_overflowed == steps.sum(step => step.flow.rain_overflowed)
+    and total.delivery_stored == steps.sum(step => step.flow.delivery_stored)
+    and total.delivery_spilled == steps.sum(step => step.flow.delivery_spilled)
+    and total.used == steps.sum(step => step.flow.used)
+    and total.unmet == steps.sum(step => step.flow.unmet)
+    and total.lost == steps.sum(step => step.flow.lost)
 }
 
 fn Flow.plus(self, other: Flow) -> Flow {
