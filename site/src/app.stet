@@ -13,6 +13,14 @@ import ./store
 // Erasing the log or restoring a backup over it takes a yes from the owner.
 claim before store.replace_book(_) { dialog.confirm returned true }
 
+// There's no other way to what's saved.
+claim never uses Storage.set except [
+  store.write,
+  store.add_rain,
+  store.start_log,
+  store.replace_book,
+]
+
 table Screen | label: Str {
   outlook    | "Outlook"
   log        | "Log"

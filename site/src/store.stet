@@ -3,7 +3,8 @@ import locale
 import storage
 import time
 import widgets/toasts
-import ./rules/logbook { Booking, Entry, House, LogDate, Logbook, People, max_load }
+import ./rules/change { Change }
+import ./rules/logbook { Booking, Entry, House, LogDate, Logbook, People }
 import ./rules/rain_file
 import ./rules/sample
 import ./rules/study { Study }
@@ -31,13 +32,13 @@ pub live findings = Study.of(@book, @today)
 
 pub fn add_entry(date: LogDate, entry: Entry, notice: Str) {
   before = @book.entry(date)
-  @saved.change(it => it.add(date, entry))
+  write(:add_entry(date, entry))
   offer_undo(date, before, notice)
 }
 
 pub fn replace_entry(date: LogDate, entry: Entry, notice: Str) {
   before = @book.entry(date)
-  @saved.change(it => it.replace(date, entry))
+  write(:replace_entry(date, entry))
   offer_undo(date, before, notice)
 }
 
@@ -48,20 +49,13 @@ action offer_undo(date: LogDate, before: Entry, notice: Text) {
   after = @book.entry(date)
   if not await toasts.show_with_button(notice, "Undo") { return }
   if @book.entry(date) == after {
-    @saved.change(it => it.replace(date, before))
+    write(:replace_entry(date, before))
   } else {
     toasts.show("That day has been changed since, so nothing was undone.", kind: :warning)
   }
 }
 
-// A day may already have a load on order, and then this one comes as well.
-pub fn order(date: LogDate) {
-  @saved.change(it => {
-    var entry = it.entry(date)
-    entry.delivery = min((entry.delivery else 0) + it.house.load, max_load)
-    it.replace(date, entry)
-  })
-}
+pub fn order(date: LogDate) { write(:order(date)) }
 
 pub fn cancel_order(date: LogDate) {
   without_load = Entry { ..@book.entry(date), delivery: none, came_after_dip: false }
@@ -71,15 +65,18 @@ pub fn cancel_order(date: LogDate) {
 pub action remove_booking(id: Text) {
   overlap if running
 
-  removed = @saved.change(it => it.bookings.swap_remove(id)) else return
+  removed = copy @book.bookings.get(id) else return
+  write(:remove_booking(id))
   if await toasts.show_with_button("Removed the booking for {removed.name}.", "Undo") {
     save_booking(id, removed)
   }
 }
 
-pub fn save_booking(id: Str, booking: Booking) { @saved.change(it => it.bookings[id] = booking) }
+pub fn save_booking(id: Str, booking: Booking) { write(:save_booking(id, booking)) }
 
-pub fn save_house(house: House) { @saved.change(it => it.house = house) }
+pub fn save_house(house: House) { write(:save_house(house)) }
+
+fn write(wanted: Change) { @saved.change(it => wanted.apply(edit it)) }
 
 // Another tab may have started a real log meanwhile, and then that's kept.
 pub fn start_log(house: House, household: People) {

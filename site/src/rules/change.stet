@@ -1,0 +1,73 @@
+// The edits that the owner makes without being asked for a yes. Each touches just one thing.
+import ./logbook { Booking, Entry, House, LogDate, Logbook, max_load }
+
+pub type Change =
+  | add_entry(LogDate, Entry)
+  | replace_entry(LogDate, Entry)
+  | order(LogDate)
+  | save_booking(id: Text, booking: Booking)
+  | remove_booking(id: Text)
+  | save_house(House)
+
+pub fn Change.apply(self, edit book: Logbook) {
+  // Nothing is lost but the one day, booking or house that's named.
+  claim every date: LogDate {
+    @day() == date or book.entries.get(date) == (old book).entries.get(date)
+  }
+
+  claim every id: Text {
+    @booking_id() == id or book.bookings.get(id) == (old book).bookings.get(id)
+  }
+
+  claim book.house == (if self is :save_house(house) { house } else { (old book).house })
+  claim book.is_sample == (old book).is_sample
+
+  claim if self is :save_booking(id, booking) { book.bookings.get(id) == booking }
+  claim if self is :remove_booking(id) { not book.bookings.has(id) }
+  claim if self is :replace_entry(date, entry) {
+    book.entry(date) == (if entry.is_blank() { Entry {} } else { entry })
+  }
+
+  // Adding to a day keeps each field that was left empty.
+  claim if self is :add_entry(date, added) {
+    spec (was, now) = ((old book).entry(date), book.entry(date))
+    now.depth == (if added.depth is none { was.depth } else { added.depth })
+      and now.rain == (if added.rain is none { was.rain } else { added.rain })
+      and now.delivery == (if added.delivery is none { was.delivery } else { added.delivery })
+      and now.household == (if added.household is none { was.household } else { added.household })
+  }
+
+  // A day may already have a load on order, and then a new one comes as well.
+  claim if self is :order(date) {
+    spec was = (old book).entry(date)
+    book.entry(date) == Entry { ..was, delivery: book.entry(date).delivery }
+      and book.entry(date).delivery == min((was.delivery else 0) + book.house.load, 1_000_000)
+  }
+
+  match self {
+    :add_entry(date, entry) => book.add(date, entry)
+    :replace_entry(date, entry) => book.replace(date, entry)
+    :order(date) => {
+      var entry = book.entry(date)
+      entry.delivery = min((entry.delivery else 0) + book.house.load, max_load)
+      book.replace(date, entry)
+    }
+    :save_booking(id, booking) => book.bookings[id] = booking
+    :remove_booking(id) => _ = book.bookings.swap_remove(id)
+    :save_house(house) => book.house = house
+  }
+}
+
+spec fn Change.day(self) -> LogDate? {
+  match self {
+    :add_entry(date, _) | :replace_entry(date, _) | :order(date) => some(date)
+    else => none
+  }
+}
+
+spec fn Change.booking_id(self) -> Text? {
+  match self {
+    :save_booking(id, _) | :remove_booking(id) => some(id)
+    else => none
+  }
+}
