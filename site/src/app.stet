@@ -13,10 +13,15 @@ import ./store
 // Erasing the log or restoring a backup over it takes a yes from the owner.
 claim before store.replace_book(_) { dialog.confirm returned true }
 
+// No edit is saved without checking that the log it would be saved over can be read.
+claim before store.write(_) { store.is_readable() returned true }
+claim before store.write_rain(_) { store.is_readable() returned true }
+claim never uses store.write except [store.save]
+
 // There's no other way to what's saved.
 claim never uses Storage.set except [
   store.write,
-  store.add_rain,
+  store.write_rain,
   store.start_log,
   store.replace_book,
 ]
@@ -62,7 +67,7 @@ view Home(screen: Screen = :outlook) at "/" {
 view SampleBanner() {
   if store.is_unreadable {
     <p class="alert danger" role="alert">
-      "The log that's saved in this browser couldn't be read. Restore a backup from the Cistern screen."
+      "The log that's saved in this browser couldn't be read. Nothing is saved over it until you start a new log, or erase it or restore a backup from the Cistern screen."
     </p>
   }
   <aside class="sample">

@@ -13,6 +13,16 @@ pub fn open_with(book: Logbook, screen: Str = "outlook") -> BrowserTab {
   tab
 }
 
+pub const damaged_text = "\{ damaged"
+
+// Opens a screen while what's saved can't be read, so that the sample stands in for it.
+pub fn open_damaged(screen: Str) -> BrowserTab {
+  tab = open_tab("/?screen={screen}")
+  tab.store(:unsent, "logbook", damaged_text)
+  tab.reload()
+  tab
+}
+
 pub fn saved_book(tab: BrowserTab) -> Logbook {
   json.try_decode<Logbook>(tab.stored(:unsent, "logbook") else "") else panic("nothing is saved")
 }

@@ -30,16 +30,17 @@ pub live book = @saved.value
 pub live is_unreadable = @saved.is_unreadable
 pub live findings = Study.of(@book, @today)
 
-pub fn add_entry(date: LogDate, entry: Entry, notice: Str) {
+// This and the edits below that return a Bool return false if they were refused.
+pub fn add_entry(date: LogDate, entry: Entry, notice: Str) -> Bool {
   before = @book.entry(date)
-  write(:add_entry(date, entry))
+  if not save(:add_entry(date, entry)) { return false }
   offer_undo(date, before, notice)
+  true
 }
 
 pub fn replace_entry(date: LogDate, entry: Entry, notice: Str) {
   before = @book.entry(date)
-  write(:replace_entry(date, entry))
-  offer_undo(date, before, notice)
+  if save(:replace_entry(date, entry)) { offer_undo(date, before, notice) }
 }
 
 // Undo leaves alone a day that has been changed again since.
@@ -49,13 +50,13 @@ action offer_undo(date: LogDate, before: Entry, notice: Text) {
   after = @book.entry(date)
   if not await toasts.show_with_button(notice, "Undo") { return }
   if @book.entry(date) == after {
-    write(:replace_entry(date, before))
+    save(:replace_entry(date, before))
   } else {
     toasts.show("That day has been changed since, so nothing was undone.", kind: :warning)
   }
 }
 
-pub fn order(date: LogDate) { write(:order(date)) }
+pub fn order(date: LogDate) -> Bool { save(:order(date)) }
 
 pub fn cancel_order(date: LogDate) {
   without_load = Entry { ..@book.entry(date), delivery: none, came_after_dip: false }
@@ -66,17 +67,47 @@ pub action remove_booking(id: Text) {
   overlap if running
 
   removed = copy @book.bookings.get(id) else return
-  write(:remove_booking(id))
+  if not save(:remove_booking(id)) { return }
   if await toasts.show_with_button("Removed the booking for {removed.name}.", "Undo") {
     save_booking(id, removed)
   }
 }
 
-pub fn save_booking(id: Str, booking: Booking) { write(:save_booking(id, booking)) }
+pub fn save_booking(id: Str, booking: Booking) -> ignorable Bool {
+  save(:save_booking(id, booking))
+}
 
-pub fn save_house(house: House) { write(:save_house(house)) }
+pub fn save_house(house: House) -> Bool { save(:save_house(house)) }
+
+// Returns how many days were added, or none if the saved log can't be read.
+pub fn add_rain(readings: [rain_file.Reading]) -> Int? {
+  if is_readable() { write_rain(readings) } else { none }
+}
+
+fn save(wanted: Change) -> ignorable Bool {
+  if not is_readable() {
+    toasts.show("The saved log couldn't be read, so nothing was changed.", kind: :error)
+    return false
+  }
+
+  write(wanted)
+  true
+}
+
+// The sample stands in for a log that can't be read, so an edit would save the sample in its place.
+fn is_readable() -> Bool {
+  @saved.read_again()
+  not @saved.is_unreadable
+}
+
+// The functions from here on are the only ones that write. app.stet claims when each may be called.
 
 fn write(wanted: Change) { @saved.change(it => wanted.apply(edit it)) }
+
+fn write_rain(readings: [rain_file.Reading]) -> Int {
+  date = @today
+  @saved.change(it => rain_file.merge(edit it, readings, date))
+}
 
 // Another tab may have started a real log meanwhile, and then that's kept.
 pub fn start_log(house: House, household: People) {
@@ -86,12 +117,6 @@ pub fn start_log(house: House, household: People) {
     it = Logbook { house }
     it.add(date, Entry { household })
   })
-}
-
-// Returns how many days were added.
-pub fn add_rain(readings: [rain_file.Reading]) -> Int {
-  date = @today
-  @saved.change(it => rain_file.merge(edit it, readings, date))
 }
 
 pub fn replace_book(other: Logbook) { @saved.set(other) }

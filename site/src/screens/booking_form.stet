@@ -39,7 +39,7 @@ pub view NewBooking() {
 
   fn submit() {
     booking = @draft.booking() else return
-    store.save_booking(page.uuid(), booking)
+    if not store.save_booking(page.uuid(), booking) { return }
     toasts.show(
       "Booked {booking.name} for {span(booking.arrives, booking.leaves)}.",
       kind: :success,

@@ -22,8 +22,7 @@ pub view NewEntry() {
     day = @date else return
     @problem = check(@entry, day)
     if @problem is not none { return }
-    store.add_entry(day, @entry, "Logged for {full_date(day)}.")
-    @entry = Entry {}
+    if store.add_entry(day, @entry, "Logged for {full_date(day)}.") { @entry = Entry {} }
   }
 
   <form class="panel" aria-label="Log a day" on.submit={submit()} on.input={@problem = none}>

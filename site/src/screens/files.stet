@@ -56,6 +56,8 @@ fn add_rain_from(text: Text?) -> (Text, Bool) {
   }
 
   added = store.add_rain(readings)
+    else return ("The saved log couldn't be read, so nothing was added.", true)
+
   skipped = readings.size - added
   why = "already logged, still to come, or in a stretch that your rain log covers"
   rest = if skipped == 0 { "" } else { " Left out {skipped} {why}." }
@@ -70,7 +72,9 @@ pub view Backup() {
       "it to move to another device."
     </p>
     <div class="row">
-      <button on.click={download()}><Icon name={icons.download}/>"Download a backup"</button>
+      <button disabled={store.is_unreadable} on.click={download()}>
+        <Icon name={icons.download}/>"Download a backup"
+      </button>
       <uploads.FileButton
         accept=".json"
         multiple={false}

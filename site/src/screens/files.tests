@@ -1,6 +1,6 @@
 import json
 import test_tabs { BrowserTab, css }
-import ../pages { leaking_book, open_with, saved_book, two_year_book }
+import ../pages { damaged_text, leaking_book, open_damaged, open_with, saved_book, two_year_book }
 import ../rules/helpers { empty_book, on }
 import ../rules/logbook { Entry }
 
@@ -80,4 +80,21 @@ test "saying no, or choosing the wrong file, leaves the log alone" {
   choose(tab, ".json", "recipe.json", `{"eggs": 2}`)
   expect tab.is_visible("That file isn't a backup from this page.")
   expect saved_book(tab) == two_year_book()
+}
+
+test "a rain file isn't saved over a log that can't be read" {
+  tab = open_damaged("house")
+  choose(tab, ".csv", "rain.csv", "2001-02-01,4")
+  expect tab.stored(:unsent, "logbook") == damaged_text
+  expect tab.is_visible("The saved log couldn't be read, so nothing was added.")
+}
+
+test "the sample isn't offered as the backup of a log that can't be read, and a yes restores one" {
+  tab = open_damaged("house")
+  expect tab.is_disabled("Download a backup")
+  tab.click("Restore a backup")
+  choose(tab, ".json", "backup.json", json.encode(two_year_book()))
+  expect tab.stored(:unsent, "logbook") == damaged_text
+  tab.click("Replace")
+  expect saved_book(tab) == two_year_book() and not tab.is_disabled("Download a backup")
 }

@@ -24,10 +24,7 @@ pub view HouseScreen() {
   <HouseForm
     title="The cistern"
     draft={edit @draft}
-    on.save={
-      store.save_house(value)
-      toasts.show("Saved.", kind: :success)
-    }
+    on.save={if store.save_house(value) { toasts.show("Saved.", kind: :success) }}
   >
     if @too_deep > 0 {
       <p class="alert warning too-deep">

@@ -49,7 +49,7 @@ view OrderAdvice(ahead: Outlook, suggestion: Suggestion) {
 
   fn mark_as_ordered() {
     day = LogDate.of(@date) else return
-    store.order(day)
+    if not store.order(day) { return }
     toasts.show("The load for {day_and_month(day)} is in the log as ordered.", kind: :success)
   }
 
