@@ -13,6 +13,11 @@ import ./store
 // Erasing the log or restoring a backup over it takes a yes from the owner.
 claim before store.replace_book(_) { dialog.confirm returned true }
 
+// So does starting a log, unless nothing of the owner's is saved.
+claim before store.start_log(_, _) {
+  dialog.confirm returned true or store.has_nothing_to_lose() returned true
+}
+
 // No edit is saved without checking that the log it would be saved over can be read.
 claim before store.write(_) { store.is_readable() returned true }
 claim before store.write_rain(_) { store.is_readable() returned true }

@@ -100,6 +100,11 @@ fn is_readable() -> Bool {
   not @saved.is_unreadable
 }
 
+// Tells whether nothing is saved, or else just the sample as it comes.
+pub fn has_nothing_to_lose() -> Bool {
+  is_readable() and (@saved.found is none or @book == sample.logbook(@today))
+}
+
 // The functions from here on are the only ones that write. app.stet claims when each may be called.
 
 fn write(wanted: Change) { @saved.change(it => wanted.apply(edit it)) }
@@ -109,14 +114,9 @@ fn write_rain(readings: [rain_file.Reading]) -> Int {
   @saved.change(it => rain_file.merge(edit it, readings, date))
 }
 
-// Another tab may have started a real log meanwhile, and then that's kept.
 pub fn start_log(house: House, household: People) {
   date = LogDate.of(@today) else panic("the device's clock is wrong")
-  @saved.change(it => {
-    if not it.is_sample { return }
-    it = Logbook { house }
-    it.add(date, Entry { household })
-  })
+  @saved.change(it => it.start(house, household, date))
 }
 
 pub fn replace_book(other: Logbook) { @saved.set(other) }

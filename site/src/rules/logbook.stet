@@ -107,3 +107,22 @@ pub fn Logbook.add(edit self, date: LogDate, added: Entry) {
 
   @replace(date, entry)
 }
+
+// Puts a new log in the sample's place.
+pub fn Logbook.start(edit self, house: House, household: People, today: LogDate) {
+  // Another tab may have started a real log meanwhile, and then that's kept.
+  claim if not old @is_sample { identical(self, old self) }
+
+  // Nothing that was invented stays in the owner's log.
+  claim if old @is_sample {
+    @house == house
+      and not @is_sample
+      and @bookings.is_empty()
+      and @entries.size == 1
+      and @entry(today) == Entry { household }
+  }
+
+  if not @is_sample { return }
+  self = Logbook { house }
+  @add(today, Entry { household })
+}

@@ -1,4 +1,5 @@
 import router
+import widgets/dialog
 import widgets/toasts
 import ../rules/house_draft { Draft }
 import ../rules/logbook { House, People }
@@ -46,8 +47,27 @@ pub view StartScreen() {
   var draft = Draft {}
   var household: People? = 2
 
-  fn start(house: House) {
-    store.start_log(house, @household else return)
+  action start(house: House) {
+    skip if running
+
+    people = @household else return
+    if not store.has_nothing_to_lose() {
+      detail = if store.is_unreadable {
+        "The saved log that couldn't be read will be lost."
+      } else {
+        "What you've added to the sample will be lost."
+      }
+
+      is_agreed = await dialog.confirm(
+        "Start a new log?",
+        detail: detail,
+        accept: "Replace",
+        is_destructive: true,
+      )
+      if not is_agreed { return }
+    }
+
+    store.start_log(house, people)
     router.replace("?screen=outlook")
   }
 

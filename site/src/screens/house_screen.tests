@@ -1,5 +1,6 @@
+import json
 import test_tabs { BrowserTab, css, open_tab }
-import ../pages { open_with, saved_book, two_year_book }
+import ../pages { damaged_text, open_damaged, open_with, saved_book, two_year_book }
 import ../rules/cistern { Cistern }
 
 with test_tabs
@@ -25,6 +26,53 @@ test "starting a log replaces the sample with the owner's house" {
   expect book.house.cistern == Cistern { shape: :drum(400), height: 250 }
     and book.house.roof_area == 90
   expect book.bookings.is_empty() and book.entries.values().map(entry => entry.household) == [3]
+}
+
+test "starting a log over additions to the sample takes a yes" {
+  tab = open_tab("/?screen=log")
+  tab.type("Rain (mm)", "7")
+  tab.click("Add to the log")
+  before = saved_book(tab)
+  describe_a_drum(tab)
+  tab.click("Start the log")
+  expect tab.is_visible("What you've added to the sample will be lost.")
+  tab.click("Cancel")
+  expect saved_book(tab) == before and tab.value("Name") == "Villa Thalia"
+
+  tab.click("Start the log")
+  tab.click("Replace")
+  expect saved_book(tab).house.name == "Villa Thalia" and tab.is_visible("Begin with a dip")
+}
+
+test "starting a log over one that can't be read takes a yes" {
+  tab = open_damaged("house")
+  describe_a_drum(tab)
+  tab.click("Start the log")
+  expect tab.is_visible("The saved log that couldn't be read will be lost.")
+  tab.click("Cancel")
+  expect tab.stored(:unsent, "logbook") == damaged_text
+
+  tab.click("Start the log")
+  tab.click("Replace")
+  expect saved_book(tab).house.name == "Villa Thalia" and tab.is_visible("Begin with a dip")
+}
+
+test "after the log is erased, a new one starts with no second question" {
+  tab = open_with(two_year_book(), screen: "house")
+  tab.click("Erase the log")
+  tab.click("Erase")
+  describe_a_drum(tab)
+  tab.click("Start the log")
+  expect saved_book(tab).house.name == "Villa Thalia"
+}
+
+test "a real log that another tab saves while the question is open is kept" {
+  tab = open_damaged("house")
+  describe_a_drum(tab)
+  tab.click("Start the log")
+  open_tab("/?screen=house").store(:unsent, "logbook", json.encode(two_year_book()))
+  tab.click("Replace")
+  expect saved_book(tab) == two_year_book()
 }
 
 test "a form that's half filled starts nothing" {
