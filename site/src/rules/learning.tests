@@ -76,3 +76,27 @@ test "a storm that comes within a hair of the overflow isn't trusted either" {
   book.add(on("2026-08-01"), Entry { depth: 297.4 })
   expect study(book) == (truth, [(30, :brimming)])
 }
+
+test "a storm that would overflow if the roof gave an eighth more isn't trusted" {
+  // This one takes the level to 28,500 liters, which is 1,500 short of the brim.
+  var book = weekly_log(showers)
+  book.add(on("2026-07-31"), Entry { rain: 210 })
+  book.add(on("2026-08-01"), Entry { depth: 283 })
+  expect study(book) == (truth, [(30, :brimming)])
+}
+
+test "a storm that the gauge understated may have overflowed, if the dip finds the cistern full" {
+  // By the gauge, the level only reaches 23,700 liters.
+  var book = weekly_log(showers)
+  book.add(on("2026-07-31"), Entry { rain: 150 })
+  book.add(on("2026-08-01"), Entry { depth: 298 })
+  expect study(book) == (truth, [(30, :brimming)])
+}
+
+test "an interval that ran dry before the tanker came says nothing about use" {
+  // Two people finish the 11,900 liters in September.
+  var book = weekly_log(showers)
+  book.add(on("2026-11-01"), Entry { delivery: 10_000 })
+  book.add(on("2026-11-02"), Entry { depth: 96 })
+  expect study(book) == (truth, [(30, :dry)])
+}

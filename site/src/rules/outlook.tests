@@ -94,3 +94,15 @@ test "an empty house with a full cistern needs nothing" {
   book.add(on("2026-06-01"), Entry { household: 0 })
   expect on_june(1, book).advice == :enough
 }
+
+test "a load that came after today's dip can't take the level past full" {
+  var book = dipped_at(280)
+  book.add(on("2026-06-01"), Entry { delivery: 4000, came_after_dip: true })
+  expect on_june(1, book).level == 30_000
+}
+
+test "rain that overflowed since the last dip isn't in today's level" {
+  var book = dipped_at(290)
+  book.add(on("2026-06-02"), Entry { rain: 80 })
+  expect on_june(5, book).level == 30_000 - 3 * 250
+}

@@ -33,3 +33,29 @@ test "a past shower falls on the same date in the coming year" {
   expect year.rain[..3] == [0, 5, 0]
   expect year.rain.count(rain => rain > 0) == 4
 }
+
+fn is_replayed_with_rain_on(first: Str, second: Str) -> Bool {
+  var book = empty_book()
+  for date in ["2026-01-01", first, second] { book.add(on(date), Entry { rain: 0 }) }
+
+  // Dips don't show that anyone was logging the rain, and nor does rain that's dated ahead.
+  for month in 1..=12 {
+    book.add(on("2026-{month.zero_pad(2)}-15"), Entry { depth: 100 })
+  }
+
+  book.add(on("2028-01-01"), Entry { rain: 0 })
+  labels(book, "2026-12-31") == ["2026"]
+}
+
+// The silence is 240 days and then 241, first between two rainfalls and then up to today.
+test is_replayed_with_rain_on {
+  "2026-02-01", "2026-09-29" => true
+  "2026-02-01", "2026-09-30" => false
+  "2026-02-01", "2026-05-05" => true
+  "2026-02-01", "2026-05-04" => false
+}
+
+test "only the last thirty years are replayed" {
+  book = with_showers_in(List.filled_by(40, year => 1987 + year))
+  expect labels(book, "2026-12-31") == List.filled_by(30, year => "{1997 + year}")
+}

@@ -56,6 +56,7 @@ test "being low before a tanker could come doesn't hide a shortfall later in the
   tab = open_with(book)
   expect tab.texts(css("h1")) == ["Have the tanker come on Wednesday 3 March"]
   expect tab.is_visible("You may be below the reserve on 2 Mar, before a new order could come.")
+  expect tab.texts(css(".past-years td"))[3] == "2 Mar 2027"
   expect tab.texts(css(".shortfall")) == [
     "On 5 Apr 2027 the hardest year still falls below the reserve, since there isn't room for both another load and the one that's ordered for 9 Apr 2027.",
   ]

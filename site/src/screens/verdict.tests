@@ -133,3 +133,18 @@ test "a nearly full cistern in an empty house has no room for a load, and no nee
   expect tab.texts(css("h1")) == ["No tanker is needed"]
   expect tab.texts(css(".today dd"))[2..4] == ["9,900 L", "Less than a load"]
 }
+
+test "room for exactly a load is room enough" {
+  var book = two_year_book()
+  book.add(on("2027-03-01"), Entry { depth: 200 })
+  expect open_with(book).texts(css(".today dd"))[2..4] == ["10,000 L", "A load would fit"]
+}
+
+test "a low day that the tanker could be called for isn't said to come before it could" {
+  // The level is 11,100 liters after 2 March and 10,800 after 3 March, when a tanker could come.
+  var book = two_year_book()
+  (book.house.load, book.house.reserve) = (28_000, 11_000)
+  tab = open_with(book)
+  expect tab.texts(css("h1")) == ["You may need water by Wednesday 3 March"]
+  expect not tab.screen().contains("before a new order could come")
+}
