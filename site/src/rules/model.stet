@@ -100,13 +100,17 @@ const least_improvement = 16.0
 
 // Returns the dates on which the steady loss seems to have changed, in order.
 pub fn find_changes(house: House, lessons: [Lesson]) -> List<time.Date> {
-  var changes = List<time.Date>()
+  var changes = List<time.Date>(), tried = List<time.Date>()
   for _ in 0..max_changes {
-    best = with_best_change(house, lessons, changes) else break
-    (before, _) = judge(house, lessons, changes)
+    best = with_best_change(house, lessons, tried) else break
+    (before, _) = judge(house, lessons, tried)
     (after, scatter) = judge(house, lessons, best)
-    if before - after < least_improvement * scatter * scatter { break }
-    changes = best
+    if before - after >= least_improvement * scatter * scatter { changes = best }
+
+    // A mend explains little until the leak's return is dated too, so once there's one change, a
+    // weak one doesn't end the search.
+    if changes.is_empty() { break }
+    tried = best
   }
 
   changes

@@ -52,3 +52,22 @@ test "a leak that was mended is no longer counted" {
 test "if the headcount never changes, a leak can't be told from use" {
   expect learn(weeks(_ => 200, people_in: _ => 2)).leak() == :unclear
 }
+
+test "a leak that comes back after it was mended is found again" {
+  found = learn(weeks(week => if 10 <= week < 20 or week >= 30 { 200 } else { 0 }))
+  expect found.changes == [on("2026-03-12"), on("2026-05-21"), on("2026-07-30")]
+  expect found.losses.map(whole) == [0, 200, 0, 200] and found.leak() == :likely
+}
+
+fn leak_of(value: F64, error: F64) -> Leak {
+  Model { ..Model.of(guesses(empty_book().house), []), losses: [Estimate { value, error }] }.leak()
+}
+
+test leak_of {
+  20.0, 1.0  => :likely
+  19.9, 1.0  => :unlikely
+  90.0, 30.0 => :likely
+  90.0, 30.1 => :unclear
+  10.0, 25.0 => :unlikely
+  10.0, 25.1 => :unclear
+}
