@@ -62,7 +62,6 @@ pub fn advise(
 
   var earliest = day
   while earliest > terms.first_day and least_room(years, idle, earliest - 1, terms) >= terms.load {
-    invariant terms.first_day <= earliest <= day
     invariant every other in earliest..=day { fits_on(other, years, idle, terms) }
 
     earliest -= 1

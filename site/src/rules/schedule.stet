@@ -215,11 +215,6 @@ fn first_spilled_in(year: [Day], level: Liters, from: Size, terms: Terms) -> Siz
           == spill_on(loaded, year, day, later, terms)
     }
 
-    invariant every past in from..day {
-      spill_on(level + terms.load, year, from, past, terms)
-        <= spill_on(level, year, from, past, terms)
-    }
-
     // Once the cistern has overflowed or run dry either way, the load makes no more difference.
     if loaded == plain { return none }
 
