@@ -105,11 +105,11 @@ pub fn find_changes(house: House, lessons: [Lesson]) -> List<time.Date> {
     best = with_best_change(house, lessons, tried) else break
     (before, _) = judge(house, lessons, tried)
     (after, scatter) = judge(house, lessons, best)
-    if before - after >= least_improvement * scatter * scatter { changes = best }
+    bar = least_improvement * scatter * scatter
+    if before - after >= bar { changes = best }
 
-    // A mend explains little until the leak's return is dated too, so once there's one change, a
-    // weak one doesn't end the search.
-    if changes.is_empty() { break }
+    // A mend explains less until the leak's return is dated too, so half the bar earns another try.
+    if before - after < bar / 2.0 { break }
     tried = best
   }
 
