@@ -26,29 +26,46 @@ The first visit shows an invented guesthouse. Press **Start my own log**, and de
 ## The rules that it keeps
 
 **Rain that overflowed is never counted as stored or consumed.** It's proved that each liter of a
-day's runoff is either stored or overflows, that it overflows only a full cistern, and that more rain
-on such a day changes nothing but the overflow. It's also proved that no interval on the list that the
-rates are learned from shows any overflow in the ledger's arithmetic. Nobody measures overflow, so it's
-an estimate from the learned rates. That real storms are recognized, and don't bend the rates, is only
-tested.
+day's runoff is either stored or overflows, that it overflows only a full cistern, that more rain on
+such a day changes nothing but the overflow, and that each total is the sum of its days. It's also
+proved that no interval which the ledger marks as learned from shows any overflow. Nobody measures
+overflow, so it's an estimate from the learned rates. That real storms are recognized and don't bend
+the rates, and that the other intervals are learned from, is only tested.
 
 **A delivery is suggested only when the whole load should fit.** It's proved that a load is scheduled
-on just those days when the notice allows it, it fits in every replayed year, it makes no ordered load
-spill more in any of them, and some year would otherwise be below the reserve within three more days.
-A day is judged with the loads suggested before it, and none after it. The load in the headline is
-proved to go in whole in every year that's drawn. Today's level, the years' rain, the orders and the
-headcounts that feed this are only tested, and so are the "should fit from" date and the "A load fits
-up to" depth. A year wetter than any on record could still leave less room.
+on just those of the next 365 days when the house's notice allows it, it fits in every replayed year, it
+makes no ordered load spill more in any of them, and some year would otherwise be below the house's
+reserve within three more days. A day is judged with the loads suggested before it, and none after it.
+Every suggested load is proved to go in whole in every year that's drawn. The season's list is proved to
+have each order and each suggested load, and no other. A year wetter than any on record could still
+leave less room.
+
+**You're told when water will run low.** It's proved that the headline's advice names the first day,
+from when a tanker could come, on which any replayed year is below the reserve or runs dry with only
+what's ordered. It says that no tanker is needed only if there's no such day. These are proved too:
+
+- The load that it says to order is the schedule's first, on the low day or up to three days before.
+- There's room for it on each day from the "should fit from" date to its own, and that date is the
+  earliest such that the notice allows. The room to spare is the least that any year leaves.
+- It says that there's too little room only if there is, and the room that it gives is the least.
+- The day of a shortfall is the first on which some year is low even with the suggested loads.
+
+The proofs about the outlook start from today's level and the list of past years with their rain.
+Working those out is only tested, and so are turning a day into a date, which warnings are shown, and
+the "A load fits up to" depth. The coming days' orders and people are proved to be what the log says.
 
 **A suggested load never makes an ordered one spill more.** It's proved that in every year that's
-drawn, no order in the next 365 days spills more with the suggested loads than without them. The same
-is proved of the loads behind each year's count of more loads, which are timed for that year's rain
-alone. Which order the page names as being in the way is only tested.
+drawn, no order in the next 365 days spills more with the suggested loads than in the same year with
+none. The same is proved of the loads behind each year's count of more loads, which follow the same rule
+for that year's rain alone. An order that's named as being in the way is proved to be the earliest that
+the load would make spill more.
 
-**Each interval adds up exactly.** It's proved that the opening volume, plus the rain stored and the
-deliveries, less the use and the steady loss, plus the unexplained remainder, is the closing volume in
-whole liters. It's also proved that those two volumes are the dips', that each interval opens where the
-last one closed, and that the flows alone never leave a level above full or below empty.
+**Each interval adds up exactly.** It's proved that the ledger has an account from each of the log's
+dips up to today to the next. In each, the opening volume, plus the rain stored and the deliveries,
+less the use and the steady loss, plus the unexplained remainder, is the closing volume in whole
+liters. It's also proved that the flows come from each day's logged rain, deliveries, headcount and
+bookings, at the rates that were learned for the interval's first date, and that they alone never
+leave a level above full or below empty. Turning a depth into liters is only tested.
 
 **A rain file never changes a stretch that the log already covers.** A file's day is left out if it
 already has rain or is still to come. It's also left out when both of these are true, as the log stood
@@ -67,7 +84,17 @@ and the count of days left out are only tested.
 The rule has a limit: a storm just before the first logged rainfall, or just after the last, can still
 count twice. So can one at either end of a silence of over 240 days.
 
-It's proved too that the function which erases the log or restores a backup is only called after a yes.
+**Nothing replaces the saved log without a yes.** Erasing it and restoring a backup always ask. Starting
+a log asks unless nothing is saved, or just the untouched sample. While the saved log can't be read, the
+sample is shown in its place, and every edit is refused.
+
+The compiler checks that only four functions write to storage. It's proved that those which replace
+the log are only called after a yes, or for a new log, after finding that there's nothing to lose.
+It's proved that the other two are only called after finding that the saved log can be read. It's also
+proved that an edit changes only the day, booking or house that it names, and that starting a log
+leaves a real one as it was. Whether the log can be read, and whether there's anything to lose, are
+checked at each save, and those two checks are only tested. A browser has no lock on its storage, so
+if two tabs save within a few milliseconds, one change may be lost.
 
 The proofs are about calls that return, and don't rule out a panic. Everything else is only tested:
 the shapes' volumes, the fit, finding and dating a leak, reading files, and all that the screens show.
@@ -101,8 +128,8 @@ learning has been tried on simulated houses whose true rates are known, but not 
 ## The code
 
 In site/src, `rules/` has no vars or views, and holds all the arithmetic that's proved. Begin with
-`water.stet`, `ledger.stet` and `schedule.stet`. `store.stet` is the saved state, `screens/` has the
-views, and `drawing/` has the charts and the cross-section.
+`water.stet`, `ledger.stet` and `schedule.stet`. Their lemmas are in `rules/proofs/`. `store.stet` is
+the saved state, `screens/` has the views, and `drawing/` has the charts and the cross-section.
 
 The page uses Stet's look, data tables, dialogs, toasts, icons and file buttons. It leaves out tabs,
 since each screen has an address; tooltips, since a chart's readout has to work by touch and by keys;

@@ -46,7 +46,7 @@ pub fn look_ahead(book: Logbook, rates: Rates, last_dip: Dip, today: time.Date) 
 
   // The season's loads, each year's own loads and the headline all follow from those years.
   spec futures = with_each_rain(result.days, rain, rates)
-  claim result.has_load.size == days_ahead and result.plays_the_schedule(futures)
+  claim result.has_load.size == 365 and result.plays_the_schedule(futures)
   claim result.plays_each_year_alone(futures)
   claim advice.is_right(result.advice, futures, result.idle_runs(), result.has_load, result.terms)
 
