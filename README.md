@@ -93,8 +93,9 @@ the log are only called after a yes, or for a new log, after finding that there'
 It's proved that the other two are only called after finding that the saved log can be read. It's also
 proved that an edit changes only the day, booking or house that it names, and that starting a log
 leaves a real one as it was. Whether the log can be read, and whether there's anything to lose, are
-checked at each save, and those two checks are only tested. A browser has no lock on its storage, so
-if two tabs save within a few milliseconds, one change may be lost.
+checked at run time. Those two checks are only tested, and so is that the four functions save just what
+the proved rules give them. A browser has no lock on its storage, so if two tabs save within a few
+milliseconds, one change may be lost.
 
 The proofs are about calls that return, and don't rule out a panic. Everything else is only tested:
 the shapes' volumes, the fit, finding and dating a leak, reading files, and all that the screens show.
