@@ -100,3 +100,17 @@ test "an interval that ran dry before the tanker came says nothing about use" {
   book.add(on("2026-11-02"), Entry { depth: 96 })
   expect study(book) == (truth, [(30, :dry)])
 }
+
+test "a house that uses less than the first guess isn't taken to run dry every week" {
+  // Ten people use 7,000 liters a week. The tanker comes on the sixth day, with 1,000 left.
+  var book = empty_book()
+  start = on("2026-06-01")
+  book.add(start, Entry { depth: 60, household: 10 })
+  for week in 0..12 {
+    book.add(later(start, 7 * week + 6), Entry { delivery: 7000 })
+    book.add(later(start, 7 * week + 7), Entry { depth: 60 })
+  }
+
+  (rates, set_aside) = study(book)
+  expect set_aside == [] and rates.use_per_person == 100
+}
