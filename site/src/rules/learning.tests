@@ -114,3 +114,64 @@ test "a house that uses less than the first guess isn't taken to run dry every w
   (rates, set_aside) = study(book)
   expect set_aside == [] and rates.use_per_person == 100
 }
+
+// A house in which a load only just fits, with rates from a third of the guesses to twice them.
+data TightHouse { use: Tens, roof: Tens, is_dipped_weekly: Bool, first_week: u8 }
+type Tens = Int where 5 <= it <= 30
+
+// The least and the most that the cistern would have held in an interval, with no floor or brim.
+data Extremes { least: Int, most: Int }
+
+// Logs 24 exact weeks, with a storm in every fifth. The owner calls the tanker just in time, except
+// that in week 9 it comes too early, and in week 15 it doesn't come.
+fn TightHouse.log(self) -> (Logbook, List<Extremes>) {
+  var book = empty_book(), level = 6000, found = List<Extremes>()
+  var extremes = Extremes { least: level, most: level }
+  (book.house.cistern.height, book.house.roof_area) = (120, 200)
+  start = on("2026-05-01")
+  book.add(start, Entry { depth: 60 })
+  for day in 1..=168 {
+    week = (day - 1) / 7
+    people = 4 + (week + Int(@first_week)) % 4 * 2
+    demand = 10 * @use * people
+    var entry = Entry { household: people }
+    if (level < demand + 1000 and week != 15) or (week == 9 and day % 7 == 3) {
+      entry.delivery = 7000
+      level += 7000
+    }
+
+    extremes.most = max(extremes.most, level)
+    level = min(level, 12_000) - demand
+    extremes.least = min(extremes.least, level)
+    level = max(level, 0)
+    if day % 35 == 18 {
+      entry.rain = 12
+      level += 12 * 10 * @roof
+    }
+
+    extremes.most = max(extremes.most, level)
+    level = min(level, 12_000)
+    if day % (if @is_dipped_weekly { 7 } else { 14 }) == 0 {
+      entry.depth = Tenths.units(level / 10)
+      found.push(replace(edit extremes, Extremes { least: level, most: level }))
+    }
+
+    book.add(later(start, day), entry)
+  }
+
+  (book, found)
+}
+
+test "whatever the true rates, what happened decides which intervals teach them" (
+  house: TightHouse,
+) {
+  (book, extremes) = house.log()
+  (rates, set_aside) = study(book)
+  for at, it in extremes {
+    is_taught = not set_aside.any(((other, _)) => other == at)
+    if it.least >= 500 and it.most <= 11_000 { expect is_taught }
+    if it.least < -500 or it.most > 12_500 { expect not is_taught }
+  }
+
+  expect (rates.use_per_person - 10 * house.use).abs() <= house.use
+}
