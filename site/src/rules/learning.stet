@@ -25,8 +25,8 @@ pub fn learn(house: House, intervals: [Interval]) -> Learned {
   // Whether an interval overflowed depends on the rates, so a rough fit comes first.
   recent = intervals.filter(interval => not is_forgotten(interval, intervals))
   guess = Model.of(model.guesses(house), [])
-  first = rough_fit(house, clear_ones(house, recent, guess), guess)
-  clear = clear_ones(house, recent, first)
+  first = rough_fit(house, clear_by_dips(house, recent, guess), guess)
+  clear = clear_by_dips(house, recent, first)
   rough = rough_fit(house, clear, first)
 
   // A leak that starts partway makes good intervals look odd, so they're judged a second time once
@@ -38,12 +38,14 @@ pub fn learn(house: House, intervals: [Interval]) -> Learned {
   // Leaving out an interval moves the rates, which can make another one overflow.
   var taught_by = clear.filter(interval => not odd.has(interval.from.date))
   loop {
+    invariant every interval in taught_by { intervals.has(interval) }
+
     fitted = model.fit(house, lessons(house, taught_by, rough), changes)
     if taught_by.all(interval => is_clear(house, interval, fitted)) {
       return Learned { model: fitted, taught_by, odd }
     }
 
-    taught_by = clear_ones(house, taught_by, fitted)
+    taught_by = taught_by.filter(interval => is_clear(house, interval, fitted))
   }
 }
 
@@ -59,7 +61,14 @@ pub fn Learned.standing(self, house: House, interval: Interval, all: [Interval])
   if is_forgotten(interval, all) { return :forgotten }
 
   run = interval.run(@model.rates_from(date), house.cistern.capacity())
-  if may_have_run_dry(interval, run) { :dry } else { :brimming }
+  if may_have_run_dry(interval, run) or is_nearer_the_floor(run) { :dry } else { :brimming }
+}
+
+// An interval may have been set aside by its dips, and touch neither edge at the learned rates.
+fn is_nearer_the_floor(run: water.Run) -> Bool {
+  least = run.steps.map(step => step.closing - step.flow.rain_stored).min() else run.opening
+  peaks = run.steps.map(step => max(step.opening + step.flow.delivery_stored, step.closing))
+  least < run.capacity - (peaks.max() else run.opening)
 }
 
 fn is_forgotten(interval: Interval, all: [Interval]) -> Bool {
@@ -81,13 +90,44 @@ fn fit_without(house: House, all: [Lesson], odd: [time.Date]) -> Model {
   model.fit(house, kept, model.find_changes(house, kept))
 }
 
-fn clear_ones(house: House, intervals: [Interval], assumed: Model) -> List<Interval> {
-  intervals.filter(interval => is_clear(house, interval, assumed))
+// Rough rates can make every week with a load seem to spill or run dry, and then nothing would be
+// left to correct them. So until the rates are fitted, the dips say how much was drawn.
+fn clear_by_dips(house: House, intervals: [Interval], assumed: Model) -> List<Interval> {
+  claim every interval in result { intervals.has(interval) }
+
+  intervals.filter(interval => stays_clear(interval, run_to_the_dip(house, interval, assumed)))
+}
+
+// Plays an interval with just as much drawn as would lead to its closing dip, if nothing overflowed
+// or ran out. If something did, it still does here, since that water is spread over all the days.
+fn run_to_the_dip(house: House, interval: Interval, assumed: Model) -> water.Run {
+  rates = assumed.rates_from(interval.from.date)
+  days = interval.days.map(facts => rates.apply(facts))
+  gained = days.sum(day => day.delivery + day.runoff)
+  drawn = max(interval.from.volume + gained - interval.to.volume, 0)
+  total_weight = days.sum(day => weight(day))
+  scaled = days.map(day => {
+    share = F64(drawn) * weight(day) / total_weight
+    water.Day { ..day, demand: share.to_int_clamped(0, drawn), loss: 0 }
+  })
+
+  water.run(interval.from.volume, scaled, house.cistern.capacity())
+}
+
+// The extra liter shares the water out evenly over days on which none was expected to go.
+fn weight(day: water.Day) -> F64 { F64(day.demand + day.loss + 1) }
+
+fn is_clear(house: House, interval: Interval, assumed: Model) -> Bool {
+  rates = assumed.rates_from(interval.from.date)
+  stays_clear(interval, interval.run(rates, house.cistern.capacity()))
 }
 
 // An interval is clear if the water stayed away from both the overflow pipe and the floor.
-fn is_clear(house: House, interval: Interval, assumed: Model) -> Bool {
-  run = interval.run(assumed.rates_from(interval.from.date), house.cistern.capacity())
+fn stays_clear(interval: Interval, run: water.Run) -> Bool {
+  claim if result {
+    run.total.rain_overflowed == 0 and run.total.delivery_spilled == 0
+  }
+
   if run.total.rain_overflowed > 0 or run.total.delivery_spilled > 0 { return false }
 
   not came_near_the_brim(interval, run) and not may_have_run_dry(interval, run)

@@ -115,6 +115,15 @@ test "a house that uses less than the first guess isn't taken to run dry every w
   expect set_aside == [] and rates.use_per_person == 100
 }
 
+test "a house that uses more than the first guess and runs dry isn't said to be near full" {
+  // Four people use 1,000 liters a day, so there's none on the fifth. The guess leaves 1,000.
+  var book = empty_book()
+  book.add(on("2026-06-01"), Entry { depth: 40, household: 4 })
+  book.add(on("2026-06-07"), Entry { delivery: 6000 })
+  book.add(on("2026-06-08"), Entry { depth: 40 })
+  expect study(book).1 == [(0, :dry)]
+}
+
 // A house in which a load only just fits, with rates from a third of the guesses to twice them.
 data TightHouse { use: Tens, roof: Tens, is_dipped_weekly: Bool, first_week: u8 }
 type Tens = Int where 5 <= it <= 30
