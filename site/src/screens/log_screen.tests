@@ -116,3 +116,13 @@ test "a tanker that came late isn't counted twice" {
   expect saved_book(tab).entries_in_order().map(((_, entry)) => entry)
     == [Entry { delivery: 10_000 }, Entry { rain: 2 }, Entry { delivery: 9500 }]
 }
+
+test "correcting a load that came after the dip keeps it in today's level" {
+  var book = empty_book()
+  book.add(on("2027-03-01"), Entry { depth: 35, delivery: 10_000, came_after_dip: true })
+  tab = open_with(book, screen: "log")
+  tab.type("Delivery (L)", "9500")
+  tab.click("Add to the log")
+  tab.click("Outlook")
+  expect tab.texts(css(".today dd"))[0] == "13,000 L"
+}
