@@ -37,6 +37,13 @@ pub fn Change.apply(self, edit book: Logbook) {
       and now.household == (if added.household is none { was.household } else { added.household })
   }
 
+  // Whether the tanker came after the dip is only asked, and only changes, with one of the two.
+  claim if self is :add_entry(date, added) and not added.is_blank() {
+    spec is_asked = added.depth is not none or added.delivery is not none
+    book.entry(date).came_after_dip
+      == (if is_asked { added.came_after_dip } else { (old book).entry(date).came_after_dip })
+  }
+
   // A day may already have a load on order, and then a new one comes as well.
   claim if self is :order(date) {
     spec was = (old book).entry(date)

@@ -126,3 +126,39 @@ test "correcting a load that came after the dip keeps it in today's level" {
   tab.click("Outlook")
   expect tab.texts(css(".today dd"))[0] == "13,000 L"
 }
+
+// Fills in one field, and makes the same change to the day that's expected.
+fn fill_in(tab: BrowserTab, label: Str, edit expected: Entry) {
+  tab.type(label, "9")
+  match label {
+    "Dipstick (cm)" => expected.depth = 9
+    "Rain (mm)" => expected.rain = 9
+    "Delivery (L)" => expected.delivery = 9
+    else => expected.household = 9
+  }
+}
+
+test "logging a day again changes just what the owner touched" {
+  set_time_limit(120s)
+  var book = empty_book()
+  var day = each(
+    Entry { depth: 35, rain: 2, delivery: 8000, came_after_dip: true, household: 3 },
+    Entry { depth: 35, delivery: 8000 },
+    Entry { delivery: 8000, came_after_dip: true },
+  )
+
+  book.add(on("2027-02-20"), day)
+  tab = open_with(book, screen: "log")
+  tab.type(css("[type=date]"), "2027-02-20")
+  for label in ["Rain (mm)", "Dipstick (cm)", "People staying", "Delivery (L)"] {
+    fill_in(tab, label, edit day)
+    tab.click("Add to the log")
+    expect saved_book(tab).entry(on("2027-02-20")) == day
+  }
+
+  fill_in(tab, "Dipstick (cm)", edit day)
+  tab.click("A tanker came after this day's dip")
+  tab.click("Add to the log")
+  day.came_after_dip = not day.came_after_dip
+  expect saved_book(tab).entry(on("2027-02-20")) == day
+}
