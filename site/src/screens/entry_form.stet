@@ -10,6 +10,19 @@ pub view NewEntry() {
   var entry = Entry {}
   var problem: Text? = none
 
+  live came_after_dip = if @date is some(day) {
+    store.book.entry(day).came_after_dip
+  } else {
+    false
+  }
+
+  // A checkbox can't be left empty, so it starts as the day has it.
+  task follow_the_day {
+    restart on @came_after_dip
+
+    @entry.came_after_dip = @came_after_dip
+  }
+
   // At midnight the form moves on to the new day, unless another has been chosen.
   task follow_the_calendar {
     restart on store.today
@@ -22,7 +35,8 @@ pub view NewEntry() {
     day = @date else return
     @problem = check(@entry, day)
     if @problem is not none { return }
-    if store.add_entry(day, @entry, "Logged for {full_date(day)}.") { @entry = Entry {} }
+    if not store.add_entry(day, @entry, "Logged for {full_date(day)}.") { return }
+    @entry = Entry { came_after_dip: @came_after_dip }
   }
 
   <form class="panel" aria-label="Log a day" on.submit={submit()} on.input={@problem = none}>
@@ -139,7 +153,12 @@ pub fn summary(entry: Entry) -> Text {
   var parts = List<Text>()
   if entry.depth is some(depth) { parts.push("a dip of {tenths(depth)} cm") }
   if entry.rain is some(rain) { parts.push("{tenths(rain)} mm of rain") }
-  if entry.delivery is some(load) { parts.push("a delivery of {liters(load)}") }
+  if entry.delivery is some(load) {
+    parts.push(
+      "a delivery of {liters(load)}{if entry.came_after_dip { " after the dip" } else { "" }}"
+    )
+  }
+
   if entry.household is some(count) { parts.push("a headcount of {count}") }
   parts.join(" and ")
 }

@@ -121,7 +121,9 @@ test "correcting a load that came after the dip keeps it in today's level" {
   var book = empty_book()
   book.add(on("2027-03-01"), Entry { depth: 35, delivery: 10_000, came_after_dip: true })
   tab = open_with(book, screen: "log")
+  expect tab.has_text(css(".already"), "a delivery of 10,000 L after the dip.")
   tab.type("Delivery (L)", "9500")
+  expect tab.is_checked("A tanker came after this day's dip")
   tab.click("Add to the log")
   tab.click("Outlook")
   expect tab.texts(css(".today dd"))[0] == "13,000 L"
@@ -161,4 +163,14 @@ test "logging a day again changes just what the owner touched" {
   tab.click("Add to the log")
   day.came_after_dip = not day.came_after_dip
   expect saved_book(tab).entry(on("2027-02-20")) == day
+}
+
+test "one day's tick isn't carried to another" {
+  var book = empty_book()
+  book.add(on("2027-03-01"), Entry { depth: 35, delivery: 10_000, came_after_dip: true })
+  tab = open_with(book, screen: "log")
+  tab.type("Delivery (L)", "9500")
+  tab.type(css("[type=date]"), "2027-02-10")
+  tab.click("Add to the log")
+  expect saved_book(tab).entry(on("2027-02-10")) == Entry { delivery: 9500 }
 }
