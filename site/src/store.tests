@@ -1,5 +1,7 @@
+import json
 import test_tabs { BrowserTab, css, open_tab }
-import ./pages { damaged_text, open_damaged, open_with, two_year_book }
+import ./pages { damaged_text, open_damaged, open_with, saved_book, two_year_book }
+import ./rules/helpers { booking, on }
 
 with test_tabs
 
@@ -60,4 +62,52 @@ test "a form that's open when another tab saves something unreadable doesn't sav
   open_tab("/").store(:unsent, "logbook", damaged_text)
   tab.click("Add to the log")
   expect was_refused(tab)
+}
+
+test "a day's open dialog doesn't wipe out a load that another tab has logged since" {
+  tab = open_with(two_year_book(), screen: "log")
+  tab.click("Change 27 Feb 2027")
+  other = open_tab("/?screen=log")
+  other.type(css("[type=date]"), "2027-02-27")
+  other.type("Delivery (L)", "8000")
+  other.click("Add to the log")
+
+  tab.type(css("dialog [aria-label='Dipstick (cm)']"), "121")
+  tab.click("Save")
+  expect saved_book(tab).entry(on("2027-02-27")).delivery == 8000
+  expect tab.is_visible("That was changed meanwhile, so it's been left as it is.")
+}
+
+fn open_a_booking() -> BrowserTab {
+  var booked = two_year_book()
+  booked.bookings["one"] = booking("2027-04-01", "2027-04-03", 2)
+  tab = open_with(booked, screen: "bookings")
+  tab.click("Change Guests, 1 Apr 2027")
+  tab
+}
+
+test "a booking's open dialog doesn't put back what another tab has changed since" {
+  tab = open_a_booking()
+  other = open_tab("/?screen=bookings")
+  other.click("Change Guests, 1 Apr 2027")
+  other.type(css("dialog [name=guests]"), "5")
+  other.click("Save")
+
+  tab.type(css("dialog [name=name]"), "Rossi")
+  tab.click("Save")
+  expect saved_book(tab).bookings.values() == [booking("2027-04-01", "2027-04-03", 5)]
+}
+
+test "undoing a booking's removal doesn't overwrite the one that a backup has brought back" {
+  tab = open_a_booking()
+  tab.click("Remove")
+
+  var backup = two_year_book()
+  backup.bookings["one"] = booking("2027-04-01", "2027-04-09", 5)
+  tab.click("Cistern")
+  tab.add_file("backup.json", "application/json", json.encode(backup).bytes)
+  tab.type(css("input[accept='.json']"), "backup.json")
+  tab.click("Replace")
+  tab.click("Undo")
+  expect saved_book(tab) == backup
 }
