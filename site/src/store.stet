@@ -38,9 +38,8 @@ pub fn add_entry(date: LogDate, entry: Entry, notice: Str) -> Bool {
   true
 }
 
-pub fn replace_entry(date: LogDate, entry: Entry, notice: Str) {
-  before = @book.entry(date)
-  if save(:replace_entry(date, entry)) { offer_undo(date, before, notice) }
+pub fn replace_entry(date: LogDate, seen: Entry, entry: Entry, notice: Str) {
+  if save(:replace_entry(date, seen, entry)) { offer_undo(date, seen, notice) }
 }
 
 // Undo leaves alone a day that has been changed again since.
@@ -50,7 +49,7 @@ action offer_undo(date: LogDate, before: Entry, notice: Text) {
   after = @book.entry(date)
   if not await toasts.show_with_button(notice, "Undo") { return }
   if @book.entry(date) == after {
-    save(:replace_entry(date, before))
+    save(:replace_entry(date, after, before))
   } else {
     toasts.show("That day has been changed since, so nothing was undone.", kind: :warning)
   }
@@ -59,8 +58,9 @@ action offer_undo(date: LogDate, before: Entry, notice: Text) {
 pub fn order(date: LogDate) -> Bool { save(:order(date)) }
 
 pub fn cancel_order(date: LogDate) {
-  without_load = Entry { ..@book.entry(date), delivery: none, came_after_dip: false }
-  replace_entry(date, without_load, "Removed the load for {full_date(date)}.")
+  seen = @book.entry(date)
+  without_load = Entry { ..seen, delivery: none, came_after_dip: false }
+  replace_entry(date, seen, without_load, "Removed the load for {full_date(date)}.")
 }
 
 pub action remove_booking(id: Text) {
@@ -69,12 +69,12 @@ pub action remove_booking(id: Text) {
   removed = copy @book.bookings.get(id) else return
   if not save(:remove_booking(id)) { return }
   if await toasts.show_with_button("Removed the booking for {removed.name}.", "Undo") {
-    save_booking(id, removed)
+    save_booking(id, none, removed)
   }
 }
 
-pub fn save_booking(id: Str, booking: Booking) -> ignorable Bool {
-  save(:save_booking(id, booking))
+pub fn save_booking(id: Str, seen: Booking?, booking: Booking) -> ignorable Bool {
+  save(:save_booking(id, seen, booking))
 }
 
 pub fn save_house(house: House) -> Bool { save(:save_house(house)) }
@@ -91,7 +91,6 @@ fn save(wanted: Change) -> ignorable Bool {
   }
 
   write(wanted)
-  true
 }
 
 // The sample stands in for a log that can't be read, so an edit would save the sample in its place.
@@ -107,7 +106,7 @@ pub fn has_nothing_to_lose() -> Bool {
 
 // The functions from here on are the only ones that write. app.stet claims when each may be called.
 
-fn write(wanted: Change) { @saved.change(it => wanted.apply(edit it)) }
+fn write(wanted: Change) -> Bool { @saved.change(it => wanted.apply(edit it)) }
 
 fn write_rain(readings: [rain_file.Reading]) -> Int {
   date = @today

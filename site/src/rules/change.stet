@@ -1,15 +1,26 @@
 // The edits that the owner makes without being asked for a yes. Each touches just one thing.
 import ./logbook { Booking, Entry, House, LogDate, Logbook, max_load }
 
+// `seen` is the day or booking as the owner had it in front of them, which is none for a new one.
 pub type Change =
   | add_entry(LogDate, Entry)
-  | replace_entry(LogDate, Entry)
+  | replace_entry(date: LogDate, seen: Entry, entry: Entry)
   | order(LogDate)
-  | save_booking(id: Text, booking: Booking)
+  | save_booking(id: Text, seen: Booking?, booking: Booking)
   | remove_booking(id: Text)
   | save_house(House)
 
-pub fn Change.apply(self, edit book: Logbook) {
+// Returns false if the change was refused.
+pub fn Change.apply(self, edit book: Logbook) -> ignorable Bool {
+  // A day or a booking is only ever written over by someone who has seen what it holds.
+  claim result == match self {
+    :replace_entry(date, seen, _) => (old book).entry(date) == seen
+    :save_booking(id, seen, _) => (old book).bookings.get(id) == seen
+    else => true
+  }
+
+  claim if not result { identical(book, old book) }
+
   // Nothing is lost but the one day, booking or house that's named.
   claim every date: LogDate {
     @day() == date or book.entries.get(date) == (old book).entries.get(date)
@@ -22,9 +33,9 @@ pub fn Change.apply(self, edit book: Logbook) {
   claim book.house == (if self is :save_house(house) { house } else { (old book).house })
   claim book.is_sample == (old book).is_sample
 
-  claim if self is :save_booking(id, booking) { book.bookings.get(id) == booking }
+  claim if result and self is :save_booking(id, _, booking) { book.bookings.get(id) == booking }
   claim if self is :remove_booking(id) { not book.bookings.has(id) }
-  claim if self is :replace_entry(date, entry) {
+  claim if result and self is :replace_entry(date, _, entry) {
     book.entry(date) == (if entry.is_blank() { Entry {} } else { entry })
   }
 
@@ -53,28 +64,30 @@ pub fn Change.apply(self, edit book: Logbook) {
 
   match self {
     :add_entry(date, entry) => book.add(date, entry)
-    :replace_entry(date, entry) => book.replace(date, entry)
+    :replace_entry(date, _, entry) => book.replace(date, entry)
     :order(date) => {
       var entry = book.entry(date)
       entry.delivery = min((entry.delivery else 0) + book.house.load, max_load)
       book.replace(date, entry)
     }
-    :save_booking(id, booking) => book.bookings[id] = booking
+    :save_booking(id, _, booking) => book.bookings[id] = booking
     :remove_booking(id) => _ = book.bookings.swap_remove(id)
     :save_house(house) => book.house = house
   }
+
+  true
 }
 
 spec fn Change.day(self) -> LogDate? {
   match self {
-    :add_entry(date, _) | :replace_entry(date, _) | :order(date) => some(date)
+    :add_entry(date, _) | :replace_entry(date, _, _) | :order(date) => some(date)
     else => none
   }
 }
 
 spec fn Change.booking_id(self) -> Text? {
   match self {
-    :save_booking(id, _) | :remove_booking(id) => some(id)
+    :save_booking(id, _, _) | :remove_booking(id) => some(id)
     else => none
   }
 }

@@ -39,7 +39,7 @@ pub view NewBooking() {
 
   fn submit() {
     booking = @draft.booking() else return
-    if not store.save_booking(page.uuid(), booking) { return }
+    if not store.save_booking(page.uuid(), none, booking) { return }
     toasts.show(
       "Booked {booking.name} for {span(booking.arrives, booking.leaves)}.",
       kind: :success,
@@ -55,10 +55,11 @@ pub view NewBooking() {
 }
 
 pub view EditBooking(id: Str, booking: Booking, on.close) {
+  var seen = booking
   var draft = Draft.of(booking)
 
   fn save() {
-    store.save_booking(id, @draft.booking() else return)
+    store.save_booking(id, @seen, @draft.booking() else return)
     on.close()
   }
 

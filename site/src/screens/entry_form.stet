@@ -71,18 +71,19 @@ pub view NewEntry() {
 }
 
 pub view EditEntry(date: LogDate, on.close) {
+  var seen = store.book.entry(date)
   var entry = store.book.entry(date)
   var problem: Text? = none
 
   fn save() {
     @problem = check(@entry, date)
     if @problem is not none { return }
-    store.replace_entry(date, @entry, "Changed {full_date(date)}.")
+    store.replace_entry(date, @seen, @entry, "Changed {full_date(date)}.")
     on.close()
   }
 
   fn delete() {
-    store.replace_entry(date, Entry {}, "Deleted {full_date(date)}.")
+    store.replace_entry(date, @seen, Entry {}, "Deleted {full_date(date)}.")
     on.close()
   }
 
