@@ -47,12 +47,7 @@ action offer_undo(date: LogDate, before: Entry, notice: Text) {
   overlap if running
 
   after = @book.entry(date)
-  if not await toasts.show_with_button(notice, "Undo") { return }
-  if @book.entry(date) == after {
-    save(:replace_entry(date, after, before))
-  } else {
-    toasts.show("That day has been changed since, so nothing was undone.", kind: :warning)
-  }
+  if await toasts.show_with_button(notice, "Undo") { save(:replace_entry(date, after, before)) }
 }
 
 pub fn order(date: LogDate) -> Bool { save(:order(date)) }
@@ -90,7 +85,9 @@ fn save(wanted: Change) -> ignorable Bool {
     return false
   }
 
-  write(wanted)
+  if write(wanted) { return true }
+  toasts.show("That was changed meanwhile, so it's been left as it is.", kind: :warning)
+  false
 }
 
 // The sample stands in for a log that can't be read, so an edit would save the sample in its place.

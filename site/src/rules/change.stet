@@ -64,13 +64,19 @@ pub fn Change.apply(self, edit book: Logbook) -> ignorable Bool {
 
   match self {
     :add_entry(date, entry) => book.add(date, entry)
-    :replace_entry(date, _, entry) => book.replace(date, entry)
+    :replace_entry(date, seen, entry) => {
+      if book.entry(date) != seen { return false }
+      book.replace(date, entry)
+    }
     :order(date) => {
       var entry = book.entry(date)
       entry.delivery = min((entry.delivery else 0) + book.house.load, max_load)
       book.replace(date, entry)
     }
-    :save_booking(id, _, booking) => book.bookings[id] = booking
+    :save_booking(id, seen, booking) => {
+      if book.bookings.get(id) != seen { return false }
+      book.bookings[id] = booking
+    }
     :remove_booking(id) => _ = book.bookings.swap_remove(id)
     :save_house(house) => book.house = house
   }
