@@ -174,3 +174,13 @@ test "one day's tick isn't carried to another" {
   tab.click("Add to the log")
   expect saved_book(tab).entry(on("2027-02-10")) == Entry { delivery: 9500 }
 }
+
+test "a double click removes one nearby load, and not the next one too" {
+  var book = empty_book()
+  book.add(on("2027-02-25"), Entry { delivery: 10_000 })
+  book.add(on("2027-02-28"), Entry { delivery: 10_000 })
+  tab = open_with(book, screen: "log")
+  tab.type("Delivery (L)", "9500")
+  tab.double_click("Remove that load")
+  expect saved_book(tab).entries.keys() == [on("2027-02-25")]
+}
