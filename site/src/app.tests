@@ -2,7 +2,7 @@ import test_tabs { css, open_tab }
 import ./pages { leaking_book, open_with, saved_book, two_year_book }
 import ./rules/cistern { Cistern }
 import ./rules/helpers { booking, empty_book, on }
-import ./rules/logbook { Entry }
+import ./rules/logbook { Entry, LogDate }
 
 with test_tabs
 
@@ -42,6 +42,40 @@ test "two tabs with forms open at once each keep what the other saved" {
   second.click("Add to the log")
   expect saved_book(first).entries.values() == [Entry { depth: 100, rain: 7 }]
   expect first.texts(css(".entries tbody td"))[1..4] == ["100 cm", "10,000 L", "7 mm"]
+}
+
+// Returns the days and the number of bookings that are saved after `button` has been pressed.
+fn after_pressing(screen: Str, button: Str, is_double: Bool) -> (Map<LogDate, Entry>, Int) {
+  var book = two_year_book()
+  for date in ["2027-02-25", "2027-02-28", "2027-04-01", "2027-04-20"] {
+    book.add(on(date), Entry { delivery: 1000 })
+  }
+
+  tab = open_with(book, screen: screen)
+  if screen == "log" { tab.type("Delivery (L)", "9500") }
+  if screen == "bookings" {
+    tab.type(css("[name=arrives]"), "2027-03-10")
+    tab.type(css("[name=leaves]"), "2027-03-15")
+  }
+
+  if is_double { tab.double_click(button) } else { tab.click(button) }
+  saved = saved_book(tab)
+  expect saved != book
+  tab.close()
+  (saved.entries, saved.bookings.size)
+}
+
+test "no button that saves does more for a double click than for one" {
+  set_time_limit(120s)
+  (screen, button) = each(
+    ("outlook", "Mark as ordered"),
+    ("outlook", "Cancel the order for 1 Apr 2027"),
+    ("log", "Add to the log"),
+    ("log", "Remove that load"),
+    ("bookings", "Add booking"),
+  )
+
+  expect after_pressing(screen, button, true) == after_pressing(screen, button, false)
 }
 
 test "a saved log that can't be read is reported, and isn't overwritten by looking" {
