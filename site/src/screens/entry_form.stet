@@ -59,7 +59,12 @@ pub view NewEntry() {
           <p>
             "A load is also down for {full_date(other)}. If this is the same one, it would count twice."
           </p>
-          <button type="button" class="small" on.click={store.cancel_order(other)}>
+          // The second click of a double click would remove the next nearest load.
+          <button
+            type="button"
+            class="small"
+            on.click={if event.click_count < 2 { store.cancel_order(other) }}
+          >
             "Remove that load"
           </button>
         </div>
