@@ -25,6 +25,10 @@ test "a row that can't be trusted refuses the file, and is named by its line" {
   expect read("date,mm\n2024-01-31,1\n{row}\n") fails BadLine { line: 3 }
 }
 
+test "a first row with a slip in its date isn't passed over as a heading" {
+  expect read("31/11/2024,40\n1/12/2024,3") fails BadLine { line: 1 }
+}
+
 test "no text at all can cause a panic" (text: Text) {
   _ = read(text) catch _ { return }
 }
