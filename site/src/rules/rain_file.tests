@@ -29,6 +29,27 @@ test "a first row with a slip in its date isn't passed over as a heading" {
   expect read("31/11/2024,40\n1/12/2024,3") fails BadLine { line: 1 }
 }
 
+fn refused_line(text: Str) -> Int? {
+  _ = read(text) catch bad { return bad.line }
+  none
+}
+
+test "each row that has a rainfall is read, or else its line is named" (
+  rows: List<(LogDate, Rainfall, Bool)>,
+  has_heading: Bool,
+) {
+  var text = if has_heading { "Date,Station 16754\n" } else { "" }
+  for (date, rain, has_slip) in rows {
+    text.add("{date}{if has_slip { "9" } else { "" }},{rain}\n")
+  }
+
+  if rows.find_where(row => row.2) is some(at) {
+    expect refused_line(text) == at + (if has_heading { 2 } else { 1 })
+  } else {
+    expect read(text) == rows.map(((date, rain, _)) => Reading { date, rain })
+  }
+}
+
 test "no text at all can cause a panic" (text: Text) {
   _ = read(text) catch _ { return }
 }
