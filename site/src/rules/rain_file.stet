@@ -15,7 +15,8 @@ pub fn read(text: Str) -> List<Reading> fails BadLine {
   while rows.next() catch error { fail BadLine { line: error.line } } {
     [date_cell, rain_cell] = rows.row else fail BadLine { line: rows.line }
     date = read_date(date_cell.trim()) else {
-      if rows.row_number == 1 { continue }
+      is_heading = rows.row_number == 1 and read_rain(rain_cell.trim()) is none
+      if is_heading { continue }
       fail BadLine { line: rows.line }
     }
 
