@@ -1,5 +1,5 @@
 import json
-import test_tabs { BrowserTab, css, open_tab }
+import test_tabs { BrowserTab, css, open_tab, wait }
 import ../pages { damaged_text, open_damaged, open_with, saved_book, two_year_book }
 import ../rules/cistern { Cistern }
 
@@ -61,6 +61,16 @@ test "after the log is erased, a new one starts with no second question" {
   tab = open_with(two_year_book(), screen: "house")
   tab.click("Erase the log")
   tab.click("Erase")
+  describe_a_drum(tab)
+  tab.click("Start the log")
+  expect saved_book(tab).house.name == "Villa Thalia"
+}
+
+test "the day after the log is erased, a new one still starts with no question" {
+  tab = open_with(two_year_book(), screen: "house")
+  tab.click("Erase the log")
+  tab.click("Erase")
+  wait(16h)
   describe_a_drum(tab)
   tab.click("Start the log")
   expect saved_book(tab).house.name == "Villa Thalia"
