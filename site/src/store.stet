@@ -98,7 +98,7 @@ fn is_readable() -> Bool {
 
 // Tells whether nothing is saved, or else just the sample as it comes.
 pub fn has_nothing_to_lose() -> Bool {
-  is_readable() and (@saved.found is none or @book == sample.logbook(@today))
+  is_readable() and (@saved.found is none or sample.is_untouched(@book, @today))
 }
 
 // The functions from here on are the only ones that write. app.stet claims when each may be called.

@@ -45,6 +45,9 @@ pub fn logbook(today: time.Date) -> Logbook {
   book
 }
 
+// Tells whether a book is the sample just as it came, today or on some earlier day.
+pub fn is_untouched(book: Logbook, today: time.Date) -> Bool { book == logbook(today) }
+
 // Each date has its own seed, so the weather of a given day is the same on every visit.
 fn add_rain(edit book: Logbook, first: time.Date, today: time.Date) {
   book.add(first, Entry { rain: 0 })
