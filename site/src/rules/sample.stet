@@ -11,7 +11,7 @@ import ./water
 pub const true_rates = Rates { roof_yield: 265, use_per_person: 110, loss: 120 }
 pub const leak_age_days = 130
 
-const years_of_rain = 7
+const days_of_rain = 7 * 366
 const days_of_dips = 2 * 364
 
 // These are for January to December, and are roughly those of the Cyclades.
@@ -38,7 +38,7 @@ pub fn logbook(today: time.Date) -> Logbook {
 
   var book = Logbook { house, is_sample: true }
   start = later(today, -days_of_dips - 2)
-  add_rain(edit book, later(today, -366 * years_of_rain), today)
+  add_rain(edit book, later(today, -days_of_rain), today)
   for room in 0..4 { add_bookings(edit book, room, start, later(today, 300)) }
 
   add_dips(edit book, start)
@@ -46,7 +46,11 @@ pub fn logbook(today: time.Date) -> Logbook {
 }
 
 // Tells whether a book is the sample just as it came, today or on some earlier day.
-pub fn is_untouched(book: Logbook, today: time.Date) -> Bool { book == logbook(today) }
+pub fn is_untouched(book: Logbook, today: time.Date) -> Bool {
+  first = book.entries.keys().min() else return false
+  made_on = later(first, days_of_rain)
+  made_on <= today and book == logbook(made_on)
+}
 
 // Each date has its own seed, so the weather of a given day is the same on every visit.
 fn add_rain(edit book: Logbook, first: time.Date, today: time.Date) {
