@@ -25,8 +25,15 @@ pub fn learn(house: House, intervals: [Interval]) -> Learned {
   // Whether an interval overflowed depends on the rates, so a rough fit comes first.
   recent = intervals.filter(interval => not is_forgotten(interval, intervals))
   guess = Model.of(model.guesses(house), [])
-  first = rough_fit(house, clear_by_dips(house, recent, guess), guess)
-  clear = clear_by_dips(house, recent, first)
+  likely_clear = recent.filter(interval => is_clear_by_dips(house, interval, guess))
+  first = rough_fit(house, likely_clear, guess)
+
+  // A misread dip or a load that never came can seem to touch an edge. Such an interval is kept if
+  // it's clear at these rates, so that it's flagged as odd below.
+  clear = recent.filter(interval => {
+    is_clear_by_dips(house, interval, first) or is_clear(house, interval, first)
+  })
+
   rough = rough_fit(house, clear, first)
 
   // A leak that starts partway makes good intervals look odd, so they're judged a second time once
@@ -92,10 +99,8 @@ fn fit_without(house: House, all: [Lesson], odd: [time.Date]) -> Model {
 
 // Rough rates can make every week with a load seem to spill or run dry, and then nothing would be
 // left to correct them. So until the rates are fitted, the dips say how much was drawn.
-fn clear_by_dips(house: House, intervals: [Interval], assumed: Model) -> List<Interval> {
-  claim every interval in result { intervals.has(interval) }
-
-  intervals.filter(interval => stays_clear(interval, run_to_the_dip(house, interval, assumed)))
+fn is_clear_by_dips(house: House, interval: Interval, assumed: Model) -> Bool {
+  stays_clear(interval, run_to_the_dip(house, interval, assumed))
 }
 
 // Plays an interval with just as much drawn as would lead to its closing dip, if nothing overflowed

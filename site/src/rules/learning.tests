@@ -57,6 +57,13 @@ test "a load that was logged but never came is set aside" {
   expect study(book) == (truth, [(9, :odd)])
 }
 
+test "a load that never came is questioned even if drawing it would have emptied the cistern" {
+  // The log ends at 11,900 liters, and two people take 1,400 in the week after it.
+  var book = weekly_log(showers)
+  book.add(on("2026-08-06"), Entry { depth: 105, delivery: 15_000 })
+  expect study(book) == (truth, [(30, :odd)])
+}
+
 test "an interval that ends empty says nothing about use" {
   var book = weekly_log(showers)
   book.add(on("2027-06-01"), Entry { depth: 0 })
