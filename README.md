@@ -13,6 +13,24 @@ server, and the log stays in the browser.
     stet prove          # proves the claims
     stet release        # writes site/dist, to serve at the top of a site
 
+## Questions for the owner
+
+The page works as described here, but each of these could mislead you.
+
+1. **Should it ask whether a dip came before or after that day's tanker?** Unless the box is ticked, the
+   tanker came first. So dipping on the morning of an order drops that load from the level, and another
+   is suggested that won't fit. It could refuse to guess, at the cost of a click.
+2. **Should a year with months of missing rain be replayed?** A station's file that stops in August
+   makes the following winter a drought, with loads and shortfalls to match. It could leave out any year
+   whose rain log is silent through a winter, which would also leave out a real drought with no 0 logged.
+3. **Should a rain file leave out a few days on either side of your own rain?** A storm that the station
+   dates a day after your last logged one counts twice. The price would be missing a real second storm.
+4. **Should two rows for one day in a rain file be added up, or refused?** The first wins, and the second
+   is reported as already logged.
+5. **Should the season list every shortfall?** It names the first, so a slight one can hide a worse one.
+6. **Should it warn when there's no headcount?** If the only one is deleted, nobody uses any water, and
+   it says that no tanker is needed.
+
 ## Using it
 
 The first visit shows an invented guesthouse. Press **Start my own log**, and describe your cistern.
@@ -37,8 +55,8 @@ on just those of the next 365 days when the house's notice allows it, it fits in
 makes no ordered load spill more in any of them, and some year would otherwise be below the house's
 reserve within three more days. A day is judged with the loads suggested before it, and none after it.
 Every suggested load is proved to go in whole in every year that's drawn. The season's list is proved to
-have each order and each suggested load, and no other. A year wetter than any on record could still
-leave less room.
+have each order and each suggested load, and no other. All of this is at the learned rates. If people
+use less than those say, or a year is wetter than any on record, there could still be less room.
 
 **You're told when water will run low.** It's proved that the headline's advice names the first day,
 from when a tanker could come, on which any replayed year is below the reserve or runs dry with only
@@ -97,6 +115,11 @@ checked at run time. Those two checks are only tested, and so is that the four f
 the proved rules give them. A browser has no lock on its storage, so if two tabs save within a few
 milliseconds, one change may be lost.
 
+**An old copy is never saved over newer work.** If a day or a booking has changed since its dialog was
+opened, as in another tab, saving it is refused and you're told. So is an Undo of something that has
+changed again. It's proved that such an edit is made just when the log still holds the copy that it was
+made from. That the screens hand over the copy which they showed is only tested.
+
 The proofs are about calls that return, and don't rule out a panic. Everything else is only tested:
 the shapes' volumes, the fit, finding and dating a leak, reading files, and all that the screens show.
 Page tests read the figures and the charts back, and compare them with answers worked out by hand. The
@@ -105,10 +128,13 @@ learning has been tried on simulated houses whose true rates are known, but not 
 ## What it decides where the brief is silent
 
 - Within a day, the tanker comes first, then the use and the loss, then the rain, and last the dip. A
-  checkbox says that the tanker came after the dip.
+  checkbox says that the tanker came after the dip. When a day is logged again, it stays as it was until
+  you change it, so clear it if you replace a dip with one from after the tanker.
 - A day with no rain logged was dry. A past year is replayed only if the rain log had begun by its
   first day, and has no silence of over 240 days in it. Up to 30 years are replayed. With none, the page
   assumes no rain, and says so.
+- A rain file's first row is a heading only if it has neither a date nor a rainfall. Any other row that
+  can't be read, or that's from before 1950, refuses the file.
 - The people on a day are the last logged headcount plus the booked guests, who don't count on the day
   that they leave. The first headcount also stands for the days before it.
 - A delivery that's logged for a coming day is an order, and counts as delivered once that day comes.
@@ -122,8 +148,9 @@ learning has been tried on simulated houses whose true rates are known, but not 
   kept a load out on the day, or on one of the three before it.
 - The rates start as guesses: 80% of the roof's rain, 150 liters a person, and no loss. They're learned
   from the last three years, leaving out intervals that were near full, may have run dry, or stand far
-  out from their neighbors. The steady loss may change up to three times, as when a leak starts or is
-  mended. It's called a leak from 20 liters a day, if that's also three standard errors.
+  out from their neighbors. That's first judged from the dips, so a wrong guess can't keep them all out.
+- The steady loss may change up to three times, as when a leak starts or is mended. It's called a leak
+  from 20 liters a day, if that's also three standard errors.
 - The ledger always uses the newest rates, so an old interval's remainder can shift as the log grows.
 
 ## The code
