@@ -1,6 +1,7 @@
 import test_tabs { BrowserTab, css, wait }
 import ../pages { open_with, saved_book }
 import ../rules/helpers { empty_book, on }
+import ../rules/logbook { Logbook }
 
 with test_tabs
 
@@ -183,4 +184,21 @@ test "a double click removes one nearby load, and not the next one too" {
   tab.type("Delivery (L)", "9500")
   tab.double_click("Remove that load")
   expect saved_book(tab).entries.keys() == [on("2027-02-25")]
+}
+
+// The cistern overflows at 160 cm, so it has room for just one load.
+fn small_book(today: Entry) -> Logbook {
+  var book = empty_book()
+  book.house.cistern.height = 160
+  book.add(on("2027-02-22"), Entry { depth: 56, household: 2 })
+  book.add(on("2027-03-01"), today)
+  book
+}
+
+test "a dip on the morning of an order isn't saved on a guess" {
+  book = small_book(Entry { delivery: 10_000 })
+  tab = open_with(book, screen: "log")
+  tab.type("Dipstick (cm)", "35")
+  tab.click("Add to the log")
+  expect saved_book(tab) == book and tab.value("Dipstick (cm)") == "35"
 }
