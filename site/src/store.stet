@@ -33,13 +33,13 @@ pub live findings = Study.of(@book, @today)
 // This and the edits below that return a Bool return false if they were refused.
 pub fn add_entry(date: LogDate, entry: Entry, notice: Str) -> Bool {
   before = @book.entry(date)
-  if not save(:add_entry(date, entry)) { return false }
+  if not save(:add_entry(date, entry, none)) { return false }
   offer_undo(date, before, notice)
   true
 }
 
 pub fn replace_entry(date: LogDate, seen: Entry, entry: Entry, notice: Str) {
-  if save(:replace_entry(date, seen, entry)) { offer_undo(date, seen, notice) }
+  if save(:replace_entry(date, seen, entry, none)) { offer_undo(date, seen, notice) }
 }
 
 // Undo leaves alone a day that has been changed again since.
@@ -47,7 +47,9 @@ action offer_undo(date: LogDate, before: Entry, notice: Text) {
   overlap if running
 
   after = @book.entry(date)
-  if await toasts.show_with_button(notice, "Undo") { save(:replace_entry(date, after, before)) }
+  if await toasts.show_with_button(notice, "Undo") {
+    save(:replace_entry(date, after, before, none))
+  }
 }
 
 pub fn order(date: LogDate) -> Bool { save(:order(date)) }

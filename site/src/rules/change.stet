@@ -1,10 +1,11 @@
 // The edits that the owner makes without being asked for a yes. Each touches just one thing.
-import ./logbook { Booking, Entry, House, LogDate, Logbook, max_load }
+import ./logbook { Booking, Entry, House, LogDate, Logbook, Timing, max_load }
 
 // `seen` is the day or booking as the owner had it in front of them, which is none for a new one.
+// `chosen` is the timing that they picked, if they picked one.
 pub type Change =
-  | add_entry(LogDate, Entry)
-  | replace_entry(date: LogDate, seen: Entry, entry: Entry)
+  | add_entry(date: LogDate, added: Entry, chosen: Timing?)
+  | replace_entry(date: LogDate, seen: Entry, entry: Entry, chosen: Timing?)
   | order(LogDate)
   | save_booking(id: Text, seen: Booking?, booking: Booking)
   | remove_booking(id: Text)
@@ -14,7 +15,7 @@ pub type Change =
 pub fn Change.apply(self, edit book: Logbook) -> ignorable Bool {
   // A day or a booking is only ever written over by someone who has seen what it holds.
   claim result == match self {
-    :replace_entry(date, seen, _) => (old book).entry(date) == seen
+    :replace_entry(date, seen, _, _) => (old book).entry(date) == seen
     :save_booking(id, seen, _) => (old book).bookings.get(id) == seen
     else => true
   }
@@ -35,12 +36,12 @@ pub fn Change.apply(self, edit book: Logbook) -> ignorable Bool {
 
   claim if result and self is :save_booking(id, _, booking) { book.bookings.get(id) == booking }
   claim if self is :remove_booking(id) { not book.bookings.has(id) }
-  claim if result and self is :replace_entry(date, _, entry) {
+  claim if result and self is :replace_entry(date, _, entry, _) {
     book.entry(date) == (if entry.is_blank() { Entry {} } else { entry })
   }
 
   // Adding to a day keeps each field that was left empty.
-  claim if self is :add_entry(date, added) {
+  claim if self is :add_entry(date, added, _) {
     spec (was, now) = ((old book).entry(date), book.entry(date))
     now.depth == (if added.depth is none { was.depth } else { added.depth })
       and now.rain == (if added.rain is none { was.rain } else { added.rain })
@@ -49,10 +50,19 @@ pub fn Change.apply(self, edit book: Logbook) -> ignorable Bool {
   }
 
   // Whether the tanker came after the dip is only asked, and only changes, with one of the two.
-  claim if self is :add_entry(date, added) and not added.is_blank() {
+  claim if self is :add_entry(date, added, _) and not added.is_blank() {
     spec is_asked = added.depth is not none or added.delivery is not none
     book.entry(date).came_after_dip
       == (if is_asked { added.came_after_dip } else { (old book).entry(date).came_after_dip })
+  }
+
+  // A timing is never guessed. It's the one that the owner chose, or else the one that the day had.
+  claim if result and @day() is some(date) and book.entry(date).timing() is some(timing) {
+    if @chosen() is some(chosen) {
+      timing == chosen
+    } else {
+      (old book).entry(date).timing() == timing
+    }
   }
 
   // A day may already have a load on order, and then a new one comes as well.
@@ -63,8 +73,8 @@ pub fn Change.apply(self, edit book: Logbook) -> ignorable Bool {
   }
 
   match self {
-    :add_entry(date, entry) => book.add(date, entry)
-    :replace_entry(date, seen, entry) => {
+    :add_entry(date, entry, _) => book.add(date, entry)
+    :replace_entry(date, seen, entry, _) => {
       if book.entry(date) != seen { return false }
       book.replace(date, entry)
     }
@@ -86,7 +96,14 @@ pub fn Change.apply(self, edit book: Logbook) -> ignorable Bool {
 
 spec fn Change.day(self) -> LogDate? {
   match self {
-    :add_entry(date, _) | :replace_entry(date, _, _) | :order(date) => some(date)
+    :add_entry(date, _, _) | :replace_entry(date, _, _, _) | :order(date) => some(date)
+    else => none
+  }
+}
+
+spec fn Change.chosen(self) -> Timing? {
+  match self {
+    :add_entry(_, _, chosen) | :replace_entry(_, _, _, chosen) => chosen
     else => none
   }
 }

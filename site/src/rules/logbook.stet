@@ -39,6 +39,19 @@ pub fn Entry.is_blank(self) -> Bool {
   @depth is none and @rain is none and @delivery is none and @household is none
 }
 
+pub fn Entry.has_dip_and_load(self) -> Bool { @depth is not none and @delivery is not none }
+
+// When a day's tanker came. One that's still to come is after the dip.
+pub type Timing = before_dip | after_dip
+
+pub fn Entry.timing(self) -> Timing? {
+  claim (result is none) == (@depth is none or @delivery is none)
+  claim (result == Timing.after_dip) == (@delivery_after_dip() > 0)
+
+  if not @has_dip_and_load() { return none }
+  if @came_after_dip { :after_dip } else { :before_dip }
+}
+
 pub fn Entry.delivery_after_dip(self) -> Liters {
   if @came_after_dip and @depth is not none { @delivery else 0 } else { 0 }
 }
