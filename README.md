@@ -85,6 +85,12 @@ liters. It's also proved that the flows come from each day's logged rain, delive
 bookings, at the rates that were learned for the interval's first date, and that they alone never
 leave a level above full or below empty. Turning a depth into liters is only tested.
 
+**It never guesses whether a day's load came before or after its dip.** When saving would give a day
+both, and it didn't have both before, you have to choose. A day that has both keeps its answer, even
+from an old log or a backup. It's proved that after any edit, the day's answer is the one that was
+chosen or else the one that it had, and that an edit is refused for want of a choice only in that case.
+That the forms start with nothing chosen, and hand over what you chose, is only tested.
+
 **A rain file never changes a stretch that the log already covers.** A file's day is left out if it
 already has rain or is still to come. It's also left out when both of these are true, as the log stood
 before the file:
@@ -117,8 +123,8 @@ milliseconds, one change may be lost.
 
 **An old copy is never saved over newer work.** If a day or a booking has changed since its dialog was
 opened, as in another tab, saving it is refused and you're told. So is an Undo of something that has
-changed again. It's proved that such an edit is made just when the log still holds the copy that it was
-made from. That the screens hand over the copy which they showed is only tested.
+changed again. It's proved that such an edit is refused as out of date just when the log no longer holds
+the copy that it was made from. That the screens hand over the copy which they showed is only tested.
 
 The proofs are about calls that return, and don't rule out a panic. Everything else is only tested:
 the shapes' volumes, the fit, finding and dating a leak, reading files, and all that the screens show.
@@ -127,9 +133,9 @@ learning has been tried on simulated houses whose true rates are known, but not 
 
 ## What it decides where the brief is silent
 
-- Within a day, the tanker comes first, then the use and the loss, then the rain, and last the dip. A
-  checkbox says that the tanker came after the dip. When a day is logged again, it stays as it was until
-  you change it, so clear it if you replace a dip with one from after the tanker.
+- Within a day, the tanker comes first, then the use and the loss, then the rain, and last the dip,
+  unless you chose that the tanker came after the dip. That choice stays until you change it, so change
+  it if you replace a morning's dip with one from after the tanker.
 - A day with no rain logged was dry. A past year is replayed only if the rain log had begun by its
   first day, and has no silence of over 240 days in it. Up to 30 years are replayed. With none, the page
   assumes no rain, and says so.

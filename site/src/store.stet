@@ -3,8 +3,8 @@ import locale
 import storage
 import time
 import widgets/toasts
-import ./rules/change { Change }
-import ./rules/logbook { Booking, Entry, House, LogDate, Logbook, People }
+import ./rules/change { Change, Refusal }
+import ./rules/logbook { Booking, Entry, House, LogDate, Logbook, People, Timing }
 import ./rules/rain_file
 import ./rules/sample
 import ./rules/study { Study }
@@ -31,15 +31,15 @@ pub live is_unreadable = @saved.is_unreadable
 pub live findings = Study.of(@book, @today)
 
 // This and the edits below that return a Bool return false if they were refused.
-pub fn add_entry(date: LogDate, entry: Entry, notice: Str) -> Bool {
+pub fn add_entry(date: LogDate, entry: Entry, chosen: Timing?, notice: Str) -> Bool {
   before = @book.entry(date)
-  if not save(:add_entry(date, entry, none)) { return false }
+  if not save(:add_entry(date, entry, chosen)) { return false }
   offer_undo(date, before, notice)
   true
 }
 
-pub fn replace_entry(date: LogDate, seen: Entry, entry: Entry, notice: Str) {
-  if save(:replace_entry(date, seen, entry, none)) { offer_undo(date, seen, notice) }
+pub fn replace_entry(date: LogDate, seen: Entry, entry: Entry, chosen: Timing?, notice: Str) {
+  if save(:replace_entry(date, seen, entry, chosen)) { offer_undo(date, seen, notice) }
 }
 
 // Undo leaves alone a day that has been changed again since.
@@ -48,7 +48,7 @@ action offer_undo(date: LogDate, before: Entry, notice: Text) {
 
   after = @book.entry(date)
   if await toasts.show_with_button(notice, "Undo") {
-    save(:replace_entry(date, after, before, none))
+    save(:replace_entry(date, after, before, before.timing()))
   }
 }
 
@@ -57,7 +57,7 @@ pub fn order(date: LogDate) -> Bool { save(:order(date)) }
 pub fn cancel_order(date: LogDate) {
   seen = @book.entry(date)
   without_load = Entry { ..seen, delivery: none, came_after_dip: false }
-  replace_entry(date, seen, without_load, "Removed the load for {full_date(date)}.")
+  replace_entry(date, seen, without_load, none, "Removed the load for {full_date(date)}.")
 }
 
 pub action remove_booking(id: Text) {
@@ -87,9 +87,14 @@ fn save(wanted: Change) -> ignorable Bool {
     return false
   }
 
-  if write(wanted) { return true }
-  toasts.show("That was changed meanwhile, so it's been left as it is.", kind: :warning)
+  refusal = write(wanted) else return true
+  toasts.show(reason(refusal), kind: :warning)
   false
+}
+
+table reason(refusal: Refusal) -> Str {
+  :changed_meanwhile => "That was changed meanwhile, so it's been left as it is."
+  :timing_not_chosen => "That day would have a dip and a load. Say which came first in “Log a day”."
 }
 
 // The sample stands in for a log that can't be read, so an edit would save the sample in its place.
@@ -105,7 +110,7 @@ pub fn has_nothing_to_lose() -> Bool {
 
 // The functions from here on are the only ones that write. app.stet claims when each may be called.
 
-fn write(wanted: Change) -> Bool { @saved.change(it => wanted.apply(edit it)) }
+fn write(wanted: Change) -> Refusal? { @saved.change(it => wanted.apply(edit it)) }
 
 fn write_rain(readings: [rain_file.Reading]) -> Int {
   date = @today

@@ -70,6 +70,7 @@ test "a day's open dialog doesn't wipe out a load that another tab has logged si
   other = open_tab("/?screen=log")
   other.type(css("[type=date]"), "2027-02-27")
   other.type("Delivery (L)", "8000")
+  other.click("Before the dip")
   other.click("Add to the log")
 
   tab.type(css("dialog [aria-label='Dipstick (cm)']"), "121")

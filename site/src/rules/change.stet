@@ -11,16 +11,23 @@ pub type Change =
   | remove_booking(id: Text)
   | save_house(House)
 
-// Returns false if the change was refused.
-pub fn Change.apply(self, edit book: Logbook) -> ignorable Bool {
+pub type Refusal = changed_meanwhile | timing_not_chosen
+
+// Returns none if the change was made.
+pub fn Change.apply(self, edit book: Logbook) -> ignorable Refusal? {
+  spec is_made = result is none
+
   // A day or a booking is only ever written over by someone who has seen what it holds.
-  claim result == match self {
+  spec is_seen = match self {
     :replace_entry(date, seen, _, _) => (old book).entry(date) == seen
     :save_booking(id, seen, _) => (old book).bookings.get(id) == seen
     else => true
   }
 
-  claim if not result { identical(book, old book) }
+  // The only other refusal is of a day that would newly have a dip and a load, with no choice made.
+  claim (result == Refusal.changed_meanwhile) == not is_seen
+  claim is_made == (is_seen and (@chosen() is not none or not @brings_dip_and_load(old book)))
+  claim if not is_made { identical(book, old book) }
 
   // Nothing is lost but the one day, booking or house that's named.
   claim every date: LogDate {
@@ -34,14 +41,19 @@ pub fn Change.apply(self, edit book: Logbook) -> ignorable Bool {
   claim book.house == (if self is :save_house(house) { house } else { (old book).house })
   claim book.is_sample == (old book).is_sample
 
-  claim if result and self is :save_booking(id, _, booking) { book.bookings.get(id) == booking }
+  claim if is_made and self is :save_booking(id, _, booking) { book.bookings.get(id) == booking }
   claim if self is :remove_booking(id) { not book.bookings.has(id) }
-  claim if result and self is :replace_entry(date, _, entry, _) {
-    book.entry(date) == (if entry.is_blank() { Entry {} } else { entry })
+  claim if is_made and self is :replace_entry(date, _, entry, _) {
+    spec now = book.entry(date)
+    if entry.has_dip_and_load() {
+      now == Entry { ..entry, came_after_dip: now.came_after_dip }
+    } else {
+      now == (if entry.is_blank() { Entry {} } else { entry })
+    }
   }
 
   // Adding to a day keeps each field that was left empty.
-  claim if self is :add_entry(date, added, _) {
+  claim if is_made and self is :add_entry(date, added, _) {
     spec (was, now) = ((old book).entry(date), book.entry(date))
     now.depth == (if added.depth is none { was.depth } else { added.depth })
       and now.rain == (if added.rain is none { was.rain } else { added.rain })
@@ -49,15 +61,8 @@ pub fn Change.apply(self, edit book: Logbook) -> ignorable Bool {
       and now.household == (if added.household is none { was.household } else { added.household })
   }
 
-  // Whether the tanker came after the dip is only asked, and only changes, with one of the two.
-  claim if self is :add_entry(date, added, _) and not added.is_blank() {
-    spec is_asked = added.depth is not none or added.delivery is not none
-    book.entry(date).came_after_dip
-      == (if is_asked { added.came_after_dip } else { (old book).entry(date).came_after_dip })
-  }
-
   // A timing is never guessed. It's the one that the owner chose, or else the one that the day had.
-  claim if result and @day() is some(date) and book.entry(date).timing() is some(timing) {
+  claim if is_made and @day() is some(date) and book.entry(date).timing() is some(timing) {
     if @chosen() is some(chosen) {
       timing == chosen
     } else {
@@ -66,32 +71,59 @@ pub fn Change.apply(self, edit book: Logbook) -> ignorable Bool {
   }
 
   // A day may already have a load on order, and then a new one comes as well.
-  claim if self is :order(date) {
+  claim if is_made and self is :order(date) {
     spec was = (old book).entry(date)
     book.entry(date) == Entry { ..was, delivery: book.entry(date).delivery }
       and book.entry(date).delivery == min((was.delivery else 0) + book.house.load, 1_000_000)
   }
 
   match self {
-    :add_entry(date, entry, _) => book.add(date, entry)
-    :replace_entry(date, seen, entry, _) => {
-      if book.entry(date) != seen { return false }
-      book.replace(date, entry)
+    :add_entry(date, added, chosen) => {
+      return write_day(edit book, date, book.entry(date).plus(added), chosen)
+    }
+    :replace_entry(date, seen, entry, chosen) => {
+      if book.entry(date) != seen { return :changed_meanwhile }
+      return write_day(edit book, date, entry, chosen)
     }
     :order(date) => {
       var entry = book.entry(date)
       entry.delivery = min((entry.delivery else 0) + book.house.load, max_load)
-      book.replace(date, entry)
+      return write_day(edit book, date, entry, none)
     }
     :save_booking(id, seen, booking) => {
-      if book.bookings.get(id) != seen { return false }
+      if book.bookings.get(id) != seen { return :changed_meanwhile }
       book.bookings[id] = booking
     }
     :remove_booking(id) => _ = book.bookings.swap_remove(id)
     :save_house(house) => book.house = house
   }
 
-  true
+  none
+}
+
+fn write_day(edit book: Logbook, date: LogDate, entry: Entry, chosen: Timing?) -> Refusal? {
+  var timed = entry
+  if entry.has_dip_and_load() {
+    timing = chosen else (book.entry(date).timing() else return :timing_not_chosen)
+    timed.came_after_dip = timing == :after_dip
+  }
+
+  book.replace(date, timed)
+  none
+}
+
+// The change would leave its day with both a dip and a load, and the day didn't have both.
+spec fn Change.brings_dip_and_load(self, book: Logbook) -> Bool {
+  date = @day() else return false
+  was = book.entry(date)
+  (has_dip, has_load) = (was.depth is not none, was.delivery is not none)
+  not (has_dip and has_load) and match self {
+    :add_entry(_, added, _) =>
+      (has_dip or added.depth is not none) and (has_load or added.delivery is not none)
+    :replace_entry(_, _, entry, _) => entry.depth is not none and entry.delivery is not none
+    :order(_) => has_dip
+    else => false
+  }
 }
 
 spec fn Change.day(self) -> LogDate? {

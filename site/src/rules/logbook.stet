@@ -56,6 +56,20 @@ pub fn Entry.delivery_after_dip(self) -> Liters {
   if @came_after_dip and @depth is not none { @delivery else 0 } else { 0 }
 }
 
+// Adds to a day's line, so that the morning's rain isn't lost when the evening's dip is logged.
+pub fn Entry.plus(self, added: Entry) -> Entry {
+  var entry = self
+  if added.depth is not none { entry.depth = added.depth }
+  if added.rain is not none { entry.rain = added.rain }
+  if added.household is not none { entry.household = added.household }
+  if added.delivery is not none { entry.delivery = added.delivery }
+  if added.depth is not none or added.delivery is not none {
+    entry.came_after_dip = added.came_after_dip
+  }
+
+  entry
+}
+
 pub type Mistake = nothing_entered | not_yet_measured | deeper_than_cistern
 
 // A delivery or a headcount can be logged ahead of time, but a dip or a rainfall can't.
@@ -107,18 +121,8 @@ pub fn Logbook.replace(edit self, date: LogDate, entry: Entry) {
   if entry.is_blank() { @entries.swap_remove(date) } else { @entries[date] = entry }
 }
 
-// Adds to a day's line, so that the morning's rain isn't lost when the evening's dip is logged.
 pub fn Logbook.add(edit self, date: LogDate, added: Entry) {
-  var entry = @entry(date)
-  if added.depth is not none { entry.depth = added.depth }
-  if added.rain is not none { entry.rain = added.rain }
-  if added.household is not none { entry.household = added.household }
-  if added.delivery is not none { entry.delivery = added.delivery }
-  if added.depth is not none or added.delivery is not none {
-    entry.came_after_dip = added.came_after_dip
-  }
-
-  @replace(date, entry)
+  @replace(date, @entry(date).plus(added))
 }
 
 // Puts a new log in the sample's place.

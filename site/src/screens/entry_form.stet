@@ -1,6 +1,6 @@
 // The fields of a day's line, for both logging a day and correcting one.
 import widgets/dialog
-import ../rules/logbook { Entry, LogDate, Mistake }
+import ../rules/logbook { Entry, LogDate, Mistake, Timing }
 import ../store
 import ../words { full_date, liters, tenths }
 
@@ -8,19 +8,19 @@ pub view NewEntry() {
   var date = LogDate.of(store.today)
   var offered_date = LogDate.of(store.today)
   var entry = Entry {}
+  var chosen: Timing? = none
   var problem: Text? = none
 
-  live came_after_dip = if @date is some(day) {
-    store.book.entry(day).came_after_dip
-  } else {
-    false
-  }
+  live logged = if @date is some(day) { store.book.entry(day) } else { Entry {} }
+  live asks_timing = (@entry.depth is not none or @entry.delivery is not none)
+    and @logged.plus(@entry).has_dip_and_load()
+  live timing = if @chosen is none { @logged.timing() } else { @chosen }
 
-  // A checkbox can't be left empty, so it starts as the day has it.
-  task follow_the_day {
-    restart on @came_after_dip
+  // A choice is about one day, and says nothing of the next that's picked.
+  task forget_the_choice {
+    restart on @date
 
-    @entry.came_after_dip = @came_after_dip
+    @chosen = none
   }
 
   // At midnight the form moves on to the new day, unless another has been chosen.
@@ -33,10 +33,11 @@ pub view NewEntry() {
 
   fn submit() {
     day = @date else return
-    @problem = check(@entry, day)
+    @problem = check(@entry, day, lacks_timing: @asks_timing and @timing is none)
     if @problem is not none { return }
-    if not store.add_entry(day, @entry, "Logged for {full_date(day)}.") { return }
-    @entry = Entry { came_after_dip: @came_after_dip }
+    chosen_here = if @asks_timing { @chosen } else { none }
+    if not store.add_entry(day, @entry, chosen_here, "Logged for {full_date(day)}.") { return }
+    (@entry, @chosen) = (Entry {}, none)
   }
 
   <form class="panel" aria-label="Log a day" on.submit={submit()} on.input={@problem = none}>
@@ -45,12 +46,13 @@ pub view NewEntry() {
       "Date"
       <input type="date" required value={edit @date}/>
     </label>
-    if @date is some(day) and not store.book.entry(day).is_blank() {
+    if not @logged.is_blank() {
       <p class="alert already">
-        "This day already has {summary(store.book.entry(day))}. A field that you fill in replaces what's there."
+        "This day already has {summary(@logged)}. A field that you fill in replaces what's there."
       </p>
     }
     <EntryFields entry={edit @entry}/>
+    if @asks_timing { <TimingChoice timing={@timing} on.choose={@chosen = value}/> }
     if @entry.delivery is not none
         and @date is some(day)
         and store.book.delivery_near(day) is some(other) {
@@ -78,24 +80,26 @@ pub view NewEntry() {
 pub view EditEntry(date: LogDate, on.close) {
   var seen = store.book.entry(date)
   var entry = store.book.entry(date)
+  var timing = store.book.entry(date).timing()
   var problem: Text? = none
 
   fn save() {
-    @problem = check(@entry, date)
+    @problem = check(@entry, date, lacks_timing: @entry.has_dip_and_load() and @timing is none)
     if @problem is not none { return }
-    store.replace_entry(date, @seen, @entry, "Changed {full_date(date)}.")
+    store.replace_entry(date, @seen, @entry, @timing, "Changed {full_date(date)}.")
     on.close()
   }
 
   fn delete() {
-    store.replace_entry(date, @seen, Entry {}, "Deleted {full_date(date)}.")
+    store.replace_entry(date, @seen, Entry {}, none, "Deleted {full_date(date)}.")
     on.close()
   }
 
   <dialog.Dialog aria-label="Change a day" on.close={on.close()}>
-    <form class="stack" on.submit={save()}>
+    <form class="stack" on.submit={save()} on.input={@problem = none}>
       <h2>{full_date(date)}</h2>
       <EntryFields entry={edit @entry}/>
+      if @entry.has_dip_and_load() { <TimingChoice timing={@timing} on.choose={@timing = value}/> }
       if @problem is some(message) { <p class="alert danger" role="alert">{message}</p> }
       <footer>
         <button type="button" class="danger" on.click={delete()}>"Delete"</button>
@@ -137,17 +141,38 @@ view EntryFields(edit entry: Entry) {
       <small>"From this day on, besides bookings"</small>
     </label>
   </div>
-  if @entry.depth is not none or @entry.delivery is not none {
-    <label>
-      <input type="checkbox" checked={edit @entry.came_after_dip}/>
-      "A tanker came after this day's dip"
-    </label>
-  }
 }
 
-fn check(entry: Entry, date: LogDate) -> Text? {
+view TimingChoice(timing: Timing?, on.choose: Timing) {
+  <fieldset class="timing">
+    <legend>"This day has a dip and a load. When did the tanker come?"</legend>
+    for choice in Timing.all {
+      <label>
+        <input
+          type="radio"
+          name="timing"
+          checked={timing == choice}
+          on.change={on.choose(choice)}
+        />
+        {wording(choice)}
+      </label>
+    }
+  </fieldset>
+}
+
+table wording(timing: Timing) -> Str {
+  :before_dip => "Before the dip"
+  :after_dip  => "After the dip, or still to come"
+}
+
+fn check(entry: Entry, date: LogDate, lacks_timing: Bool) -> Text? {
   cistern = store.book.house.cistern
-  match try entry.mistake(date, store.today, cistern) {
+  mistake = entry.mistake(date, store.today, cistern) else {
+    if not lacks_timing { return none }
+    return "Choose whether the tanker came before or after the dip, since the level depends on it."
+  }
+
+  match mistake {
     :nothing_entered => "Fill in at least one of the four fields."
     :not_yet_measured => "A dip or a rainfall can't be logged for a day that's still to come."
     :deeper_than_cistern =>
@@ -160,9 +185,8 @@ pub fn summary(entry: Entry) -> Text {
   if entry.depth is some(depth) { parts.push("a dip of {tenths(depth)} cm") }
   if entry.rain is some(rain) { parts.push("{tenths(rain)} mm of rain") }
   if entry.delivery is some(load) {
-    parts.push(
-      "a delivery of {liters(load)}{if entry.came_after_dip { " after the dip" } else { "" }}"
-    )
+    when = if entry.timing() == Timing.after_dip { " after the dip" } else { "" }
+    parts.push("a delivery of {liters(load)}{when}")
   }
 
   if entry.household is some(count) { parts.push("a headcount of {count}") }

@@ -1,9 +1,12 @@
-import test_tabs { BrowserTab, css, wait }
+import test_tabs { BrowserTab, css, open_tab, wait }
 import ../pages { open_with, saved_book }
 import ../rules/helpers { empty_book, on }
 import ../rules/logbook { Logbook }
 
 with test_tabs
+
+const before = "Before the dip"
+const after = "After the dip, or still to come"
 
 fn cells(tab: BrowserTab) -> List<Text> { tab.texts(css(".entries tbody td")) }
 
@@ -22,7 +25,7 @@ test "a first dip is listed, survives a reload and starts the outlook" {
   tab.type("Rain (mm)", "6")
   tab.type("Delivery (L)", "8000")
   tab.type("People staying", "3")
-  tab.click("A tanker came after this day's dip")
+  tab.click(after)
   tab.click("Add to the log")
   expect tab.value("Dipstick (cm)") == ""
 
@@ -124,7 +127,7 @@ test "correcting a load that came after the dip keeps it in today's level" {
   tab = open_with(book, screen: "log")
   expect tab.has_text(css(".already"), "a delivery of 10,000 L after the dip.")
   tab.type("Delivery (L)", "9500")
-  expect tab.is_checked("A tanker came after this day's dip")
+  expect tab.is_checked(after)
   tab.click("Add to the log")
   tab.click("Outlook")
   expect tab.texts(css(".today dd"))[0] == "13,000 L"
@@ -154,19 +157,21 @@ test "logging a day again changes just what the owner touched" {
   tab = open_with(book, screen: "log")
   tab.type(css("[type=date]"), "2027-02-20")
   for label in ["Rain (mm)", "Dipstick (cm)", "People staying", "Delivery (L)"] {
+    is_first_dip = label == "Dipstick (cm)" and day.depth is none
     fill_in(tab, label, edit day)
+    if is_first_dip { tab.click(after) }
     tab.click("Add to the log")
     expect saved_book(tab).entry(on("2027-02-20")) == day
   }
 
   fill_in(tab, "Dipstick (cm)", edit day)
-  tab.click("A tanker came after this day's dip")
+  tab.click(if day.came_after_dip { before } else { after })
   tab.click("Add to the log")
   day.came_after_dip = not day.came_after_dip
   expect saved_book(tab).entry(on("2027-02-20")) == day
 }
 
-test "one day's tick isn't carried to another" {
+test "one day's timing isn't carried to another" {
   var book = empty_book()
   book.add(on("2027-03-01"), Entry { depth: 35, delivery: 10_000, came_after_dip: true })
   tab = open_with(book, screen: "log")
@@ -195,10 +200,101 @@ fn small_book(today: Entry) -> Logbook {
   book
 }
 
+fn is_unchosen(tab: BrowserTab) -> Bool { not tab.is_checked(before) and not tab.is_checked(after) }
+
 test "a dip on the morning of an order isn't saved on a guess" {
-  book = small_book(Entry { delivery: 10_000 })
-  tab = open_with(book, screen: "log")
+  set_time_limit(120s)
+
+  // An old log may have the flag set on a day that has no dip, and that's no answer.
+  logged = each(
+    Entry { delivery: 10_000 },
+    Entry { delivery: 10_000, came_after_dip: true },
+    Entry { depth: 35 },
+    Entry { rain: 0 },
+  )
+
+  (form, button) = each(("form.panel", "Add to the log"), ("dialog", "Save"))
+  tab = open_with(small_book(logged), screen: "log")
+  expect not tab.has_text(css(".already"), "after the dip")
+  if form == "dialog" { tab.click("Change 1 Mar 2027") }
+  var typed = List<(Text, Text)>()
+  if logged.depth is none {
+    typed.push((css("{form} [aria-label='Dipstick (cm)']"), "35"))
+  }
+
+  if logged.delivery is none {
+    typed.push((css("{form} [aria-label='Delivery (L)']"), "10000"))
+  }
+
+  for (field, text) in typed { tab.type(field, text) }
+
+  expect is_unchosen(tab)
+  tab.click(button)
+  expect tab.texts(css("{form} [role=alert]"))
+    == ["Choose whether the tanker came before or after the dip, since the level depends on it."]
+  expect saved_book(tab) == small_book(logged)
+  for (field, text) in typed { expect tab.value(field) == text }
+
+  choice = each(before, after)
+  tab.click(choice)
+  expect tab.count(css("{form} [role=alert]")) == 0
+  tab.click(button)
+  tab.click("Outlook")
+  expect tab.texts(css(".today dd"))[0] == if choice == after { "13,500 L" } else { "3,500 L" }
+  if choice == after {
+    expect tab.texts(css("h1")) == ["Have the tanker come on Saturday 3 April"]
+  }
+}
+
+test "a choice stays with its day, and a day with only a dip asks nothing" {
+  tab = open_with(small_book(Entry { delivery: 10_000 }), screen: "log")
   tab.type("Dipstick (cm)", "35")
+  tab.click(after)
   tab.click("Add to the log")
-  expect saved_book(tab) == book and tab.value("Dipstick (cm)") == "35"
+  tab.type("Delivery (L)", "9500")
+  tab.click("Add to the log")
+  expect saved_book(tab).entry(on("2027-03-01"))
+    == Entry { depth: 35, delivery: 9500, came_after_dip: true }
+
+  tab.type("Dipstick (cm)", "47")
+  tab.type("Delivery (L)", "500")
+  if each(false, true) { tab.click(before) }
+  tab.type(css("[type=date]"), "2027-02-25")
+  expect is_unchosen(tab)
+
+  tab.type(css("[type=date]"), "2027-02-24")
+  tab.type("Delivery (L)", "")
+  expect tab.count(css(".timing")) == 0
+  tab.click("Add to the log")
+  expect saved_book(tab).entry(on("2027-02-24")) == Entry { depth: 47 }
+  tab.click("Outlook")
+  expect tab.texts(css(".today dd"))[0] == "13,000 L"
+}
+
+test "a day's dialog keeps its timing until it's changed, and Undo brings one back" {
+  day = Entry { depth: 35, delivery: 10_000, came_after_dip: each(false, true) }
+  (answer, other) = if day.came_after_dip { (after, before) } else { (before, after) }
+  tab = open_with(small_book(day), screen: "log")
+  tab.click("Change 1 Mar 2027")
+  expect tab.is_checked(answer)
+  tab.click("Delete")
+  tab.click("Undo")
+  expect saved_book(tab) == small_book(day)
+
+  tab.click("Change 1 Mar 2027")
+  tab.click(other)
+  tab.click("Save")
+  expect saved_book(tab) == small_book(Entry { ..day, came_after_dip: not day.came_after_dip })
+  tab.click("Undo")
+  expect saved_book(tab) == small_book(day)
+}
+
+test "a load that another tab logs while a dip is being typed is asked about" {
+  tab = open_with(small_book(Entry {}), screen: "log")
+  tab.type("Dipstick (cm)", "35")
+  other = open_tab("/?screen=log")
+  other.type("Delivery (L)", "10000")
+  other.click("Add to the log")
+  tab.click("Add to the log")
+  expect is_unchosen(tab) and saved_book(tab) == small_book(Entry { delivery: 10_000 })
 }

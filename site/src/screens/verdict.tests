@@ -148,3 +148,15 @@ test "a low day that the tanker could be called for isn't said to come before it
   expect tab.texts(css("h1")) == ["You may need water by Wednesday 3 March"]
   expect not tab.screen().contains("before a new order could come")
 }
+
+// A backup from a device whose clock was wrong can have such a dip.
+test "an order isn't put on a day that has a dip, since that would guess which came first" {
+  var book = two_year_book()
+  book.add(on("2027-03-27"), Entry { depth: 40 })
+  tab = open_with(book)
+  tab.click("Mark as ordered")
+  expect saved_book(tab) == book
+  expect tab.is_visible(
+    "That day would have a dip and a load. Say which came first in “Log a day”."
+  )
+}
