@@ -98,3 +98,39 @@ test "the sample isn't offered as the backup of a log that can't be read, and a 
   tab.click("Replace")
   expect saved_book(tab) == two_year_book() and not tab.is_disabled("Download a backup")
 }
+
+// The 15th of each month from February 2024, with 100 mm in November to March and 0 otherwise.
+fn station_file(until: Str) -> Text {
+  months = on("2024-02-01").year_month().through(on(until).year_month())
+  months.map(it => "{it}-15,{if 4 <= it.month <= 10 { 0 } else { 100 }}\n").join("")
+}
+
+fn open_with_rain(file: Str) -> BrowserTab {
+  var book = empty_book()
+  book.add(on("2027-03-01"), Entry { depth: 60, household: 2 })
+  tab = open_with(book, screen: "house")
+  choose(tab, ".csv", "rain.csv", file)
+  tab
+}
+
+fn replayed(tab: BrowserTab) -> List<Text> { tab.texts(css(".past-years td:first-child")) }
+
+test "a file that stops in August doesn't make the next winter a drought" {
+  set_time_limit(120s)
+  tab = open_with_rain(station_file(until: "2026-08-15"))
+  expect tab.has_text(css(".past-rain"), "The log has 2 whole years")
+  tab.click("Outlook")
+  expect replayed(tab) == ["2024–25", "2025–26"] and tab.count(css(".shortfall")) == 0
+  loads = tab.texts(css(".arrivals strong"))
+  expect loads.size == 7 and loads[6] == "28 Oct"
+}
+
+test "a file fills in a winter that the owner spent away" {
+  var book = empty_book()
+  book.add(on("2026-10-25"), Entry { depth: 60, rain: 5 })
+  book.add(on("2027-03-01"), Entry { rain: 2 })
+  tab = open_with(book, screen: "house")
+  choose(tab, ".csv", "rain.csv", "2026-11-15,100\n2026-12-15,100\n2027-01-15,100\n2027-02-15,100")
+  expect tab.texts(css(".past-rain [role=status]")) == ["Added 4 days of rainfall."]
+  expect saved_book(tab).entries.count((_, entry) => entry.rain == 100) == 4
+}
