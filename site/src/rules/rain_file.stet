@@ -4,6 +4,7 @@ import time
 import ./cistern { Tenths }
 import ./logbook { Entry, LogDate, Logbook, Rainfall }
 import ./rain_years { longest_dry_spell }
+import ./silence
 
 pub data Reading { date: LogDate, rain: Rainfall }
 pub data BadLine { line: Int }
@@ -145,7 +146,7 @@ fn is_in_dry_spell(day: time.DayNumber, rain_days: [time.DayNumber]) -> Bool {
   0 < next < rain_days.size and rain_days[next] - rain_days[next - 1] <= longest_dry_spell
 }
 
-// The day is after a dip, and between two days with rain logged that are at most 240 days apart.
+// The day is after a dip, and in a silence between two rainfalls in which somebody was logging.
 spec fn is_covered(book: Logbook, date: LogDate) -> Bool {
   day = date.day_number()
   is_after_a_dip = any dipped, entry in book.entries {
@@ -157,7 +158,8 @@ spec fn is_covered(book: Logbook, date: LogDate) -> Bool {
       first.rain is not none
         and last.rain is not none
         and from.day_number() < day < to.day_number()
-        and to.day_number() - from.day_number() <= 240
+        and silence.has_no_rain_between(book, from.day_number(), to.day_number())
+        and not silence.nobody_was_logging(from.day_number(), to.day_number())
     }
   }
 }

@@ -1,6 +1,7 @@
 // Finds the past years whose rain can stand in for the coming one's.
 import time
 import ./logbook { Logbook, Rainfall }
+import ./silence
 import ./timeline
 
 pub const days_ahead = 365
@@ -14,6 +15,22 @@ pub data RainYear { label: Text, rain: List<Rainfall> }
 
 // Returns the years that the log covers from end to end, oldest first.
 pub fn past_years(book: Logbook, today: time.Date) -> List<RainYear> {
+  // No year is replayed that has any day of a silence in which nobody was logging.
+  claim every year in result {
+    any years_ago in 1..=30 {
+      today.plus_months(-12 * years_ago) is some(eve)
+        and is_recorded(book, today, eve)
+        and identical(year, year_after(book, eve))
+    }
+  }
+
+  // Each of the last thirty years that's recorded is replayed.
+  claim every years_ago in 1..=30 {
+    if today.plus_months(-12 * years_ago) is some(eve) and is_recorded(book, today, eve) {
+      result.has(year_after(book, eve))
+    }
+  }
+
   logged = book.entries.filter_map((date, entry) => {
     if date <= today and entry.rain is not none { some(date.day_number()) } else { none }
   })
@@ -23,11 +40,15 @@ pub fn past_years(book: Logbook, today: time.Date) -> List<RainYear> {
   for years_ago in reverse 1..=most_years {
     eve = today.plus_months(-12 * years_ago) else continue
     if not covers(marks, eve.day_number() + 1, eve.day_number() + days_ahead) { continue }
-    rain = timeline.days_after(book, eve, days_ahead).map(day => day.rain)
-    years.push(RainYear { label: label(timeline.later(eve, 1)), rain })
+    years.push(year_after(book, eve))
   }
 
   years
+}
+
+fn year_after(book: Logbook, eve: time.Date) -> RainYear {
+  rain = timeline.days_after(book, eve, days_ahead).map(day => day.rain)
+  RainYear { label: label(timeline.later(eve, 1)), rain }
 }
 
 // Stands in for the past until the log has a whole year.
@@ -50,5 +71,24 @@ fn label(first: time.Date) -> Text {
     "{first.year}"
   } else {
     "{first.year}–{((first.year + 1) % 100).zero_pad(2)}"
+  }
+}
+
+// The rain log had begun by the day after `eve`, and somebody was logging on all 365 from then.
+spec fn is_recorded(book: Logbook, today: time.Date, eve: time.Date) -> Bool {
+  (first, last, now) = (eve.day_number() + 1, eve.day_number() + 365, today.day_number())
+  has_begun = any date, entry in book.entries {
+    entry.rain is not none and date.day_number() <= first
+  }
+
+  has_begun and every from: time.DayNumber {
+    every to: time.DayNumber {
+      if silence.has_rain(book, from)
+          and (to == now or (to < now and silence.has_rain(book, to)))
+          and silence.has_no_rain_between(book, from, to)
+          and silence.nobody_was_logging(from, to) {
+        to <= first or last <= from
+      }
+    }
   }
 }

@@ -59,3 +59,50 @@ test "only the last thirty years are replayed" {
   book = with_showers_in(List.filled_by(40, year => 1987 + year))
   expect labels(book, "2026-12-31") == List.filled_by(30, year => "{1997 + year}")
 }
+
+// Walks the calendar a day at a time, and returns each date on which nobody was logging.
+fn unlogged_days(rainfalls: [time.Date], today: time.Date) -> List<time.Date> {
+  var found = List<time.Date>(), silent = List<time.Date>()
+  for date in (rainfalls.min() else today).through(today) {
+    if date != today and not rainfalls.has(date) {
+      silent.push(date)
+      continue
+    }
+
+    if silent.size >= 240 or silent.count(it => it.month >= 11 or it.month <= 3) > 45 {
+      found.extend(silent)
+    }
+
+    silent.clear()
+  }
+
+  found
+}
+
+type Month = Int where 0 <= it <= 47
+type Shift = Int where 0 <= it <= 29
+
+// There's a rainfall every 30 days for four years, but for some that are moved or missing.
+test "a year is replayed just when somebody was logging on each of its days" (
+  moved: List<(Month, Shift)>,
+  missing: List<(Month, Shift)>,
+  today_is: Month,
+) {
+  var days = List.filled_by(48, month => some(30 * month))
+  for (month, shift) in moved { days[month] = 30 * month + shift }
+  for (month, count) in missing { days[month..min(month + count % 10, 48)].fill(none) }
+  rainfalls = days.filter_map(day => day.map(it => timeline.later(on("2023-01-01"), it)))
+  var book = empty_book()
+  for date in rainfalls { book.add(date, Entry { rain: 0 }) }
+
+  today = timeline.later(on("2027-01-31"), -11 * today_is)
+  unlogged = unlogged_days(rainfalls, today)
+  var expected = List<Text>()
+  for years_ago in reverse 1..=5 {
+    first = timeline.later(today.plus_months(-12 * years_ago) else panic("no such date"), 1)
+    has_hole = unlogged.any(date => 0 <= time.days_between(first, date) < 365)
+    if rainfalls.any(date => date <= first) and not has_hole { expected.push(label(first)) }
+  }
+
+  expect past_years(book, today).map(year => year.label) == expected
+}
