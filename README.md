@@ -68,7 +68,7 @@ what's ordered. It says that no tanker is needed only if there's no such day. Th
 - It says that there's too little room only if there is, and the room that it gives is the least.
 - The day of a shortfall is the first on which some year is low even with the suggested loads.
 
-The proofs about the outlook start from today's level and the list of past years with their rain.
+The proofs about the outlook start from today's level and each replayed year's rain.
 Working those out is only tested, and so are turning a day into a date, which warnings are shown, and
 the "A load fits up to" depth. The coming days' orders and people are proved to be what the log says.
 
@@ -91,13 +91,26 @@ from an old log or a backup. It's proved that after any edit, the day's answer i
 chosen or else the one that it had, and that an edit is refused for want of a choice only in that case.
 That the forms start with nothing chosen, and hand over what you chose, is only tested.
 
-**A rain file never changes a stretch that the log already covers.** A file's day is left out if it
-already has rain or is still to come. It's also left out when both of these are true, as the log stood
-before the file:
+**No replayed year overlaps a silence in which nobody was logging.** A silence is the days strictly
+between one logged rainfall and the next, or today. A logged 0 is a rainfall, and so is one from a file.
+Nobody was logging if either of these is true:
+
+- The silence has more than 45 days in November to March.
+- The dates on either side of it are over 240 days apart.
+
+No year that has any of its days is replayed, and a rain file may fill it. It's proved that each of the
+last 30 years is replayed just if the rain log had begun by its first day, and it has no day of such a
+silence.
+
+The rule has two limits. A shorter gap counts as dry, even if you were only away. And a real drought
+looks like an absence, so log a 0 about once a month from November to March to have it replayed.
+
+**A rain file never changes a logged rainfall, or, after your first dip, any other silence between
+two.** A file's day is left out if it already has rain or is still to come. It's also left out when both
+of these are true, as the log stood before the file:
 
 - The day is after the first dip.
-- It lies between two days that have rain logged, and that are at most 240 days apart. A logged 0
-  counts, and so does rain from an earlier file.
+- It lies in a silence between two rainfalls, in which somebody was logging.
 
 It's proved that adding a file's days changes no day that has rain or meets both conditions, and that
 each of its other days up to today has rain afterwards. It's also proved that nothing but rain changes,
@@ -106,7 +119,7 @@ the count of added days is right. Reading the file's text, that the first of two
 and the count of days left out are only tested.
 
 The rule has a limit: a storm just before the first logged rainfall, or just after the last, can still
-count twice. So can one at either end of a silence of over 240 days.
+count twice. So can one at either end of a silence in which nobody was logging.
 
 **Nothing replaces the saved log without a yes.** Erasing it and restoring a backup always ask. Starting
 a log asks unless nothing is saved, or just the untouched sample. While the saved log can't be read, the
@@ -136,9 +149,8 @@ learning has been tried on simulated houses whose true rates are known, but not 
 - Within a day, the tanker comes first, then the use and the loss, then the rain, and last the dip,
   unless you chose that the tanker came after the dip. That choice stays until you change it, so change
   it if you replace a morning's dip with one from after the tanker.
-- A day with no rain logged was dry. A past year is replayed only if the rain log had begun by its
-  first day, and has no silence of over 240 days in it. Up to 30 years are replayed. With none, the page
-  assumes no rain, and says so.
+- A day with no rain logged was dry, as far as the ledger and today's level go. With no year to replay,
+  the page assumes no rain, and says so.
 - A rain file's first row is a heading only if it has neither a date nor a rainfall. Any other row that
   can't be read, or that's from before 1950, refuses the file.
 - The people on a day are the last logged headcount plus the booked guests, who don't count on the day

@@ -2,7 +2,7 @@
 import json
 import test_tabs { BrowserTab, css, open_tab }
 import ./rules/cistern { Tenths }
-import ./rules/helpers { empty_book, on }
+import ./rules/helpers { empty_book, log_dry_months, on }
 import ./rules/logbook { Entry, Load, Logbook }
 import ./rules/timeline { later }
 
@@ -33,10 +33,7 @@ pub fn saved_book(tab: BrowserTab) -> Logbook {
 pub fn two_year_book() -> Logbook {
   var book = empty_book()
   book.add(on("2027-02-27"), Entry { depth: 120, household: 2 })
-  for date in ["2025-02-01", "2025-08-01", "2026-02-01", "2026-08-01", "2027-02-01"] {
-    book.add(on(date), Entry { rain: 0 })
-  }
-
+  log_dry_months(edit book, "2025-02-01", "2027-02-01")
   book.add(on("2026-03-03"), Entry { rain: 100 })
   book
 }

@@ -1,6 +1,6 @@
 import time
 import ./cistern { Cistern }
-import ./logbook { Booking, Guests, House, LogDate, Logbook }
+import ./logbook { Booking, Entry, Guests, House, LogDate, Logbook }
 
 pub fn on(text: Str) -> LogDate {
   LogDate.of(time.Date.parse(text) else panic("not a date")) else panic("out of range")
@@ -23,4 +23,11 @@ pub fn empty_book() -> Logbook {
 
 pub fn booking(arrives: Str, leaves: Str, guests: Guests) -> Booking {
   Booking { name: "Guests", arrives: on(arrives), leaves: on(leaves), guests }
+}
+
+// Logs 0 mm on the first of each month, which shows that the months between were really dry.
+pub fn log_dry_months(edit book: Logbook, first: Str, last: Str) {
+  for date in on(first).through(on(last)) {
+    if date.day == 1 { book.add(date, Entry { rain: 0 }) }
+  }
 }

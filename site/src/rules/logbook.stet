@@ -106,6 +106,24 @@ pub fn Logbook.entries_in_order(self) -> List<(LogDate, Entry)> {
   @entries.map((date, entry) => (date, entry)).sorted_by(((date, _)) => date)
 }
 
+pub fn Logbook.days_with(self, has: fn(Entry) -> Bool) -> List<time.DayNumber> {
+  claim every date, entry in @entries {
+    if has(entry) { result.has(date.day_number()) }
+  }
+
+  claim every day in result {
+    any date, entry in @entries { has(entry) and date.day_number() == day }
+  }
+
+  claim every j in 0..result.size {
+    every i in 0..j { result[i] < result[j] }
+  }
+
+  @entries
+    .filter_map((date, entry) => if has(entry) { some(date.day_number()) } else { none })
+    .sorted()
+}
+
 // An order counts as delivered once its day has passed. So if the tanker came a little early or
 // late, this finds the order that would otherwise be counted as a second load.
 pub fn Logbook.delivery_near(self, date: LogDate) -> LogDate? {

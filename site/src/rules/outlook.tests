@@ -1,5 +1,5 @@
 import ./advice { Suggestion }
-import ./helpers { booking, empty_book, on }
+import ./helpers { booking, empty_book, log_dry_months, on }
 import ./cistern { Depth }
 import ./logbook { Entry }
 
@@ -19,10 +19,7 @@ fn on_june(day: Int, book: Logbook) -> Outlook {
 
 // Last year it rained on June 4, and the year before it didn't.
 fn add_two_years(edit book: Logbook, shower: Tenths) {
-  for date in ["2024-05-01", "2024-12-01", "2025-05-01", "2025-12-01", "2026-05-01"] {
-    book.add(on(date), Entry { rain: 0 })
-  }
-
+  log_dry_months(edit book, "2024-05-01", "2026-05-01")
   book.add(on("2025-06-04"), Entry { rain: shower })
 }
 

@@ -3,8 +3,7 @@ import csv
 import time
 import ./cistern { Tenths }
 import ./logbook { Entry, LogDate, Logbook, Rainfall }
-import ./rain_years { longest_dry_spell }
-import ./silence
+import ./silence { Silence }
 
 pub data Reading { date: LogDate, rain: Rainfall }
 pub data BadLine { line: Int }
@@ -106,44 +105,53 @@ fn outside_log(book: Logbook, readings: [Reading]) -> List<Reading> {
       or result.has(reading)
   }
 
-  first_dip = days_with(book, entry => entry.depth is not none).first() else return readings
-  rain_days = days_with(book, entry => entry.rain is not none)
-  readings.filter(reading => {
+  first_dip = book.days_with(entry => entry.depth is not none).first() else return readings
+  rain_days = book.days_with(entry => entry.rain is not none)
+  prove every day: time.DayNumber { rain_days.has(day) == silence.has_rain(book, day) }
+  prove every from: time.DayNumber {
+    every to: time.DayNumber {
+      silence.has_no_rain_between(book, from, to)
+        == every other in rain_days { other <= from or to <= other }
+    }
+  }
+
+  var fresh = List<Reading>()
+  for at, reading in readings {
+    invariant every it in fresh { readings.has(it) and not is_covered(book, it.date) }
+    invariant every it in readings[..at] {
+      book.entry(it.date).rain is not none or is_covered(book, it.date) or fresh.has(it)
+    }
+
     day = reading.date.day_number()
-    day <= first_dip or not is_in_dry_spell(day, rain_days)
-  })
+    prove silence.has_rain(book, day) == (book.entry(reading.date).rain is not none)
+    if day <= first_dip or not is_in_dry_spell(day, rain_days) {
+      prove not is_covered(book, reading.date)
+      fresh.push(reading)
+    } else {
+      prove book.entry(reading.date).rain is not none or is_covered(book, reading.date)
+    }
+  }
+
+  fresh
 }
 
-fn days_with(book: Logbook, has: fn(Entry) -> Bool) -> List<time.DayNumber> {
-  claim every date, entry in book.entries {
-    if has(entry) { result.has(date.day_number()) }
-  }
-
-  claim every day in result {
-    any date, entry in book.entries { has(entry) and date.day_number() == day }
-  }
-
-  claim every j in 0..result.size {
-    every i in 0..j { result[i] <= result[j] }
-  }
-
-  book.entries
-    .filter_map((date, entry) => if has(entry) { some(date.day_number()) } else { none })
-    .sorted()
-}
-
-// Tells whether the logged days on either side are near enough for the silence to mean no rain.
+// Tells whether the day is in a silence between two rainfalls in which somebody was logging.
 fn is_in_dry_spell(day: time.DayNumber, rain_days: [time.DayNumber]) -> Bool {
   proved require every j in 0..rain_days.size {
     every i in 0..j { rain_days[i] <= rain_days[j] }
   }
 
   claim result == any from in rain_days {
-    any to in rain_days { from < day <= to and to - from <= longest_dry_spell }
+    any to in rain_days {
+      from < day <= to
+        and (every other in rain_days { other <= from or to <= other })
+        and not silence.nobody_was_logging(from, to)
+    }
   }
 
   next = rain_days.partition_point(other => other < day)
-  0 < next < rain_days.size and rain_days[next] - rain_days[next - 1] <= longest_dry_spell
+  0 < next < rain_days.size
+    and not Silence { from: rain_days[next - 1], to: rain_days[next] }.is_unlogged()
 }
 
 // The day is after a dip, and in a silence between two rainfalls in which somebody was logging.
@@ -153,13 +161,13 @@ spec fn is_covered(book: Logbook, date: LogDate) -> Bool {
     entry.depth is not none and dipped.day_number() < day
   }
 
-  is_after_a_dip and any from, first in book.entries {
-    any to, last in book.entries {
-      first.rain is not none
-        and last.rain is not none
-        and from.day_number() < day < to.day_number()
-        and silence.has_no_rain_between(book, from.day_number(), to.day_number())
-        and not silence.nobody_was_logging(from.day_number(), to.day_number())
+  is_after_a_dip and any from: time.DayNumber {
+    any to: time.DayNumber {
+      from < day < to
+        and silence.has_rain(book, from)
+        and silence.has_rain(book, to)
+        and silence.has_no_rain_between(book, from, to)
+        and not silence.nobody_was_logging(from, to)
     }
   }
 }

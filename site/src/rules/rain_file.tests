@@ -77,19 +77,21 @@ test "with no gauge, the station's newest days can be added each month" {
   expect book.entry(on("2027-02-12")).rain is none and book.entry(on("2027-02-28")).rain == 5
 }
 
-fn is_march_added(dipped_on: Str, rained_on: Str) -> Bool {
+fn is_may_added(dipped_on: Str, from: Str, to: Str) -> Bool {
   var book = empty_book()
-  book.add(on("2026-01-01"), Entry { rain: 0 })
+  book.add(on(from), Entry { rain: 0 })
   book.add(on(dipped_on), Entry { depth: 100 })
-  book.add(on(rained_on), Entry { rain: 5 })
-  merge(edit book, [Reading { date: on("2026-03-01"), rain: 8 }], on("2027-03-01")) == 1
+  book.add(on(to), Entry { rain: 5 })
+  merge(edit book, [Reading { date: on("2026-05-01"), rain: 8 }], on("2027-03-01")) == 1
 }
 
-test is_march_added {
-  "2026-01-01", "2026-08-29" => false
-  "2026-01-01", "2026-08-30" => true
-  "2026-03-01", "2026-08-29" => true
-  "2026-02-28", "2026-08-29" => false
+test is_may_added {
+  "2026-03-20", "2026-03-20", "2026-11-15" => false
+  "2026-03-20", "2026-03-20", "2026-11-16" => true
+  "2026-05-01", "2026-03-20", "2026-11-15" => true
+  "2026-04-30", "2026-03-20", "2026-11-15" => false
+  "2026-03-20", "2026-02-14", "2026-06-01" => false
+  "2026-03-20", "2026-02-13", "2026-06-01" => true
 }
 
 // The days are 40 apart, so they often coincide, and six steps are just 240 days.
@@ -107,8 +109,13 @@ test "a file adds just the days that the rule allows, whatever order things come
 
   var expected = copy book, count = 0
   for (slot, rain) in rows {
-    is_between = rains.any(from => rains.any(to => from < slot < to and to - from <= 6))
-    if is_between and dips.any(dip => dip < slot) { continue }
+    if rains.filter(it => it < slot).max() is some(from)
+        and rains.filter(it => it > slot).min() is some(to) {
+      silent = later(dates[from], 1).through(later(dates[to], -1))
+      was_dry = to - from <= 6 and silent.count(it => it.month >= 11 or it.month <= 3) <= 45
+      if was_dry and dips.any(dip => dip < slot) { continue }
+    }
+
     if slot > 14 or expected.entry(dates[slot]).rain is not none { continue }
     expected.add(dates[slot], Entry { rain })
     count += 1

@@ -1,49 +1,70 @@
 // Finds the past years whose rain can stand in for the coming one's.
 import time
 import ./logbook { Logbook, Rainfall }
-import ./silence
+import ./silence { Silence }
 import ./timeline
 
 pub const days_ahead = 365
 const most_years = 30
-
-// An island summer can go half a year without rain. A longer silence means that nobody was logging.
-pub const longest_dry_spell = 240
 
 // `rain` begins on the anniversary of tomorrow.
 pub data RainYear { label: Text, rain: List<Rainfall> }
 
 // Returns the years that the log covers from end to end, oldest first.
 pub fn past_years(book: Logbook, today: time.Date) -> List<RainYear> {
+  claim result == recorded_eves(book, today).map(eve => year_after(book, eve))
+
+  recorded_eves(book, today).map(eve => year_after(book, eve))
+}
+
+// Returns the day before each of those years.
+fn recorded_eves(book: Logbook, today: time.Date) -> List<time.Date> {
   // No year is replayed that has any day of a silence in which nobody was logging.
-  claim every year in result {
-    any years_ago in 1..=30 {
-      today.plus_months(-12 * years_ago) is some(eve)
-        and is_recorded(book, today, eve)
-        and identical(year, year_after(book, eve))
-    }
-  }
+  claim every eve in result { is_recorded(book, today, eve) }
 
   // Each of the last thirty years that's recorded is replayed.
   claim every years_ago in 1..=30 {
     if today.plus_months(-12 * years_ago) is some(eve) and is_recorded(book, today, eve) {
-      result.has(year_after(book, eve))
+      result.has(eve)
     }
   }
 
-  logged = book.entries.filter_map((date, entry) => {
-    if date <= today and entry.rain is not none { some(date.day_number()) } else { none }
-  })
+  unlogged = silence.unlogged(book, today)
+  eves_since_first_rain(book, today).filter(eve => not unlogged.any(it => is_in_year(it, eve)))
+}
 
-  marks = logged.sorted() + [today.day_number()]
-  var years = List<RainYear>()
-  for years_ago in reverse 1..=most_years {
-    eve = today.plus_months(-12 * years_ago) else continue
-    if not covers(marks, eve.day_number() + 1, eve.day_number() + days_ahead) { continue }
-    years.push(year_after(book, eve))
+// A year that would be replayed, but for silences that have too much of a winter in them.
+pub data LostYear { key label: Text, silences: List<Silence> }
+
+pub fn lost_to_winter(book: Logbook, today: time.Date) -> List<LostYear> {
+  unlogged = silence.unlogged(book, today)
+  eves_since_first_rain(book, today)
+    .map(eve => LostYear {
+      label: label(timeline.later(eve, 1)),
+      silences: unlogged.filter(it => is_in_year(it, eve)),
+    })
+    .filter(year => not year.silences.is_empty() and not year.silences.any(it => it.is_too_long()))
+}
+
+// Returns the day before each past year that the rain log had begun by, oldest first.
+fn eves_since_first_rain(book: Logbook, today: time.Date) -> List<time.Date> {
+  claim every eve in result { has_begun(book, eve) }
+  claim every years_ago in 1..=30 {
+    if today.plus_months(-12 * years_ago) is some(eve) and has_begun(book, eve) { result.has(eve) }
   }
 
-  years
+  first_rain = book.days_with(entry => entry.rain is not none).first() else return []
+  var eves = List<time.Date>()
+  for years_ago in reverse 1..=most_years {
+    eve = today.plus_months(-12 * years_ago) else continue
+    if first_rain <= eve.day_number() + 1 { eves.push(eve) }
+  }
+
+  eves
+}
+
+fn is_in_year(it: Silence, eve: time.Date) -> Bool {
+  it.from < eve.day_number() + days_ahead and it.to > eve.day_number() + 1
 }
 
 fn year_after(book: Logbook, eve: time.Date) -> RainYear {
@@ -54,16 +75,6 @@ fn year_after(book: Logbook, eve: time.Date) -> RainYear {
 // Stands in for the past until the log has a whole year.
 pub fn rainless_year() -> RainYear {
   RainYear { label: "No rain", rain: List.filled(days_ahead, 0) }
-}
-
-fn covers(marks: [time.DayNumber], first: Int, last: Int) -> Bool {
-  if marks[0] > first { return false }
-  for i in 1..marks.size {
-    is_silence = marks[i] - marks[i - 1] > longest_dry_spell
-    if is_silence and marks[i - 1] < last and marks[i] > first { return false }
-  }
-
-  true
 }
 
 fn label(first: time.Date) -> Text {
@@ -77,18 +88,15 @@ fn label(first: time.Date) -> Text {
 // The rain log had begun by the day after `eve`, and somebody was logging on all 365 from then.
 spec fn is_recorded(book: Logbook, today: time.Date, eve: time.Date) -> Bool {
   (first, last, now) = (eve.day_number() + 1, eve.day_number() + 365, today.day_number())
-  has_begun = any date, entry in book.entries {
-    entry.rain is not none and date.day_number() <= first
-  }
-
-  has_begun and every from: time.DayNumber {
-    every to: time.DayNumber {
-      if silence.has_rain(book, from)
-          and (to == now or (to < now and silence.has_rain(book, to)))
-          and silence.has_no_rain_between(book, from, to)
-          and silence.nobody_was_logging(from, to) {
-        to <= first or last <= from
-      }
+  has_begun(book, eve) and every it: Silence {
+    if silence.is_silence(it, book, now) and silence.nobody_was_logging(it.from, it.to) {
+      it.to <= first or last <= it.from
     }
+  }
+}
+
+spec fn has_begun(book: Logbook, eve: time.Date) -> Bool {
+  any date, entry in book.entries {
+    entry.rain is not none and date.day_number() <= eve.day_number() + 1
   }
 }

@@ -4,7 +4,7 @@ import ./logbook { Entry }
 fn with_showers_in(years: [Int]) -> Logbook {
   var book = empty_book()
   for year in years {
-    for day in ["01-01", "04-10", "10-20", "12-31"] {
+    for day in ["01-01", "02-15", "04-10", "10-20", "11-25", "12-31"] {
       book.add(on("{year}-{day}"), Entry { rain: 5 })
     }
   }
@@ -31,28 +31,35 @@ test "years in which nobody logged aren't taken for droughts" {
 test "a past shower falls on the same date in the coming year" {
   [year] = past_years(with_showers_in([2025, 2026]), on("2026-04-08")) else panic("one year")
   expect year.rain[..3] == [0, 5, 0]
-  expect year.rain.count(rain => rain > 0) == 4
+  expect year.rain.count(rain => rain > 0) == 6
 }
 
-fn is_replayed_with_rain_on(first: Str, second: Str) -> Bool {
+// Rain is logged on every day of the year up to today, but for those after `from` and before `to`.
+fn is_replayed_with_silence(from: Str, to: Str, today: Str) -> Bool {
   var book = empty_book()
-  for date in ["2026-01-01", first, second] { book.add(on(date), Entry { rain: 0 }) }
-
-  // Dips don't show that anyone was logging the rain, and nor does rain that's dated ahead.
-  for month in 1..=12 {
-    book.add(on("2026-{month.zero_pad(2)}-15"), Entry { depth: 100 })
+  for date in timeline.later(on(today), -366).through(timeline.later(on(today), -1)) {
+    // Dips don't show that anyone was logging the rain, and nor does rain that's dated ahead.
+    is_silent = on(from) < date < on(to)
+    book.add(date, if is_silent { Entry { depth: 100 } } else { Entry { rain: 0 } })
   }
 
-  book.add(on("2028-01-01"), Entry { rain: 0 })
-  labels(book, "2026-12-31") == ["2026"]
+  book.add(on("2030-01-01"), Entry { rain: 0 })
+  labels(book, today).size == 1
 }
 
-// The silence is 240 days and then 241, first between two rainfalls and then up to today.
-test is_replayed_with_rain_on {
-  "2026-02-01", "2026-09-29" => true
-  "2026-02-01", "2026-09-30" => false
-  "2026-02-01", "2026-05-05" => true
-  "2026-02-01", "2026-05-04" => false
+// Each limit is met and then passed, first between two rainfalls and then up to today.
+test is_replayed_with_silence {
+  "2026-03-20", "2026-11-15", "2026-12-31" => true
+  "2026-03-20", "2026-11-16", "2026-12-31" => false
+  "2026-03-20", "2026-11-15", "2026-11-15" => true
+  "2026-03-20", "2026-11-16", "2026-11-16" => false
+  "2026-02-14", "2026-10-01", "2026-12-31" => true
+  "2026-02-13", "2026-10-01", "2026-12-31" => false
+  "2026-06-01", "2026-12-16", "2026-12-31" => true
+  "2026-06-01", "2026-12-17", "2026-12-31" => false
+  "2027-01-14", "2027-03-01", "2027-03-01" => true
+  "2027-01-13", "2027-03-01", "2027-03-01" => false
+  "2028-01-14", "2028-03-01", "2028-03-01" => false
 }
 
 test "only the last thirty years are replayed" {

@@ -52,7 +52,9 @@ pub view NewEntry() {
       </p>
     }
     <EntryFields entry={edit @entry}/>
-    if @asks_timing { <TimingChoice timing={@timing} on.choose={@chosen = value}/> }
+    if @asks_timing {
+      <TimingChoice timing={@timing} on.choose={@chosen = value}/>
+    }
     if @entry.delivery is not none
         and @date is some(day)
         and store.book.delivery_near(day) is some(other) {
@@ -99,7 +101,9 @@ pub view EditEntry(date: LogDate, on.close) {
     <form class="stack" on.submit={save()} on.input={@problem = none}>
       <h2>{full_date(date)}</h2>
       <EntryFields entry={edit @entry}/>
-      if @entry.has_dip_and_load() { <TimingChoice timing={@timing} on.choose={@timing = value}/> }
+      if @entry.has_dip_and_load() {
+        <TimingChoice timing={@timing} on.choose={@timing = value}/>
+      }
       if @problem is some(message) { <p class="alert danger" role="alert">{message}</p> }
       <footer>
         <button type="button" class="danger" on.click={delete()}>"Delete"</button>
@@ -148,12 +152,7 @@ view TimingChoice(timing: Timing?, on.choose: Timing) {
     <legend>"This day has a dip and a load. When did the tanker come?"</legend>
     for choice in Timing.all {
       <label>
-        <input
-          type="radio"
-          name="timing"
-          checked={timing == choice}
-          on.change={on.choose(choice)}
-        />
+        <input type="radio" name="timing" checked={timing == choice} on.change={on.choose(choice)}/>
         {wording(choice)}
       </label>
     }

@@ -9,6 +9,7 @@ import ../rules/logbook { Logbook }
 import ../rules/rain_file
 import ../rules/rain_years
 import ../rules/sample
+import ../rules/silence
 import ../store
 
 pub view PastRain() {
@@ -31,10 +32,15 @@ pub view PastRain() {
       "nearby weather station's CSV file, with two columns: the date, and millimeters."
     </p>
     <p>
+      "A silence is the days between one logged rainfall and the next, or today. A logged 0 counts, "
+      "and so does rain from an earlier file. If it has more than {silence.most_dry_winter_days} "
+      "days in November to March, or those two dates are over {silence.longest_dry_spell} days apart, "
+      "then nobody was logging. No year with any of its days is replayed, and a file may fill it."
+    </p>
+    <p>
       "A file's day is left out if it already has rain, or is still to come. A station may date a "
-      "storm differently, so a day is also left out if it's after your first dip and lies between "
-      "two days with rain logged that are at most {rain_years.longest_dry_spell} days apart. "
-      "A logged 0 counts, and so does rain from an earlier file."
+      "storm differently, so a day is also left out if it's after your first dip and lies in "
+      "any other silence between two rainfalls."
     </p>
     <pre>"date,mm\n2024-01-30,12.4\n31/1/2024,0"</pre>
     <uploads.FileButton

@@ -14,11 +14,12 @@ fn choose(tab: BrowserTab, accept: Str, name: Str, text: Str) {
 test "a station's file adds a year to replay, and adding it twice changes nothing" {
   tab = open_with(two_year_book(), screen: "house")
   expect tab.has_text(css(".past-rain"), "The log has 2 whole years")
-  expect tab.has_text(css(".past-rain"), "rain logged that are at most 240 days apart")
-  rain = "date,mm\n2024-02-01,4\n2024-08-01,0\n2026-03-03,1"
+  expect tab.has_text(css(".past-rain"), "more than 45 days in November to March")
+  expect tab.has_text(css(".past-rain"), "those two dates are over 240 days apart")
+  rain = "date,mm\n2024-02-20,4\n2024-08-01,0\n2024-12-16,0\n2025-01-10,0\n2026-03-03,1"
   choose(tab, ".csv", "rain.csv", rain)
   expect tab.is_visible(
-    "Added 2 days of rainfall. Left out 1 already logged, still to come, or in a stretch that your rain log covers."
+    "Added 4 days of rainfall. Left out 1 already logged, still to come, or in a stretch that your rain log covers."
   )
   expect tab.has_text(css(".past-rain"), "The log has 3 whole years")
   choose(tab, ".csv", "rain.csv", rain)

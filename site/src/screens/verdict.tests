@@ -1,6 +1,6 @@
 import test_tabs { css, wait }
 import ../pages { open_with, ordered_book, saved_book, two_year_book }
-import ../rules/helpers { empty_book, on }
+import ../rules/helpers { empty_book, log_dry_months, on }
 import ../rules/logbook { Entry, Logbook }
 
 with test_tabs
@@ -70,10 +70,7 @@ test "a load is suggested before an order only if both go in whole" {
 
 test "one wet year is enough to keep a load from coming before an order" {
   var book = ordered_book(300)
-  for date in ["2025-02-01", "2025-08-01", "2026-02-01", "2026-08-01", "2027-02-01"] {
-    book.add(on(date), Entry { rain: 0 })
-  }
-
+  log_dry_months(edit book, "2025-02-01", "2027-02-01")
   book.add(on("2026-03-11"), Entry { rain: 76 })
   expect headline(book) == "Have the tanker come on Tuesday 9 March"
   book.add(on("2026-03-11"), Entry { rain: 77 })
