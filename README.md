@@ -100,7 +100,8 @@ Nobody was logging if either of these is true:
 
 No year that has any of its days is replayed, and a rain file may fill it. It's proved that each of the
 last 30 years is replayed just if the rain log had begun by its first day, and it has no day of such a
-silence.
+silence. When only the first of the two leaves a year out, the Outlook names the year and the silence.
+That notice is only tested.
 
 The rule has two limits. A shorter gap counts as dry, even if you were only away. And a real drought
 looks like an absence, so log a 0 about once a month from November to March to have it replayed.

@@ -1,4 +1,4 @@
-import ./helpers { empty_book, on }
+import ./helpers { empty_book, log_dry_months, on }
 import ./logbook { Entry }
 
 fn with_showers_in(years: [Int]) -> Logbook {
@@ -112,4 +112,29 @@ test "a year is replayed just when somebody was logging on each of its days" (
   }
 
   expect past_years(book, today).map(year => year.label) == expected
+}
+
+// Returns what's lost from a log of dry months since 2024, which lacks those in each of `holes`.
+fn lost_with(holes: [(Str, Str)]) -> List<Text> {
+  var book = empty_book()
+  log_dry_months(edit book, "2024-01-01", "2027-02-01")
+  book.entries.retain((date, _) => not holes.any(((from, to)) => on(from) <= date <= on(to)))
+  lost_to_winter(book, on("2027-03-01")).flat_map(year => {
+    year.silences.map(it => "{year.label}: {it.first_date()} to {it.last_date()}")
+  })
+}
+
+test "each year that's lost to a winter's silence is named, with each silence in it" {
+  expect lost_with([]).is_empty()
+  expect lost_with([("2025-03-01", "2025-03-01"), ("2025-12-01", "2025-12-01")]) == [
+    "2024–25: 2025-02-02 to 2025-03-31",
+    "2025–26: 2025-02-02 to 2025-03-31",
+    "2025–26: 2025-11-02 to 2025-12-31",
+  ]
+}
+
+test "a year isn't named if it would be left out anyway, or has none of the silence's days" {
+  expect lost_with([("2025-04-01", "2025-11-01"), ("2026-01-01", "2026-01-01")]).is_empty()
+  expect lost_with([("2024-02-01", "2024-02-01")]).is_empty()
+  expect lost_with([("2024-01-01", "2024-04-01"), ("2024-12-01", "2024-12-01")]).is_empty()
 }

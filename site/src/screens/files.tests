@@ -124,6 +124,29 @@ test "a file that stops in August doesn't make the next winter a drought" {
   expect replayed(tab) == ["2024–25", "2025–26"] and tab.count(css(".shortfall")) == 0
   loads = tab.texts(css(".arrivals strong"))
   expect loads.size == 7 and loads[6] == "28 Oct"
+  expect tab.texts(css(".lost-years p")) == [
+    "2026–27 is left out, since no rain is logged from 16 Aug 2026 to 28 Feb 2027.",
+    "Add a rain file, or log 0 mm once a month if it really was dry.",
+  ]
+
+  tab.click("log 0 mm")
+  for date in ["2026-11-15", "2026-12-15", "2027-01-15", "2027-02-15"] {
+    tab.type(css("[type=date]"), date)
+    tab.type("Rain (mm)", "0")
+    tab.click("Add to the log")
+  }
+
+  tab.click("Outlook")
+  expect replayed(tab).size == 3 and tab.count(css(".lost-years")) == 0
+  with_dry_winter = tab.texts(css(".arrivals strong"))
+  expect with_dry_winter.size == 8 and with_dry_winter[7] == "30 Nov"
+}
+
+test "a silence of 45 winter days is dry, and one of 46 leaves its year out" {
+  (last_row, years, notices) = each(("2027-01-14,0", 3, 0), ("2027-01-13,0", 2, 1))
+  tab = open_with_rain(station_file(until: "2026-12-15") + last_row)
+  tab.click("Outlook")
+  expect replayed(tab).size == years and tab.count(css(".lost-years")) == notices
 }
 
 test "a file fills in a winter that the owner spent away" {

@@ -8,6 +8,7 @@ import ../rules/logbook { LogDate }
 import ../rules/outlook { Outlook }
 import ../store
 import ../words { day_and_month, liters, relative, spelled_out }
+import ./gaps { Gaps }
 
 // After this long, the level is more of a guess than a measurement.
 const stale_dip_days = 21
@@ -26,6 +27,7 @@ pub view Verdict(ahead: Outlook) {
         />
         :enough => <EnoughAdvice ahead={ahead}/>
       }
+      <Gaps/>
       for caution in cautions(ahead) { <p class="alert warning">{caution}</p> }
       if store.findings.learned.model.leak() == :likely {
         <p class="leak">

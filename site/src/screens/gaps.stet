@@ -1,0 +1,25 @@
+// Warnings about what the log is missing, each with the way to mend it.
+import ../rules/rain_years { LostYear }
+import ../store
+import ../words { full_date }
+
+pub view Gaps() {
+  live lost = rain_years.lost_to_winter(store.book, store.today)
+
+  if not @lost.is_empty() {
+    <div class="alert warning lost-years">
+      <div class="stack">
+        for year in @lost { <p>{why_left_out(year)}</p> }
+        <p>
+          <a href="?screen=house">"Add a rain file"</a> ", or "
+          <a href="?screen=log">"log 0 mm"</a> " once a month if it really was dry."
+        </p>
+      </div>
+    </div>
+  }
+}
+
+fn why_left_out(year: LostYear) -> Text {
+  spans = year.silences.map(it => "from {full_date(it.first_date())} to {full_date(it.last_date())}")
+  "{year.label} is left out, since no rain is logged {spans.join(", or ")}."
+}
