@@ -298,3 +298,14 @@ test "a load that another tab logs while a dip is being typed is asked about" {
   tab.click("Add to the log")
   expect is_unchosen(tab) and saved_book(tab) == small_book(Entry { delivery: 10_000 })
 }
+
+test "Enter pressed twice removes one nearby load, and not the next one too" {
+  var book = empty_book()
+  book.add(on("2027-02-26"), Entry { delivery: 10_000 })
+  book.add(on("2027-02-28"), Entry { delivery: 10_000 })
+  tab = open_with(book, screen: "log")
+  tab.type("Delivery (L)", "9500")
+  tab.press_in("Remove that load", "enter")
+  tab.press("enter")
+  expect saved_book(tab).entries.keys() == [on("2027-02-26")]
+}

@@ -157,3 +157,18 @@ test "an order isn't put on a day that has a dip, since that would guess which c
     "That day would have a dip and a load. Say which came first in “Log a day”."
   )
 }
+
+test "Enter pressed twice orders one load, and a later press orders the next" {
+  var book = empty_book()
+  book.add(on("2027-03-01"), Entry { depth: 60, household: 2 })
+  tab = open_with(book)
+  tab.press_in("Mark as ordered", "enter")
+  tab.press("enter")
+  expect tab.texts(css(".arrivals strong"))[..2] == ["9 Mar", "11 Apr"]
+  expect tab.texts(css(".arrivals small"))[..2] == ["10,000 L ordered", "suggested"]
+
+  wait(1s)
+  tab.press("enter")
+  expect tab.texts(css(".arrivals small"))[..3]
+    == ["10,000 L ordered", "10,000 L ordered", "suggested"]
+}
