@@ -1,4 +1,4 @@
-import test_tabs { css, open_tab }
+import test_tabs { BrowserTab, css, open_tab, wait }
 import ./pages { leaking_book, open_with, saved_book, two_year_book }
 import ./rules/cistern { Cistern }
 import ./rules/helpers { booking, empty_book, on }
@@ -44,8 +44,33 @@ test "two tabs with forms open at once each keep what the other saved" {
   expect first.texts(css(".entries tbody td"))[1..4] == ["100 cm", "10,000 L", "7 mm"]
 }
 
+type Press = once | double_click | enter_twice | space_twice | held_enter | held_space
+
+fn press(tab: BrowserTab, button: Str, how: Press) {
+  key = if how is :space_twice | :held_space { "space" } else { "enter" }
+  match how {
+    :once => tab.click(button)
+    :double_click => tab.double_click(button)
+    :enter_twice | :space_twice => {
+      tab.press_in(button, key)
+      wait(300ms)
+      tab.press(key)
+    }
+    :held_enter | :held_space => {
+      tab.focus(button)
+      tab.key_down(key)
+      for _ in 0..2 {
+        wait(1s)
+        tab.key_repeat(key)
+      }
+
+      tab.key_up(key)
+    }
+  }
+}
+
 // Returns the days and the number of bookings that are saved after `button` has been pressed.
-fn after_pressing(screen: Str, button: Str, is_double: Bool) -> (Map<LogDate, Entry>, Int) {
+fn after_pressing(screen: Str, button: Str, how: Press) -> (Map<LogDate, Entry>, Int) {
   var book = two_year_book()
   for date in ["2027-02-25", "2027-02-28", "2027-04-01", "2027-04-20"] {
     book.add(on(date), Entry { delivery: 1000 })
@@ -58,14 +83,14 @@ fn after_pressing(screen: Str, button: Str, is_double: Bool) -> (Map<LogDate, En
     tab.type(css("[name=leaves]"), "2027-03-15")
   }
 
-  if is_double { tab.double_click(button) } else { tab.click(button) }
+  press(tab, button, how)
   saved = saved_book(tab)
   expect saved != book
   tab.close()
   (saved.entries, saved.bookings.size)
 }
 
-test "no button that saves does more for a double click than for one" {
+test "no button that saves does more for a double press or a held key than for one click" {
   set_time_limit(120s)
   (screen, button) = each(
     ("outlook", "Mark as ordered"),
@@ -75,7 +100,10 @@ test "no button that saves does more for a double click than for one" {
     ("bookings", "Add booking"),
   )
 
-  expect after_pressing(screen, button, true) == after_pressing(screen, button, false)
+  expected = after_pressing(screen, button, :once)
+  for how in Press.all[1..] {
+    expect (how, after_pressing(screen, button, how)) == (how, expected)
+  }
 }
 
 test "a saved log that can't be read is reported, and isn't overwritten by looking" {
