@@ -157,6 +157,8 @@ learning has been tried on simulated houses whose true rates are known, but not 
 - The people on a day are the last logged headcount plus the booked guests, who don't count on the day
   that they leave. The first headcount also stands for the days before it.
 - A delivery that's logged for a coming day is an order, and counts as delivered once that day comes.
+- A button that orders or removes a load acts once for a double click, a held key, or presses of Enter
+  or Space that are up to half a second apart.
 - If water will be needed before a load is sure to fit, the page says so and suggests no load for then.
 - If a load would fit on the first day below the reserve that the notice allows, and only an order
   stands in its way, the headline is "You may need water by" that day. It names the earliest order that

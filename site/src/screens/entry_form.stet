@@ -3,6 +3,7 @@ import widgets/dialog
 import ../rules/logbook { Entry, LogDate, Mistake, Timing }
 import ../store
 import ../words { full_date, liters, tenths }
+import ./once_button { OnceButton }
 
 pub view NewEntry() {
   var date = LogDate.of(store.today)
@@ -63,14 +64,9 @@ pub view NewEntry() {
           <p>
             "A load is also down for {full_date(other)}. If this is the same one, it would count twice."
           </p>
-          // The second click of a double click would remove the next nearest load.
-          <button
-            type="button"
-            class="small"
-            on.click={if event.click_count < 2 { store.cancel_order(other) }}
-          >
+          <OnceButton class="small" on.press={store.cancel_order(other)}>
             "Remove that load"
-          </button>
+          </OnceButton>
         </div>
       </div>
     }

@@ -20,6 +20,7 @@ pub view Gaps() {
 }
 
 fn why_left_out(year: LostYear) -> Text {
-  spans = year.silences.map(it => "from {full_date(it.first_date())} to {full_date(it.last_date())}")
+  spans =
+    year.silences.map(it => "from {full_date(it.first_date())} to {full_date(it.last_date())}")
   "{year.label} is left out, since no rain is logged {spans.join(", or ")}."
 }

@@ -9,6 +9,7 @@ import ../rules/logbook { LogDate }
 import ../rules/outlook { Arrival, Outlook, Replay }
 import ../store
 import ../words { day_and_month, full_date, liters }
+import ./once_button { OnceButton }
 
 pub view Loads(ahead: Outlook) {
   live arrivals = ahead.arrivals()
@@ -48,13 +49,13 @@ view Ticket(arrival: Arrival, date: time.Date) {
     <strong>{day_and_month(date)}</strong>
     if arrival.is_ordered and LogDate.of(date) is some(day) {
       <small>"{liters(arrival.liters)} ordered"</small>
-      <button
+      <OnceButton
         class="icon small ghost"
         aria-label="Cancel the order for {full_date(date)}"
-        on.click={if event.click_count < 2 { store.cancel_order(day) }}
+        on.press={store.cancel_order(day)}
       >
         <Icon name={icons.x}/>
-      </button>
+      </OnceButton>
     } else {
       <small>"suggested"</small>
     }

@@ -9,6 +9,7 @@ import ../rules/outlook { Outlook }
 import ../store
 import ../words { day_and_month, liters, relative, spelled_out }
 import ./gaps { Gaps }
+import ./once_button { OnceButton }
 
 // After this long, the level is more of a guess than a measurement.
 const stale_dip_days = 21
@@ -64,10 +65,9 @@ view OrderAdvice(ahead: Outlook, suggestion: Suggestion) {
     " of room to spare."
   </p>
   <div class="row">
-    // The second click of a double click would order the load after this one.
-    <button class="primary" on.click={if event.click_count < 2 { mark_as_ordered() }}>
+    <OnceButton class="primary" on.press={mark_as_ordered()}>
       <Icon name={icons.truck}/>"Mark as ordered"
-    </button>
+    </OnceButton>
     <span class="muted call-by">
       "Call by {day_and_month(@call_by)}, {relative(@call_by, ahead.today)}"
     </span>
