@@ -172,3 +172,18 @@ test "Enter pressed twice orders one load, and a later press orders the next" {
   expect tab.texts(css(".arrivals small"))[..3]
     == ["10,000 L ordered", "10,000 L ordered", "suggested"]
 }
+
+const no_headcount = "The log has no headcount, so only booked guests are counted. Log one under “People staying” on the Log screen, even if it's 0."
+
+test "with no headcount the outlook says whom it counts, until one is logged" {
+  var book = empty_book()
+  book.add(on("2027-03-01"), Entry { depth: 60 })
+  tab = open_with(book)
+  expect tab.is_visible(no_headcount)
+
+  tab.click("the Log screen")
+  tab.type("People staying", "0")
+  tab.click("Add to the log")
+  tab.click("Outlook")
+  expect tab.texts(css("h1")) == ["No tanker is needed"] and not tab.is_visible(no_headcount)
+}
