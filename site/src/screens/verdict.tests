@@ -1,6 +1,6 @@
 import test_tabs { css, wait }
 import ../pages { open_with, ordered_book, saved_book, two_year_book }
-import ../rules/helpers { empty_book, log_dry_months, on }
+import ../rules/helpers { booking, empty_book, log_dry_months, on }
 import ../rules/logbook { Entry, Logbook }
 
 with test_tabs
@@ -186,4 +186,14 @@ test "with no headcount the outlook says whom it counts, until one is logged" {
   tab.click("Add to the log")
   tab.click("Outlook")
   expect tab.texts(css("h1")) == ["No tanker is needed"] and not tab.is_visible(no_headcount)
+}
+
+test "just the logs with no headcount on any day get the warning, whatever else they have" {
+  var book = empty_book()
+  book.bookings["pair"] = booking("2027-03-05", "2027-09-01", 2)
+  book.add(on("2027-02-20"), each(Entry { rain: 3 }, Entry { depth: 60, delivery: 5000 }))
+  (date, household) = each(("2027-03-01", none), ("2020-01-01", some(0)), ("2027-06-01", some(3)))
+
+  book.add(on(date), Entry { household })
+  expect open_with(book).is_visible(no_headcount) == (household is none)
 }
