@@ -155,7 +155,8 @@ learning has been tried on simulated houses whose true rates are known, but not 
 - A rain file's first row is a heading only if it has neither a date nor a rainfall. Any other row that
   can't be read, or that's from before 1950, refuses the file.
 - The people on a day are the last logged headcount plus the booked guests, who don't count on the day
-  that they leave. The first headcount also stands for the days before it.
+  that they leave. The first headcount also stands for the days before it. While the log has none, not
+  even a 0, the Outlook warns that only booked guests are counted.
 - A delivery that's logged for a coming day is an order, and counts as delivered once that day comes.
 - A button that orders or removes a load acts once for a double click, a held key, or presses of Enter
   or Space that are up to half a second apart.

@@ -5,7 +5,16 @@ import ../words { full_date }
 
 pub view Gaps() {
   live lost = rain_years.lost_to_winter(store.book, store.today)
+  live has_headcount = store.book.entries.any((_, entry) => entry.household is not none)
 
+  if not @has_headcount {
+    <p class="alert warning">
+      <span>
+        "The log has no headcount, so only booked guests are counted. Log one under “People staying” on "
+        <a href="?screen=log">"the Log screen"</a> ", even if it's 0."
+      </span>
+    </p>
+  }
   if not @lost.is_empty() {
     <div class="alert warning lost-years">
       <div class="stack">
