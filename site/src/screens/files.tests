@@ -158,3 +158,20 @@ test "a file fills in a winter that the owner spent away" {
   expect tab.texts(css(".past-rain [role=status]")) == ["Added 4 days of rainfall."]
   expect saved_book(tab).entries.count((_, entry) => entry.rain == 100) == 4
 }
+
+test "a file that gives a day two amounts, or starts before 1950, adds nothing and says why" {
+  (rows, reason) = each(
+    ("2026-01-10,0\n2026-01-10,30", "Lines 2 and 3 give different rainfalls for 10 Jan 2026"),
+    ("1949-12-31,5\n2026-01-10,30", "Line 2 is from before 1950"),
+  )
+
+  tab = open_with_rain("date,mm\n{rows}")
+  expect tab.texts(css(".past-rain [role=status]")) == ["{reason}, so nothing was added."]
+  expect saved_book(tab).entries.size == 1
+}
+
+test "equal rows for a day count as one, and none is said to be left out" {
+  tab = open_with_rain("date,mm\n2026-01-10,30\n2026-01-10,30")
+  expect tab.texts(css(".past-rain [role=status]")) == ["Added 1 day of rainfall."]
+  expect saved_book(tab).entry(on("2026-01-10")).rain == 30
+}
