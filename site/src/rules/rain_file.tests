@@ -125,3 +125,30 @@ test "a file adds just the days that the rule allows, whatever order things come
   expect merge(edit book, readings, dates[14]) == count
   expect book == expected
 }
+
+type Few = Int where 0 <= it <= 2
+
+// With three days and three amounts, rows often repeat and often disagree. None is a blank cell.
+test "a file is refused just if it gives a day two amounts, and otherwise each day is read once" (
+  rows: List<(Few, Few?)>,
+) {
+  dates = [on("2026-01-10"), on("2026-01-11"), on("2025-01-10")]
+  var text = "date,mm\n"
+  for (day, amount) in rows {
+    text.add("{dates[day]},{amount.map(it => "{it}") else ""}\n")
+  }
+
+  var expected = List<Reading>()
+  for at, (day, amount) in rows {
+    rain = Tenths.units(10 * (amount else continue))
+    first = rows.find_where(row => row.0 == day and row.1 is not none) else panic("this row is one")
+    if rows[first].1 != amount {
+      expect refused_line(text) == at + 2
+      return
+    }
+
+    if first == at { expected.push(Reading { date: dates[day], rain }) }
+  }
+
+  expect read(text) == expected
+}
