@@ -116,7 +116,7 @@ of these are true, as the log stood before the file:
 It's proved that adding a file's days changes no day that has rain or meets both conditions, and that
 each of its other days up to today has rain afterwards. It's also proved that nothing but rain changes,
 that a day only gets an amount that the file gives for it, that no day still to come gets any, and that
-the count of added days is right. Reading the file's text, that the first of two rows for a day wins,
+the count of added days is right. Reading the file's text, refusing one that gives a day two amounts,
 and the count of days left out are only tested.
 
 The rule has a limit: a storm just before the first logged rainfall, or just after the last, can still
@@ -153,7 +153,8 @@ learning has been tried on simulated houses whose true rates are known, but not 
 - A day with no rain logged was dry, as far as the ledger and today's level go. With no year to replay,
   the page assumes no rain, and says so.
 - A rain file's first row is a heading only if it has neither a date nor a rainfall. Any other row that
-  can't be read, or that's from before 1950, refuses the file.
+  can't be read, or that's from before 1950, refuses the file. So do two rows that give one day different
+  amounts, to the tenth of a millimeter. Equal rows count as one, and a row with no amount is skipped.
 - The people on a day are the last logged headcount plus the booked guests, who don't count on the day
   that they leave. The first headcount also stands for the days before it. While the log has none, not
   even a 0, the Outlook warns that only booked guests are counted.

@@ -6,38 +6,46 @@ import ./logbook { Entry, LogDate, Logbook, Rainfall }
 import ./silence { Silence }
 
 pub data Reading { date: LogDate, rain: Rainfall }
-pub data BadLine { line: Int }
+
+// Why a file is refused.
+pub type Flaw =
+  | unreadable(line: Int)
+  | before_1950(line: Int)
+  | two_amounts(date: LogDate, first_line: Int, second_line: Int)
 
 // Each row is a date and its millimeters, and the first may be a heading. A file with more columns
-// is refused, since there's no telling which of them is the rain.
-pub fn read(text: Str) -> List<Reading> fails BadLine {
-  var rows = csv.reader(text, csv.guess_separator(text)), readings = List<Reading>()
-  while rows.next() catch error { fail BadLine { line: error.line } } {
-    [date_cell, rain_cell] = rows.row else fail BadLine { line: rows.line }
-    date = read_date(date_cell.trim()) else {
+// is refused, since there's no telling which of them is the rain. Equal rows count as one.
+pub fn read(text: Str) -> List<Reading> fails Flaw {
+  var rows = csv.reader(text, csv.guess_separator(text))
+  var found = Map<LogDate, (Rainfall, Int)>()
+  while rows.next() catch error { fail Flaw.unreadable(error.line) } {
+    [date_cell, rain_cell] = rows.row else fail Flaw.unreadable(rows.line)
+    written = read_date(date_cell.trim()) else {
       is_heading = rows.row_number == 1 and read_rain(rain_cell.trim()) is none
       if is_heading { continue }
-      fail BadLine { line: rows.line }
+      fail Flaw.unreadable(rows.line)
     }
+
+    if written.year < 1950 { fail Flaw.before_1950(rows.line) }
+    date = LogDate.of(written) else fail Flaw.unreadable(rows.line)
 
     // A station leaves a day blank when its gauge was out of order.
     if rain_cell.is_blank() { continue }
-    readings.push(Reading {
-      date,
-      rain: read_rain(rain_cell.trim()) else fail BadLine { line: rows.line },
-    })
+    rain = read_rain(rain_cell.trim()) else fail Flaw.unreadable(rows.line)
+    (first_rain, first_line) = found.get_or_insert(date, (rain, rows.line))
+    if first_rain != rain { fail Flaw.two_amounts(date, first_line, rows.line) }
   }
 
-  readings
+  found.map((date, (rain, _)) => Reading { date, rain })
 }
 
-// Takes 2024-01-31, or 31/1/2024 as it's written in Greece.
-fn read_date(cell: Str) -> LogDate? {
-  if cell.split('/').list() is [day, month, year] {
-    return LogDate.of(try time.Date.of(try year.to_int(), try month.to_int(), try day.to_int()))
+// Takes 2024-01-31, or 31/1/2024 as it's written in Greece. 31/1/24 doesn't tell its century.
+fn read_date(cell: Str) -> time.Date? {
+  if cell.split('/').list() is [day, month, year] and year.size >= 4 {
+    return time.Date.of(try year.to_int(), try month.to_int(), try day.to_int())
   }
 
-  LogDate.of(try time.Date.parse(cell))
+  time.Date.parse(cell)
 }
 
 fn read_rain(cell: Str) -> Rainfall? {

@@ -20,17 +20,30 @@ test "a row that can't be trusted refuses the file, and is named by its line" {
     "2024-02-01,NaN",
     "2024-02-01,3,5",
     "1/2/24,1",
+    "2100-01-01,1",
     "\"",
   )
-  expect read("date,mm\n2024-01-31,1\n{row}\n") fails BadLine { line: 3 }
+  expect read("date,mm\n2024-01-31,1\n{row}\n") fails Flaw.unreadable(3)
 }
 
 test "a first row with a slip in its date isn't passed over as a heading" {
-  expect read("31/11/2024,40\n1/12/2024,3") fails BadLine { line: 1 }
+  expect read("31/11/2024,40\n1/12/2024,3") fails Flaw.unreadable(1)
 }
 
-fn refused_line(text: Str) -> Int? {
-  _ = read(text) catch bad { return bad.line }
+test "a row from before 1950 is named as that, even if it's the first or has no amount" {
+  row = each("1949-12-31,5", "31/12/1949,5", "1949-12-31,")
+  expect read("{row}\n1950-01-01,3") fails Flaw.before_1950(1)
+  expect read("date,mm\n1950-01-01,3\n{row}") fails Flaw.before_1950(3)
+}
+
+test "rows are compared by what they mean, and named by their lines in the file" {
+  rows = "2026-01-10;30\n\n10/1/2026;30,0\n"
+  expect read(rows) == [Reading { date: on("2026-01-10"), rain: 30 }]
+  expect flaw_in("{rows}10/01/2026;30,1") == Flaw.two_amounts(on("2026-01-10"), 1, 4)
+}
+
+fn flaw_in(text: Str) -> Flaw? {
+  _ = read(text) catch flaw { return flaw }
   none
 }
 
@@ -43,11 +56,26 @@ test "each row that has a rainfall is read, or else its line is named" (
     text.add("{date}{if has_slip { "9" } else { "" }},{rain}\n")
   }
 
-  if rows.find_where(row => row.2) is some(at) {
-    expect refused_line(text) == at + (if has_heading { 2 } else { 1 })
-  } else {
-    expect read(text) == rows.map(((date, rain, _)) => Reading { date, rain })
+  first_line = if has_heading { 2 } else { 1 }
+  var expected = List<Reading>()
+  for at, (date, rain, has_slip) in rows {
+    first = rows.find_where(row => row.0 == date) else panic("this row is one")
+    if has_slip or rows[first].1 != rain {
+      line = first_line + at
+      expect flaw_in(text)
+        == if has_slip {
+          Flaw.unreadable(line)
+        } else {
+          Flaw.two_amounts(date, first_line + first, line)
+        }
+
+      return
+    }
+
+    if first == at { expected.push(Reading { date, rain }) }
   }
+
+  expect read(text) == expected
 }
 
 test "no text at all can cause a panic" (text: Text) {
@@ -143,7 +171,7 @@ test "a file is refused just if it gives a day two amounts, and otherwise each d
     rain = Tenths.units(10 * (amount else continue))
     first = rows.find_where(row => row.0 == day and row.1 is not none) else panic("this row is one")
     if rows[first].1 != amount {
-      expect refused_line(text) == at + 2
+      expect flaw_in(text) == Flaw.two_amounts(dates[day], first + 2, at + 2)
       return
     }
 

@@ -11,6 +11,7 @@ import ../rules/rain_years
 import ../rules/sample
 import ../rules/silence
 import ../store
+import ../words { full_date }
 
 pub view PastRain() {
   var outcome = ""
@@ -57,8 +58,8 @@ pub view PastRain() {
 // Returns what to tell the owner, and whether the file was refused.
 fn add_rain_from(text: Text?) -> (Text, Bool) {
   readable = text else return ("That isn't a UTF-8 text file, so nothing was added.", true)
-  readings = rain_file.read(readable) catch bad {
-    return ("Line {bad.line} isn't a date and a rainfall, so nothing was added.", true)
+  readings = rain_file.read(readable) catch flaw {
+    return ("{describe(flaw)}, so nothing was added.", true)
   }
 
   added = store.add_rain(readings)
@@ -68,6 +69,15 @@ fn add_rain_from(text: Text?) -> (Text, Bool) {
   why = "already logged, still to come, or in a stretch that your rain log covers"
   rest = if skipped == 0 { "" } else { " Left out {skipped} {why}." }
   ("Added {added.with_noun("day", "days")} of rainfall.{rest}", false)
+}
+
+fn describe(flaw: rain_file.Flaw) -> Text {
+  match flaw {
+    :unreadable(line) => "Line {line} isn't a date and a rainfall"
+    :before_1950(line) => "Line {line} is from before 1950"
+    :two_amounts(date, first, second) =>
+      "Lines {first} and {second} give different rainfalls for {full_date(date)}"
+  }
 }
 
 pub view Backup() {
