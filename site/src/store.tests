@@ -112,3 +112,22 @@ test "undoing a booking's removal doesn't overwrite the one that a backup has br
   tab.click("Undo")
   expect saved_book(tab) == backup
 }
+
+const not_saved = "Your changes couldn't be saved on this device."
+
+test "a day that there's no room to save isn't said to be logged, and goes in with the next" {
+  tab = open_with(two_year_book(), screen: "log")
+  tab.set_storage_full(true)
+  for _ in 0..2 {
+    tab.type("Rain (mm)", "5")
+    tab.click("Add to the log")
+    expect tab.is_visible(not_saved) and not tab.is_visible("Logged for 1 Mar 2027.")
+    tab.click("Dismiss")
+  }
+
+  tab.set_storage_full(false)
+  tab.type("People staying", "3")
+  tab.click("Add to the log")
+  expect tab.is_visible("Logged for 1 Mar 2027.") and not tab.is_visible(not_saved)
+  expect saved_book(tab).entry(on("2027-03-01")) == Entry { rain: 5, household: 3 }
+}
