@@ -1,6 +1,6 @@
 import json
 import test_tabs { BrowserTab, css, open_tab }
-import ./pages { damaged_text, open_damaged, open_with, saved_book, two_year_book }
+import ./pages { damaged_text, leaking_book, open_damaged, open_with, saved_book, two_year_book }
 import ./rules/helpers { booking, on }
 
 with test_tabs
@@ -130,4 +130,80 @@ test "a day that there's no room to save isn't said to be logged, and goes in wi
   tab.click("Add to the log")
   expect tab.is_visible("Logged for 1 Mar 2027.") and not tab.is_visible(not_saved)
   expect saved_book(tab).entry(on("2027-03-01")) == Entry { rain: 5, household: 3 }
+}
+
+// Makes one of the changes that have a message of success, and returns part of that message.
+fn make_change(tab: BrowserTab, change: Str) -> Text {
+  match change {
+    "Save a day" | "Delete a day" => {
+      tab.click("Log")
+      tab.click("Change 27 Feb 2027")
+      tab.type(css("dialog [aria-label='Rain (mm)']"), "5")
+      tab.click(if change == "Save a day" { "Save" } else { "Delete" })
+      if change == "Save a day" { "Changed 27 Feb" } else { "Deleted 27 Feb" }
+    }
+    "Order" => {
+      tab.click("Mark as ordered")
+      "is in the log as ordered"
+    }
+    "Cancel an order" => {
+      tab.click("Cancel the order for 1 Jun 2027")
+      "Removed the load"
+    }
+    "Book" => {
+      tab.click("Bookings")
+      tab.type(css("[name=arrives]"), "2027-03-10")
+      tab.type(css("[name=leaves]"), "2027-03-15")
+      tab.click("Add booking")
+      "Booked Guests"
+    }
+    "Remove a booking" => {
+      tab.click("Bookings")
+      tab.click("Change Guests, 1 Apr 2027")
+      tab.click("Remove")
+      "Removed the booking"
+    }
+    "Save the house" => {
+      tab.click("Cistern")
+      tab.type("Name", "Villa Thalia")
+      tab.click("Save")
+      "Saved."
+    }
+    "Add rain" => {
+      tab.click("Cistern")
+      tab.add_file("rain.csv", "text/csv", "2020-01-01,4".bytes)
+      tab.type(css("input[accept^='.csv']"), "rain.csv")
+      "Added 1 day"
+    }
+    else => {
+      tab.click("Cistern")
+      tab.add_file("backup.json", "application/json", json.encode(leaking_book()).bytes)
+      tab.type(css("input[accept='.json']"), "backup.json")
+      tab.click("Replace")
+      "Restored."
+    }
+  }
+}
+
+test "every change reports success when it's saved, and none does when it isn't" {
+  var before = two_year_book()
+  before.add(on("2027-06-01"), Entry { delivery: 1000 })
+  before.bookings["one"] = booking("2027-04-01", "2027-04-03", 2)
+  change = each(
+    "Save a day",
+    "Delete a day",
+    "Order",
+    "Cancel an order",
+    "Book",
+    "Remove a booking",
+    "Save the house",
+    "Add rain",
+    "Restore",
+  )
+  is_full = each(false, true)
+  tab = open_with(before)
+  tab.set_storage_full(is_full)
+  success = make_change(tab, change)
+  expect (saved_book(tab) == before) == is_full and tab.is_visible(not_saved) == is_full
+  expect tab.screen().contains(success) == not is_full
 }
