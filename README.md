@@ -140,6 +140,11 @@ opened, as in another tab, saving it is refused and you're told. So is an Undo o
 changed again. It's proved that such an edit is refused as out of date just when the log no longer holds
 the copy that it was made from. That the screens hand over the copy which they showed is only tested.
 
+**No message reports success for a change that wasn't saved.** If the browser's storage is full, a
+notice says so, and there's no "Logged", "Saved" or Undo. The change still shows in that tab, and goes
+in with the next save that works. Until then a reload loses it, and a banner says so. The compiler checks
+that every toast goes through the store. That the messages are held back is only tested.
+
 The proofs are about calls that return, and don't rule out a panic. Everything else is only tested:
 the shapes' volumes, the fit, finding and dating a leak, reading files, and all that the screens show.
 Page tests read the figures and the charts back, and compare them with answers worked out by hand. The

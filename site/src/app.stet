@@ -31,6 +31,10 @@ claim never uses Storage.set except [
   store.replace_book,
 ]
 
+// A toast of success has to go through the store, which knows whether the change was saved.
+claim never uses toasts.show except [store.report_success, store.report_error, store.save]
+claim never uses toasts.show_with_button except [store.wants_undo]
+
 table Screen | label: Str {
   outlook    | "Outlook"
   log        | "Log"
@@ -54,6 +58,7 @@ view Home(screen: Screen = :outlook) at "/" {
       </nav>
     </header>
     <main class="flow">
+      if store.is_unsaved { <UnsavedBanner/> }
       if store.book.is_sample and screen != :start { <SampleBanner/> }
       match screen {
         :outlook => <OutlookScreen/>
@@ -67,6 +72,13 @@ view Home(screen: Screen = :outlook) at "/" {
     <toasts.ToastList/>
     <dialog.ConfirmDialog/>
   </div>
+}
+
+// The slot's own notice doesn't come back once it's dismissed, however many more saves fail.
+view UnsavedBanner() {
+  <p class="alert danger unsaved" role="alert">
+    "This tab has changes that couldn't be saved, and closing or reloading it will lose them. To keep them, download a backup from the Cistern screen."
+  </p>
 }
 
 view SampleBanner() {

@@ -28,6 +28,10 @@ live saved = storage.slot("logbook", sample.logbook(@today), area: :unsent)
 
 pub live book = @saved.value
 pub live is_unreadable = @saved.is_unreadable
+
+// The latest change didn't reach storage. The slot keeps it, and includes it in the next save.
+pub live is_unsaved = @saved.has_failed
+
 pub live findings = Study.of(@book, @today)
 
 // This and the edits below that return a Bool return false if they were refused.
@@ -47,9 +51,7 @@ action offer_undo(date: LogDate, before: Entry, notice: Text) {
   overlap if running
 
   after = @book.entry(date)
-  if await toasts.show_with_button(notice, "Undo") {
-    save(:replace_entry(date, after, before, before.timing()))
-  }
+  if await wants_undo(notice) { save(:replace_entry(date, after, before, before.timing())) }
 }
 
 pub fn order(date: LogDate) -> Bool { save(:order(date)) }
@@ -65,9 +67,7 @@ pub action remove_booking(id: Text) {
 
   removed = copy @book.bookings.get(id) else return
   if not save(:remove_booking(id)) { return }
-  if await toasts.show_with_button("Removed the booking for {removed.name}.", "Undo") {
-    save_booking(id, none, removed)
-  }
+  if await wants_undo("Removed the booking for {removed.name}.") { save_booking(id, none, removed) }
 }
 
 pub fn save_booking(id: Str, seen: Booking?, booking: Booking) -> ignorable Bool {
@@ -83,7 +83,7 @@ pub fn add_rain(readings: [rain_file.Reading]) -> Int? {
 
 fn save(wanted: Change) -> ignorable Bool {
   if not is_readable() {
-    toasts.show("The saved log couldn't be read, so nothing was changed.", kind: :error)
+    report_error("The saved log couldn't be read, so nothing was changed.")
     return false
   }
 
@@ -95,6 +95,17 @@ fn save(wanted: Change) -> ignorable Bool {
 table reason(refusal: Refusal) -> Str {
   :changed_meanwhile => "That was changed meanwhile, so it's been left as it is."
   :timing_not_chosen => "That day would have a dip and a load. Say which came first in “Log a day”."
+}
+
+pub fn report_success(notice: Str) {
+  if not @is_unsaved { toasts.show(notice, kind: :success) }
+}
+
+pub fn report_error(notice: Str) { toasts.show(notice, kind: :error) }
+
+// Reports a change that was saved, and waits to see whether Undo is pressed.
+fn wants_undo(notice: Str) -> Bool {
+  not @is_unsaved and await toasts.show_with_button(notice, "Undo")
 }
 
 // The sample stands in for a log that can't be read, so an edit would save the sample in its place.

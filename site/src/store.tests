@@ -118,17 +118,20 @@ const not_saved = "Your changes couldn't be saved on this device."
 test "a day that there's no room to save isn't said to be logged, and goes in with the next" {
   tab = open_with(two_year_book(), screen: "log")
   tab.set_storage_full(true)
-  for _ in 0..2 {
-    tab.type("Rain (mm)", "5")
-    tab.click("Add to the log")
-    expect tab.is_visible(not_saved) and not tab.is_visible("Logged for 1 Mar 2027.")
-    tab.click("Dismiss")
-  }
+  tab.type("Rain (mm)", "4")
+  tab.click("Add to the log")
+  expect tab.is_visible(not_saved) and not tab.is_visible("Logged for 1 Mar 2027.")
+
+  tab.click("Dismiss")
+  tab.type("Rain (mm)", "5")
+  tab.click("Add to the log")
+  expect tab.has_text(css(".unsaved"), "This tab has changes that couldn't be saved")
+  expect not tab.is_visible("Logged for 1 Mar 2027.")
 
   tab.set_storage_full(false)
   tab.type("People staying", "3")
   tab.click("Add to the log")
-  expect tab.is_visible("Logged for 1 Mar 2027.") and not tab.is_visible(not_saved)
+  expect tab.is_visible("Logged for 1 Mar 2027.") and not tab.screen().contains("couldn't be saved")
   expect saved_book(tab).entry(on("2027-03-01")) == Entry { rain: 5, household: 3 }
 }
 

@@ -2,7 +2,6 @@
 import page
 import unicode
 import widgets/dialog
-import widgets/toasts
 import ../rules/logbook { Booking, Guests, LogDate }
 import ../store
 import ../words { liters, span }
@@ -40,10 +39,7 @@ pub view NewBooking() {
   fn submit() {
     booking = @draft.booking() else return
     if not store.save_booking(page.uuid(), none, booking) { return }
-    toasts.show(
-      "Booked {booking.name} for {span(booking.arrives, booking.leaves)}.",
-      kind: :success,
-    )
+    store.report_success("Booked {booking.name} for {span(booking.arrives, booking.leaves)}.")
     @draft = Draft {}
   }
 

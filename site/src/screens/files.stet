@@ -4,7 +4,6 @@ import icons { Icon }
 import json
 import uploads
 import widgets/dialog
-import widgets/toasts
 import ../rules/logbook { Logbook }
 import ../rules/rain_file
 import ../rules/rain_years
@@ -65,6 +64,8 @@ fn add_rain_from(text: Text?) -> (Text, Bool) {
   added = store.add_rain(readings)
     else return ("The saved log couldn't be read, so nothing was added.", true)
 
+  if store.is_unsaved { return ("The file's rain couldn't be saved on this device.", true) }
+
   skipped = readings.size - added
   why = "already logged, still to come, or in a stretch that your rain log covers"
   rest = if skipped == 0 { "" } else { " Left out {skipped} {why}." }
@@ -112,7 +113,7 @@ action restore(file: File) {
 
   text = await Files.read_text(file) else ""
   book = json.try_decode<Logbook>(text)
-    else return toasts.show("That file isn't a backup from this page.", kind: :error)
+    else return store.report_error("That file isn't a backup from this page.")
 
   detail = "The backup of {book.house.name} has {book.entries.size.with_noun("logged day", "logged days")}. What's here now will be lost."
   if await dialog.confirm(
@@ -122,7 +123,7 @@ action restore(file: File) {
     is_destructive: true,
   ) {
     store.replace_book(book)
-    toasts.show("Restored.", kind: :success)
+    store.report_success("Restored.")
   }
 }
 

@@ -1,6 +1,5 @@
 import router
 import widgets/dialog
-import widgets/toasts
 import ../rules/house_draft { Draft }
 import ../rules/logbook { House, People }
 import ../store
@@ -25,7 +24,7 @@ pub view HouseScreen() {
   <HouseForm
     title="The cistern"
     draft={edit @draft}
-    on.save={if store.save_house(value) { toasts.show("Saved.", kind: :success) }}
+    on.save={if store.save_house(value) { store.report_success("Saved.") }}
   >
     if @too_deep > 0 {
       <p class="alert warning too-deep">

@@ -1,7 +1,6 @@
 // The answer that the owner came for: when the next tanker should come.
 import icons { Icon }
 import time
-import widgets/toasts
 import ../drawing/section { Section }
 import ../rules/advice { Suggestion }
 import ../rules/logbook { LogDate }
@@ -53,7 +52,7 @@ view OrderAdvice(ahead: Outlook, suggestion: Suggestion) {
   fn mark_as_ordered() {
     day = LogDate.of(@date) else return
     if not store.order(day) { return }
-    toasts.show("The load for {day_and_month(day)} is in the log as ordered.", kind: :success)
+    store.report_success("The load for {day_and_month(day)} is in the log as ordered.")
   }
 
   <h1>"Have {@which} tanker come on " <em>{spelled_out(@date)}</em></h1>
