@@ -13,24 +13,6 @@ server, and the log stays in the browser.
     stet prove          # proves the claims
     stet release        # writes site/dist, to serve at the top of a site
 
-## Questions for the owner
-
-The page works as described here, but each of these could mislead you.
-
-1. **Should it ask whether a dip came before or after that day's tanker?** Unless the box is ticked, the
-   tanker came first. So dipping on the morning of an order drops that load from the level, and another
-   is suggested that won't fit. It could refuse to guess, at the cost of a click.
-2. **Should a year with months of missing rain be replayed?** A station's file that stops in August
-   makes the following winter a drought, with loads and shortfalls to match. It could leave out any year
-   whose rain log is silent through a winter, which would also leave out a real drought with no 0 logged.
-3. **Should a rain file leave out a few days on either side of your own rain?** A storm that the station
-   dates a day after your last logged one counts twice. The price would be missing a real second storm.
-4. **Should two rows for one day in a rain file be added up, or refused?** The first wins, and the second
-   is reported as already logged.
-5. **Should the season list every shortfall?** It names the first, so a slight one can hide a worse one.
-6. **Should it warn when there's no headcount?** If the only one is deleted, nobody uses any water, and
-   it says that no tanker is needed.
-
 ## Using it
 
 The first visit shows an invented guesthouse. Press **Start my own log**, and describe your cistern.
@@ -103,9 +85,6 @@ last 30 years is replayed just if the rain log had begun by its first day, and i
 silence. When only the first of the two leaves a year out, the Outlook names the year and the silence.
 That notice is only tested.
 
-The rule has two limits. A shorter gap counts as dry, even if you were only away. And a real drought
-looks like an absence, so log a 0 about once a month from November to March to have it replayed.
-
 **A rain file never changes a logged rainfall, or, after your first dip, any other silence between
 two.** A file's day is left out if it already has rain or is still to come. It's also left out when both
 of these are true, as the log stood before the file:
@@ -119,9 +98,6 @@ that a day only gets an amount that the file gives for it, that no day still to 
 the count of added days is right. Reading the file's text, refusing one that gives a day two amounts,
 and the count of days left out are only tested.
 
-The rule has a limit: a storm just before the first logged rainfall, or just after the last, can still
-count twice. So can one at either end of a silence in which nobody was logging.
-
 **Nothing replaces the saved log without a yes.** Erasing it and restoring a backup always ask. Starting
 a log asks unless nothing is saved, or just the untouched sample. While the saved log can't be read, the
 sample is shown in its place, and every edit is refused.
@@ -132,8 +108,7 @@ It's proved that the other two are only called after finding that the saved log 
 proved that an edit changes only the day, booking or house that it names, and that starting a log
 leaves a real one as it was. Whether the log can be read, and whether there's anything to lose, are
 checked at run time. Those two checks are only tested, and so is that the four functions save just what
-the proved rules give them. A browser has no lock on its storage, so if two tabs save within a few
-milliseconds, one change may be lost.
+the proved rules give them.
 
 **An old copy is never saved over newer work.** If a day or a booking has changed since its dialog was
 opened, as in another tab, saving it is refused and you're told. So is an Undo of something that has
@@ -149,6 +124,18 @@ The proofs are about calls that return, and don't rule out a panic. Everything e
 the shapes' volumes, the fit, finding and dating a leak, reading files, and all that the screens show.
 Page tests read the figures and the charts back, and compare them with answers worked out by hand. The
 learning has been tried on simulated houses whose true rates are known, but not on a real one.
+
+## Limits
+
+- **A shorter gap in the rain log counts as dry,** even if you were only away. That's one with up to 45
+  days in November to March, between dates that are up to 240 days apart.
+- **A real drought needs a 0.** Without one it looks like an absence, and its year is left out. So in a
+  dry winter, log 0 mm about once a month.
+- **A storm that a station dates just outside your own rain can count twice.** That's just before the
+  first logged rainfall, just after the last, or at either end of a silence in which nobody was logging.
+- **The season names only its first shortfall,** so a slight one can hide a worse one.
+- **Two tabs that save within a few milliseconds can lose a change,** since a browser has no lock on its
+  storage.
 
 ## What it decides where the brief is silent
 
