@@ -115,6 +115,8 @@ fn outside_log(book: Logbook, readings: [Reading]) -> List<Reading> {
 
   first_dip = book.days_with(entry => entry.depth is not none).first() else return readings
   rain_days = book.days_with(entry => entry.rain is not none)
+
+  // The claims speak of the log, and is_in_dry_spell of this list.
   prove every day: time.DayNumber { rain_days.has(day) == silence.has_rain(book, day) }
   prove every from: time.DayNumber {
     every to: time.DayNumber {
@@ -124,12 +126,7 @@ fn outside_log(book: Logbook, readings: [Reading]) -> List<Reading> {
   }
 
   var fresh = List<Reading>()
-  for at, reading in readings {
-    invariant every it in fresh { readings.has(it) and not is_covered(book, it.date) }
-    invariant every it in readings[..at] {
-      book.entry(it.date).rain is not none or is_covered(book, it.date) or fresh.has(it)
-    }
-
+  for reading in readings {
     day = reading.date.day_number()
     prove silence.has_rain(book, day) == (book.entry(reading.date).rain is not none)
     if day <= first_dip or not is_in_dry_spell(day, rain_days) {

@@ -64,7 +64,9 @@ fn add_rain_from(text: Text?) -> (Text, Bool) {
   added = store.add_rain(readings)
     else return ("The saved log couldn't be read, so nothing was added.", true)
 
-  if store.is_unsaved { return ("The file's rain couldn't be saved on this device.", true) }
+  if store.is_unsaved {
+    return ("The file's rain couldn't be saved on this device.", true)
+  }
 
   skipped = readings.size - added
   why = "already logged, still to come, or in a stretch that your rain log covers"
