@@ -17,7 +17,7 @@ pub view Gaps() {
   }
   if not @lost.is_empty() {
     <div class="alert warning lost-years">
-      <div class="stack">
+      <div class="stack" style.--gap="0.25rem">
         for year in @lost { <p>{why_left_out(year)}</p> }
         <p>
           <a href="?screen=house">"Add a rain file"</a> ", or "

@@ -27,8 +27,8 @@ pub view Verdict(ahead: Outlook) {
         />
         :enough => <EnoughAdvice ahead={ahead}/>
       }
-      <Gaps/>
       for caution in cautions(ahead) { <p class="alert warning">{caution}</p> }
+      <Gaps/>
       if store.findings.learned.model.leak() == :likely {
         <p class="leak">
           <Icon name={icons.droplets}/>
