@@ -82,7 +82,7 @@ Nobody was logging if either of these is true:
 
 No year that has any of its days is replayed, and a rain file may fill it. It's proved that each of the
 last 30 years is replayed just if the rain log had begun by its first day, and it has no day of such a
-silence. When only the first of the two leaves a year out, the Outlook names the year and the silence.
+silence. When only the 45-day rule leaves a year out, the Outlook names the year and the silence.
 That notice is only tested.
 
 **A rain file never changes a logged rainfall, or, after your first dip, any other silence between

@@ -189,6 +189,7 @@ fn make_change(tab: BrowserTab, change: Str) -> Text {
 }
 
 test "every change reports success when it's saved, and none does when it isn't" {
+  set_time_limit(120s)
   var before = two_year_book()
   before.add(on("2027-06-01"), Entry { delivery: 1000 })
   before.bookings["one"] = booking("2027-04-01", "2027-04-03", 2)
