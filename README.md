@@ -21,7 +21,30 @@ The first visit shows an invented guesthouse. Press **Start my own log**, and de
 - **Bookings** takes the guests. Past ones teach the use per person, and coming ones drive the forecast.
 - **Outlook** says when the tanker should come, and draws the year ahead once for each past year's rain.
 - **Ledger** has the learned rates with their evidence, and accounts for every liter between two dips.
-- **Cistern** has the measures, the backup, and a way to add a weather station's past rain.
+- **Cistern** has the measures, the tanker's timetable, the backup, and a way to add a weather
+  station's past rain.
+
+## The tanker's timetable
+
+The timetable has the tanker's weekdays, and its closed spells, which include both ends and may overlap.
+An *open* day is a ticked weekday in no spell. A *usable* day is an open one that the notice allows, in
+calendar days. New logs, old logs and old backups have every day open.
+
+**When a load is needed.** Each year is played on from the day without it, with the orders, and with a
+load arriving three days after every later open day. That stops before the first of those that wouldn't
+fit whole, or at the year's end. The load is needed if some year is low by then.
+
+**The headline** goes by the low day, which is the first that the notice allows, open or not.
+
+- If a load is suggested by then, it says to order the first. If that's over three days early, it says why.
+- Otherwise it's "You may need water by", with the room or the order in the way on the last usable day
+  up to the low day.
+- With no such day, it names the first usable one, or says that there's none within twelve months.
+
+**Moving an order.** An order on a day that isn't open still counts, and gets a warning. That warning,
+and the headline that asks for an order to come sooner, each offer to move it. Its new day is the latest
+usable one before its own which has no order, and on which it fits whole and makes no other order spill
+more, in every year and with no suggested loads. The headline's is also no later than the low day.
 
 ## The rules that it keeps
 
@@ -59,6 +82,13 @@ drawn, no order in the next 365 days spills more with the suggested loads than i
 none. The same is proved of the loads behind each year's count of more loads, which follow the same rule
 for that year's rain alone. An order that's named as being in the way is proved to be the earliest that
 the load would make spill more.
+
+**No load is suggested for, and no order is moved to, a day that isn't usable.**
+
+**A move loses or doubles no liters.** The moved order fits whole in every replayed year, and no other
+spills more.
+
+**The timetable never hides a low day.** The headline's low day is the same as with every day open.
 
 **Each interval adds up exactly.** It's proved that the ledger has an account from each of the log's
 dips up to today to the next. In each, the opening volume, plus the rain stored and the deliveries,
@@ -151,16 +181,17 @@ learning has been tried on simulated houses whose true rates are known, but not 
   that they leave. The first headcount also stands for the days before it. While the log has none, not
   even a 0, the Outlook warns that only booked guests are counted.
 - A delivery that's logged for a coming day is an order, and counts as delivered once that day comes.
-- A button that orders or removes a load acts once for a double click, a held key, or presses of Enter
+- A button that orders, moves or removes a load acts once for a double click, a held key, or presses of Enter
   or Space that are up to half a second apart.
 - If water will be needed before a load is sure to fit, the page says so and suggests no load for then.
-- If a load would fit on the first day below the reserve that the notice allows, and only an order
-  stands in its way, the headline is "You may need water by" that day. It names the earliest order that
-  would spill more, and says to ask for that one to come sooner. The page never moves or cancels an
-  order itself. A load fits only if there's also room for any order on its own day.
+- If a load would fit on the last usable day up to the low day, and only an order stands in its way,
+  the headline names the earliest order that would spill more, and says to ask for that one to come
+  sooner. The page never moves or cancels an order unless you press its button. A load fits only if
+  there's also room for any order on its own day.
 - The headline and the season's warning of a shortfall each name the first low day that the notice
-  allows. A low day before that gets a warning of its own. The season's warning names an order if that
-  kept a load out on the day, or on one of the three before it.
+  allows. A low day before that gets a warning of its own. The season's warning says if its day isn't
+  open. It names an order that kept a load out on the day, on one of the three before it, or on the last
+  usable day up to it.
 - The rates start as guesses: 80% of the roof's rain, 150 liters a person, and no loss. They're learned
   from the last three years, leaving out intervals that were near full, may have run dry, or stand far
   out from their neighbors. That's first judged from the dips, so a wrong guess can't keep them all out.
