@@ -1,5 +1,6 @@
 // The edits that the owner makes without being asked for a yes. Each touches just one thing.
 import ./logbook { Booking, Entry, House, LogDate, Logbook, Timing, max_load }
+import ./timetable { Spell, Weekdays }
 
 // `seen` is the day or booking as the owner had it in front of them, which is none for a new one.
 // `chosen` is the timing that they picked, if they picked one.
@@ -10,6 +11,9 @@ pub type Change =
   | save_booking(id: Text, seen: Booking?, booking: Booking)
   | remove_booking(id: Text)
   | save_house(House)
+  | save_weekdays(Weekdays)
+  | add_spell(Spell)
+  | remove_spell(Spell)
 
 pub type Refusal = changed_meanwhile | timing_not_chosen
 
@@ -29,7 +33,7 @@ pub fn Change.apply(self, edit book: Logbook) -> ignorable Refusal? {
   claim is_made == (is_seen and (@chosen() is not none or not @brings_dip_and_load(old book)))
   claim if not is_made { identical(book, old book) }
 
-  // Nothing is lost but the one day, booking or house that's named.
+  // Nothing is lost but the one day, booking, house or part of the timetable that's named.
   claim every date: LogDate {
     @day() == date or book.entries.get(date) == (old book).entries.get(date)
   }
@@ -40,6 +44,16 @@ pub fn Change.apply(self, edit book: Logbook) -> ignorable Refusal? {
 
   claim book.house == (if self is :save_house(house) { house } else { (old book).house })
   claim book.is_sample == (old book).is_sample
+  claim book.timetable.weekdays
+    == (if self is :save_weekdays(weekdays) { weekdays } else { (old book).timetable.weekdays })
+
+  claim every spell: Spell {
+    book.timetable.spells.has(spell) == match self {
+      :add_spell(added) if added == spell => true
+      :remove_spell(removed) if removed == spell => false
+      else => (old book).timetable.spells.has(spell)
+    }
+  }
 
   claim if is_made and self is :save_booking(id, _, booking) { book.bookings.get(id) == booking }
   claim if self is :remove_booking(id) { not book.bookings.has(id) }
@@ -96,6 +110,9 @@ pub fn Change.apply(self, edit book: Logbook) -> ignorable Refusal? {
     }
     :remove_booking(id) => _ = book.bookings.swap_remove(id)
     :save_house(house) => book.house = house
+    :save_weekdays(weekdays) => book.timetable.weekdays = weekdays
+    :add_spell(spell) => book.timetable.spells.add(spell)
+    :remove_spell(spell) => book.timetable.spells.swap_remove(spell)
   }
 
   none

@@ -1,4 +1,4 @@
-import ./helpers { empty_book, on }
+import ./helpers { empty_book, on, spell }
 
 test "a second order for a day adds to the first, up to the most that a day can hold" {
   var book = empty_book()
@@ -10,4 +10,15 @@ test "a second order for a day adds to the first, up to the most that a day can 
   book.house.load = 990_000
   Change.order(date).apply(edit book)
   expect book.entry(date).delivery == 1_000_000
+}
+
+test "removing a spell leaves one that overlaps it, and saving the house leaves the timetable" {
+  var book = empty_book()
+  (march, april) = (spell("2027-03-10", "2027-04-20"), spell("2027-04-01", "2027-05-15"))
+  Change.save_weekdays(Set.of([:thursday])).apply(edit book)
+  for added in [march, april, march] { Change.add_spell(added).apply(edit book) }
+
+  Change.remove_spell(march).apply(edit book)
+  Change.save_house(House { ..book.house, roof_area: 90 }).apply(edit book)
+  expect book.timetable.spells.keys() == [april] and book.timetable.weekdays.keys() == [:thursday]
 }

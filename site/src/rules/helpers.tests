@@ -1,6 +1,7 @@
 import time
 import ./cistern { Cistern }
 import ./logbook { Booking, Entry, Guests, House, LogDate, Logbook }
+import ./timetable { Spell }
 
 pub fn on(text: Str) -> LogDate {
   LogDate.of(time.Date.parse(text) else panic("not a date")) else panic("out of range")
@@ -24,6 +25,8 @@ pub fn empty_book() -> Logbook {
 pub fn booking(arrives: Str, leaves: Str, guests: Guests) -> Booking {
   Booking { name: "Guests", arrives: on(arrives), leaves: on(leaves), guests }
 }
+
+pub fn spell(first: Str, last: Str) -> Spell { Spell { first: on(first), last: on(last) } }
 
 // Logs 0 mm on the first of each month, which shows that the months between were really dry.
 pub fn log_dry_months(edit book: Logbook, first: Str, last: Str) {

@@ -3,6 +3,7 @@
 import json { Json }
 import time
 import ./cistern { Cistern, Depth, Liters, Tenths }
+import ./timetable { Timetable }
 
 pub const max_load = 1_000_000
 
@@ -89,6 +90,7 @@ pub data Logbook {
   house: House,
   entries: Map<LogDate, Entry> = Map(),
   bookings: Map<Text, Booking> = Map(),
+  timetable: Timetable = Timetable {},
   is_sample: Bool = false,
 }
 
@@ -153,6 +155,7 @@ pub fn Logbook.start(edit self, house: House, household: People, today: LogDate)
     @house == house
       and not @is_sample
       and @bookings.is_empty()
+      and @timetable == Timetable {}
       and @entries.size == 1
       and @entry(today) == Entry { household }
   }
