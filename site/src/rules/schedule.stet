@@ -9,7 +9,22 @@ part proofs/schedule
 pub const days_in_hand = 3
 
 // Days are counted from tomorrow, which is day 0.
-pub data Terms { capacity: Liters, load: Liters, reserve: Liters, first_day: Size }
+// `first_day` is the first that the notice allows.
+pub data Terms {
+  capacity: Liters,
+  load: Liters,
+  reserve: Liters,
+  first_day: Size,
+  closed_days: Set<Int> = Set(),
+}
+
+pub fn Terms.is_open(self, day: Int) -> Bool { not @closed_days.has(day) }
+
+pub fn Terms.is_usable(self, day: Int) -> Bool {
+  claim result == (day >= @first_day and not @closed_days.has(day))
+
+  day >= @first_day and @is_open(day)
+}
 
 pub fn is_low(step: Step, terms: Terms) -> Bool {
   step.closing < terms.reserve or step.flow.unmet > 0
@@ -28,8 +43,8 @@ fn choose_days(
   require opening <= terms.capacity and years.all(year => year.size == length)
   claim result.0.size == length and result.1.size == length
 
-  // A load is suggested on just those days when it fits in every year, is needed in some year, and
-  // makes no order spill more in any.
+  // A load is suggested on just those usable days when it fits in every year, is needed in some
+  // year, and makes no order spill more in any.
   claim every day in 0..length {
     result.0[day] == is_due(opening, years, result.0[..day], terms)
   }
@@ -54,7 +69,7 @@ fn choose_days(
       is_order_in_the_way(order_in_the_way[past], opening, years, has_load[..past], terms)
     }
 
-    is_timely = day >= terms.first_day
+    is_timely = terms.is_usable(day)
       and fits_all(levels, years, day, terms)
       and is_needed(levels, years, day, terms)
 
@@ -98,6 +113,10 @@ pub fn make(opening: Liters, years: [List<Day>], length: Size, terms: Terms) -> 
   claim keeps_the_rule(result.has_load, result.order_in_the_way, opening, years, terms)
   claim every y in 0..years.size {
     is_replay(result.runs[y].steps, opening, years[y], result.has_load, terms)
+  }
+
+  claim every day in 0..length {
+    if result.has_load[day] { terms.is_usable(day) }
   }
 
   // Whichever year's rain comes, all of a suggested load goes in, and nothing spills that day.
@@ -155,25 +174,36 @@ fn fits_all(levels: [Liters], years: [List<Day>], day: Size, terms: Terms) -> Bo
 
 fn is_needed(levels: [Liters], years: [List<Day>], day: Size, terms: Terms) -> Bool {
   require levels.size == years.size and years.all(year => day < year.size)
-  claim result == any y in 0..levels.size {
-    touches_reserve(levels[y], years[y][day..min(day + days_in_hand + 1, years[y].size)], terms)
-  }
+  claim result
+    == any y in 0..levels.size { later_loads_fall_short(levels[y], years[y], day, day, terms) }
 
   for y, level in levels {
-    if runs_low(level, years[y][day..min(day + days_in_hand + 1, years[y].size)], terms) {
-      return true
-    }
+    if runs_low(level, years[y], day, terms) { return true }
   }
 
   false
 }
 
-fn runs_low(level: Liters, days: [Day], terms: Terms) -> Bool {
-  require level <= terms.capacity
-  claim result == touches_reserve(level, days, terms)
+// Tells whether a year runs low if no load comes on `skipped`, though one comes for each later open
+// day. A load that doesn't fit shows that they've caught up, and what follows is for a later day to
+// decide.
+fn runs_low(opening: Liters, year: [Day], skipped: Size, terms: Terms) -> Bool {
+  require opening <= terms.capacity
+  claim result == later_loads_fall_short(opening, year, skipped, skipped, terms)
 
-  step = water.pass_day(level, days.first() else return false, terms.capacity)
-  is_low(step, terms) or runs_low(step.closing, days[1..], terms)
+  var level = opening
+  for day in skipped..year.size {
+    invariant later_loads_fall_short(level, year, skipped, day, terms)
+      == later_loads_fall_short(opening, year, skipped, skipped, terms)
+
+    comes = day - days_in_hand > skipped and terms.is_open(day - days_in_hand)
+    if comes and room(level, year[day], terms) < terms.load { return false }
+    step = water.pass_day(level, with_load(year[day], comes, terms), terms.capacity)
+    if is_low(step, terms) { return true }
+    level = step.closing
+  }
+
+  false
 }
 
 // Returns the day of the first order that would spill more, in any year, if a load came on `day`.
@@ -285,11 +315,10 @@ pub spec fn fits_and_is_wanted(
   }
 
   is_wanted = any year in years {
-    ahead = year[day..min(day + days_in_hand + 1, year.size)]
-    touches_reserve(level_after(opening, year, so_far, terms), ahead, terms)
+    later_loads_fall_short(level_after(opening, year, so_far, terms), year, day, day, terms)
   }
 
-  day >= terms.first_day and fits and is_wanted
+  terms.is_usable(day) and fits and is_wanted
 }
 
 // An order is named just when it alone keeps a load out, and it's the first that would spill more.
@@ -347,10 +376,21 @@ spec fn next_level(level: Int, day: Day, terms: Terms) -> Int {
   min(max(filled - day.demand - day.loss, 0) + day.runoff, terms.capacity)
 }
 
-pub spec fn touches_reserve(level: Int, days: [Day], terms: Terms) -> Bool {
-  day = days.first() else return false
-  next = next_level(level, day, terms)
-  min(level + day.delivery, terms.capacity) < day.demand
+// Day `at` opens at `level`, and a load arrives three days after each open day that's later than
+// `skipped`. The year is low before the first of those that wouldn't fit whole.
+pub spec fn later_loads_fall_short(
+  level: Int,
+  year: [Day],
+  skipped: Int,
+  at: Int,
+  terms: Terms,
+) -> Bool {
+  day = year.get(at) else return false
+  comes = at - 3 > skipped and terms.is_open(at - 3)
+  loaded = level + (if comes { terms.load } else { 0 })
+  if comes and loaded + day.delivery > terms.capacity { return false }
+  next = next_level(loaded, day, terms)
+  min(loaded + day.delivery, terms.capacity) < day.demand
     or next < terms.reserve
-    or touches_reserve(next, days[1..], terms)
+    or later_loads_fall_short(next, year, skipped, at + 1, terms)
 }

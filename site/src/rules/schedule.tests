@@ -39,7 +39,29 @@ test "with no reserve, a load comes before the taps run dry" {
   expect load_days(4000, [dry(10)], terms: Terms { ..usual, reserve: 0 }) == [5]
 }
 
-data Weather { demand: u8, ordered: u8, dry_runoff: u8, wet_runoff: u8 }
+fn closed_on(days: [Int]) -> Terms { Terms { ..usual, closed_days: Set.of(days) } }
+
+test "a load comes before a closed day, so as to keep three days in hand" {
+  expect load_days(8000, [dry(20)], terms: closed_on([11])) == [10]
+  expect load_days(8000, [dry(20)], terms: closed_on([12])) == [11]
+}
+
+test "loads are stocked up before a long closure, as far as they fit" {
+  closed = List.filled_by(17, day => 13 + day)
+  terms = Terms { ..closed_on(closed), capacity: 20_000 }
+  expect load_days(8000, [dry(31)], terms: terms) == [11, 12]
+  expect load_days(8000, [dry(31)], terms: closed_on(closed)) == [11, 30]
+}
+
+test "loads that can't keep up with the guests begin early" {
+  // Days 10 to 13 each take 500 liters more than a load brings.
+  var year = List.filled(14, Day {})
+  for day in 10..14 { year[day].demand = 1500 }
+
+  expect load_days(1000, [year], terms: Terms { ..usual, load: 1000 }) == [5, 6, 7, 8, 9, 10]
+}
+
+data Weather { demand: u8, ordered: u8, dry_runoff: u8, wet_runoff: u8, is_closed: Bool }
 
 test "a suggested load fits when each year is played again by hand" (
   days: List<Weather>,
@@ -81,8 +103,11 @@ type Days = List<Weather> where it.size <= 24
 test "loads and the orders in their way are those found by trying each day by hand" (
   days: Days,
   load: u8,
+  has_timetable: Bool,
 ) {
-  terms = Terms { capacity: 400, load, reserve: 150, first_day: 1 }
+  all_days = List.filled_by(days.size, at => Int(at))
+  closed = all_days.filter(at => has_timetable and days[at].is_closed)
+  terms = Terms { capacity: 400, load, reserve: 150, first_day: 1, closed_days: Set.of(closed) }
   years = [false, true].map(is_wet => {
     days.map(day => {
       runoff = if is_wet { day.wet_runoff / 2 } else { day.dry_runoff / 4 }
@@ -97,12 +122,24 @@ test "loads and the orders in their way are those found by trying each day by ha
   plan = make(200, years, days.size, terms)
   var loads = List<Int>()
   for day in 0..days.size {
+    later = all_days.filter(at => at > day and not closed.has(at)).map(at => at + 3)
+    is_needed = years.any(year => {
+      play = by_hand(year, loads + later, load)
+      stop = all_days.first_where(at => later.has(at) and play[at].0 > 0) else days.size
+      play[day..stop].any(it => it.1)
+    })
+
+    // With every day open and a load that covers any day, the rule is the one from before there
+    // was a timetable: some year is low within three more days.
     plays = years.map(year => (by_hand(year, loads, load), by_hand(year, loads + [day], load)))
-    is_low_soon = plays.any(((plain, _)) => plain[day..min(day + 4, days.size)].any(it => it.1))
-    is_timely = day >= 1 and is_low_soon and plays.all(((_, loaded)) => loaded[day].0 == 0)
-    spilled = List
-      .filled_by(days.size, at => at)
-      .first_where(at => plays.any(((plain, loaded)) => loaded[at].0 > plain[at].0))
+    if closed.is_empty() and years[0].all(it => it.demand <= load) {
+      expect is_needed
+        == plays.any(((plain, _)) => plain[day..min(day + 4, days.size)].any(it => it.1))
+    }
+
+    is_usable = day >= 1 and not closed.has(day)
+    is_timely = is_usable and is_needed and plays.all(((_, loaded)) => loaded[day].0 == 0)
+    spilled = all_days.first_where(at => plays.any(((plain, loaded)) => loaded[at].0 > plain[at].0))
 
     expect plan.has_load[day] == (is_timely and spilled is none)
     if is_timely {

@@ -19,7 +19,6 @@ proof fn before_any_load(
   require not has_load_before(has_load, day)
   claim agrees_with_idle(opening, years, idle, has_load, day, terms)
 
-  until = min(day + schedule.days_in_hand + 1, has_load.size)
   prove every y in 0..years.size {
     schedule.level_after(opening, years[y], has_load[..day], terms) == idle[y].steps[day].opening
   } by {
@@ -27,10 +26,19 @@ proof fn before_any_load(
   }
 
   prove every y in 0..years.size {
-    schedule.touches_reserve(idle[y].steps[day].opening, years[y][day..until], terms)
-      == any soon in day..until { schedule.is_low(idle[y].steps[soon], terms) }
+    if schedule.later_loads_fall_short(idle[y].steps[day].opening, years[y], day, day, terms) {
+      any later in day..has_load.size { schedule.is_low(idle[y].steps[later], terms) }
+    }
   } by {
-    schedule.idle_low(idle[y].steps, opening, years[y], day, until, terms)
+    schedule.low_if_needed(
+      idle[y].steps,
+      opening,
+      years[y],
+      idle[y].steps[day].opening,
+      day,
+      day,
+      terms,
+    )
   }
 }
 
@@ -46,9 +54,13 @@ spec fn agrees_with_idle(
     schedule.level_after(opening, years[y], has_load[..day], terms) == idle[y].steps[day].opening
   }
 
-  until = min(day + schedule.days_in_hand + 1, has_load.size)
-  is_low_soon = any soon in day..until { is_low_on(soon, idle, terms) }
-  is_timely = day >= terms.first_day and fits_on(day, years, idle, terms) and is_low_soon
+  is_needed = any y in 0..years.size {
+    schedule.later_loads_fall_short(idle[y].steps[day].opening, years[y], day, day, terms)
+  }
+
+  is_low_later = any later in day..has_load.size { is_low_on(later, idle, terms) }
+  is_timely = terms.is_usable(day) and fits_on(day, years, idle, terms) and is_needed
   has_same_levels
+    and (not is_needed or is_low_later)
     and schedule.fits_and_is_wanted(opening, years, has_load[..day], terms) == is_timely
 }

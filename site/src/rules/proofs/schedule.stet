@@ -47,18 +47,52 @@ pub proof fn idle_level(steps: [Step], opening: Liters, year: [Day], so_far: [Bo
   }
 }
 
-// `touches_reserve` agrees with the run that has no suggested loads.
-pub proof fn idle_low(
+// Later loads only add water, so a year that's low with them is low in the run that has none.
+pub proof fn low_if_needed(
   steps: [Step],
   opening: Liters,
   year: [Day],
-  from: Int,
-  until: Int,
+  level: Int,
+  skipped: Int,
+  at: Int,
   terms: Terms,
 ) {
-  require water.follows(steps, opening, year, terms.capacity) and 0 <= from < until <= year.size
-  claim touches_reserve(steps[from].opening, year[from..until], terms)
-    == any day in from..until { is_low(steps[day], terms) }
+  require water.follows(steps, opening, year, terms.capacity) and 0 <= at < year.size
+  require level >= steps[at].opening
+  claim if later_loads_fall_short(level, year, skipped, at, terms) {
+    any day in at..year.size { is_low(steps[day], terms) }
+  }
 
-  if from + 1 < until { idle_low(steps, opening, year, from + 1, until, terms) }
+  load = if at - 3 > skipped and terms.is_open(at - 3) { terms.load } else { 0 }
+  if at + 1 < year.size {
+    low_if_needed(
+      steps,
+      opening,
+      year,
+      next_level(level + load, year[at], terms),
+      skipped,
+      at + 1,
+      terms,
+    )
+  }
+}
+
+// A load is needed on the last open day up to a low one, since no later load arrives in time.
+pub proof fn needed_if_last(
+  steps: [Step],
+  opening: Liters,
+  year: [Day],
+  skipped: Int,
+  at: Int,
+  low_day: Int,
+  terms: Terms,
+) {
+  require water.follows(steps, opening, year, terms.capacity) and 0 <= at <= low_day < year.size
+  require is_low(steps[low_day], terms)
+  require every day in skipped + 1..=low_day { not terms.is_open(day) }
+  claim later_loads_fall_short(steps[at].opening, year, skipped, at, terms)
+
+  if at < low_day {
+    needed_if_last(steps, opening, year, skipped, at + 1, low_day, terms)
+  }
 }
