@@ -2,9 +2,10 @@
 import json
 import test_tabs { BrowserTab, css, open_tab }
 import ./rules/cistern { Tenths }
-import ./rules/helpers { empty_book, log_dry_months, on }
+import ./rules/helpers { empty_book, log_dry_months, on, spell }
 import ./rules/logbook { Entry, Load, Logbook }
 import ./rules/timeline { later }
+import ./rules/timetable { Weekday }
 
 pub fn open_with(book: Logbook, screen: Str = "outlook") -> BrowserTab {
   tab = open_tab("/?screen={screen}")
@@ -39,10 +40,22 @@ pub fn two_year_book() -> Logbook {
 }
 
 // Two people use 300 liters a day of today's 6,000, so they're below the reserve on 12 March.
-pub fn ordered_book(height: Int, ordered_for: Str = "2027-03-14") -> Logbook {
+pub fn dipped_book(height: Int = 300, weekdays: [Weekday] = Weekday.all) -> Logbook {
   var book = empty_book()
   book.house.cistern.height = height
+  book.timetable.weekdays = Set.of(weekdays)
   book.add(on("2027-03-01"), Entry { depth: 60, household: 2 })
+  book
+}
+
+pub fn closed_book(first: Str, last: Str, height: Int = 300) -> Logbook {
+  var book = dipped_book(height: height)
+  book.timetable.spells.add(spell(first, last))
+  book
+}
+
+pub fn ordered_book(height: Int, ordered_for: Str = "2027-03-14", weekdays: [Weekday] = Weekday.all) -> Logbook {
+  var book = dipped_book(height: height, weekdays: weekdays)
   book.add(on(ordered_for), Entry { delivery: 10_000 })
   book
 }

@@ -5,17 +5,26 @@ import ./water { Day, Run }
 
 part proofs/advice
 
-// The load fits on every day from `earliest` to `day`. Without it, the driest year is below the
-// reserve on `low_day`. `spare_room` is what the wettest year has left once the load is in.
-pub data Suggestion { day: Size, earliest: Size, low_day: Size, spare_room: Liters }
+// The load fits on every open day from `earliest` to `day`. Without it, the driest year is below
+// the reserve on `low_day`. `spare_room` is what the wettest year has left once the load is in.
+// `order_at_risk` is the last closed day in between whose order might spill if the load came first.
+pub data Suggestion {
+  day: Size,
+  earliest: Size,
+  low_day: Size,
+  spare_room: Liters,
+  order_at_risk: Size? = none,
+}
 
-// `no_room` means that water will be needed before a whole load is sure to fit.
-// `order_too_late` means that a load would fit then, but would spill the order for `order_day`.
+// `no_room` means that a whole load isn't sure to fit on `last_chance`, which is the last usable
+// day up to the low one. `order_too_late` means that it would fit, but would spill the order for
+// `order_day`. `cannot_come` means that there's no such day.
 pub type Advice =
   | enough
   | order(Suggestion)
-  | no_room(low_day: Size, room: Liters)
-  | order_too_late(low_day: Size, order_day: Size)
+  | no_room(low_day: Size, last_chance: Size, room: Liters)
+  | order_too_late(low_day: Size, last_chance: Size, order_day: Size)
+  | cannot_come(low_day: Size, first_usable: Size?)
 
 // `idle` has each year's replay from `opening`, without any suggested load.
 pub fn advise(
@@ -36,7 +45,7 @@ pub fn advise(
   claim if result is :order(suggestion) { plan.has_load.get(suggestion.day) == true }
   claim is_right(result, years, idle, plan.has_load, terms)
 
-  // A low day that a tanker could be called for is never passed over.
+  // A low day that the notice allows is never passed over, whether or not it's open.
   claim every run in idle {
     every day in terms.first_day..run.steps.size {
       if schedule.is_low(run.steps[day], terms) { low_day_of(result) is some(told) and told <= day }
@@ -53,22 +62,33 @@ pub fn advise(
 
   low_day = first_low_of(idle, terms.first_day, terms) else return :enough
   day = plan.has_load[..low_day + 1].find(true) else {
-    if plan.order_in_the_way[low_day] is some(order_day) {
-      return :order_too_late(low_day, order_day)
+    last_chance = terms.last_usable(low_day)
+      else return :cannot_come(low_day, terms.first_usable(plan.has_load.size))
+
+    if plan.order_in_the_way[last_chance] is some(order_day) {
+      return :order_too_late(low_day, last_chance, order_day)
     }
 
-    return :no_room(low_day, max(least_room(years, idle, low_day, terms), 0))
+    return :no_room(low_day, last_chance, max(least_room(years, idle, last_chance, terms), 0))
   }
 
   var earliest = day
-  while earliest > terms.first_day and least_room(years, idle, earliest - 1, terms) >= terms.load {
-    invariant every other in earliest..=day { fits_on(other, years, idle, terms) }
-
-    earliest -= 1
+  for sooner in reverse terms.first_day..day {
+    if not terms.is_open(sooner) { continue }
+    if least_room(years, idle, sooner, terms) < terms.load { break }
+    earliest = sooner
   }
 
   spare_room = least_room(years, idle, day, terms) - terms.load
-  :order(Suggestion { day, earliest, low_day, spare_room })
+  var order_at_risk: Size? = none
+  for between in earliest..day {
+    has_order = years.any(year => year[between].delivery > 0)
+    if has_order and least_room(years, idle, between, terms) < terms.load {
+      order_at_risk = between
+    }
+  }
+
+  :order(Suggestion { day, earliest, low_day, spare_room, order_at_risk })
 }
 
 // Returns the first day, counting from `from`, on which any of the runs is low.
@@ -124,7 +144,7 @@ pub spec fn is_right(
     years[y].size == has_load.size and idle[y].steps.size == has_load.size
   }
 
-  // The owner is told of the first day, from when a tanker could come, on which any year is low.
+  // The owner is told of the first day, from when the notice allows, on which any year is low.
   low_day = low_day_of(advice)
     else return not has_load_before(has_load, has_load.size)
       and every day in terms.first_day..has_load.size { not is_low_on(day, idle, terms) }
@@ -133,11 +153,17 @@ pub spec fn is_right(
   is_first_low(low_day, terms.first_day, idle, terms) and match advice {
     :enough => false
     :order(suggestion) => is_first_load(suggestion, years, idle, has_load, terms)
-    :no_room(_, room) => is_unserved and is_short_of_room(room, low_day, years, idle, terms)
-    :order_too_late(_, order_day) => is_unserved
-      and fits_on(low_day, years, idle, terms)
-      and low_day < order_day < has_load.size
-      and is_first_spilled(order_day, low_day, years, idle, terms)
+    :no_room(_, day, room) => is_unserved
+      and is_last_usable(day, low_day, terms)
+      and is_short_of_room(room, day, years, idle, terms)
+    :order_too_late(_, day, order_day) => is_unserved
+      and is_last_usable(day, low_day, terms)
+      and fits_on(day, years, idle, terms)
+      and day < order_day < has_load.size
+      and is_first_spilled(order_day, day, years, idle, terms)
+    :cannot_come(_, first_usable) => is_unserved
+      and (if first_usable is some(day) { low_day < day < has_load.size and terms.is_usable(day) })
+      and every sooner in 0..(first_usable else has_load.size) { not terms.is_usable(sooner) }
   }
 }
 
@@ -145,11 +171,18 @@ pub spec fn low_day_of(advice: Advice) -> Int? {
   match advice {
     :enough => none
     :order(suggestion) => some(suggestion.low_day)
-    :no_room(low_day, _) | :order_too_late(low_day, _) => some(low_day)
+    :no_room(low_day, _, _) | :order_too_late(low_day, _, _) => some(low_day)
+    :cannot_come(low_day, _) => some(low_day)
   }
 }
 
-// It's the schedule's first load, which comes on the low day or up to three days before it.
+spec fn is_last_usable(day: Int, low_day: Int, terms: Terms) -> Bool {
+  day <= low_day
+    and terms.is_usable(day)
+    and every later in day + 1..=low_day { not terms.is_usable(later) }
+}
+
+// It's the schedule's first load, which comes by the low day.
 spec fn is_first_load(
   suggestion: Suggestion,
   years: [List<Day>],
@@ -160,10 +193,16 @@ spec fn is_first_load(
   (day, earliest) = (suggestion.day, suggestion.earliest)
   has_load.get(day) == true
     and not has_load_before(has_load, day)
-    and terms.first_day <= earliest <= day <= suggestion.low_day <= day + 3
-    and (every other in earliest..=day { fits_on(other, years, idle, terms) })
-    and (earliest == terms.first_day or not fits_on(earliest - 1, years, idle, terms))
+    and earliest <= day <= suggestion.low_day
+    and fits_from(earliest, day, years, idle, terms)
+    and (every sooner in 0..earliest { not fits_from(sooner, day, years, idle, terms) })
     and is_least_room(terms.load + suggestion.spare_room, day, years, idle, terms)
+}
+
+// `first` is usable, and a load fits on every open day from then to `last`.
+spec fn fits_from(first: Int, last: Int, years: [List<Day>], idle: [Run], terms: Terms) -> Bool {
+  terms.is_usable(first)
+    and every day in first..=last { not terms.is_open(day) or fits_on(day, years, idle, terms) }
 }
 
 // If an order overfills the cistern by itself, the room is given as 0.

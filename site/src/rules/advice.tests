@@ -1,6 +1,6 @@
 const terms = Terms { capacity: 400, load: 120, reserve: 100, first_day: 1 }
 
-data Weather { demand: u8, ordered: u8, runoff: u8 }
+data Weather { demand: u8, ordered: u8, runoff: u8, is_closed: Bool }
 type Days = List<Weather> where it.size <= 24
 
 // Plays a year from 300 liters, and returns all that its deliveries spill.
@@ -15,7 +15,14 @@ fn spill_by_hand(year: [Day], load_day: Int?) -> Int {
   spill
 }
 
-test "a tanker that comes on any day from when it should fit spills nothing more" (days: Days) {
+test "a tanker that comes on any day from when it should fit spills nothing more" (
+  days: Days,
+  has_timetable: Bool,
+) {
+  closed =
+    List.filled_by(days.size, day => Int(day)).filter(day => has_timetable and days[day].is_closed)
+  timed = Terms { ..terms, closed_days: Set.of(closed) }
+
   // The dry days at the end make sure that water is needed.
   years = [0, 1].map(wetness => {
     first = days.map(day => {
@@ -27,9 +34,13 @@ test "a tanker that comes on any day from when it should fit spills nothing more
   })
 
   idle = years.map(year => water.run(300, year, 400))
-  plan = schedule.make(300, years, years[0].size, terms)
-  :order(suggestion) = advise(300, years, idle, plan, terms) else return
-  for day in suggestion.earliest..=suggestion.day {
+  plan = schedule.make(300, years, years[0].size, timed)
+  :order(suggestion) = advise(300, years, idle, plan, timed) else return
+
+  // The headline warns against coming before an order on a closed day that might then spill.
+  expect has_timetable or suggestion.order_at_risk is none
+  for day in (suggestion.order_at_risk else suggestion.earliest)..=suggestion.day {
+    if closed.has(day) { continue }
     for year in years { expect spill_by_hand(year, day) == spill_by_hand(year, none) }
   }
 }

@@ -36,6 +36,7 @@ pub fn look_ahead(book: Logbook, rates: Rates, last_dip: Dip, today: time.Date) 
     load: book.house.load,
     reserve: book.house.reserve,
     first_day: book.house.notice_days - 1,
+    closed_days: book.timetable.closed_days(today, days_ahead),
   }
 
   // There's a replay for each past year, or else for one with no rain.
@@ -50,7 +51,7 @@ pub fn look_ahead(book: Logbook, rates: Rates, last_dip: Dip, today: time.Date) 
   claim result.plays_each_year_alone(futures)
   claim advice.is_right(result.advice, futures, result.idle_runs(), result.has_load, result.terms)
 
-  // If a year runs low on a day that a tanker could be called for, the headline names no later day.
+  // If a year runs low on a day that the notice allows, the headline names no later day.
   claim every replay in result.replays {
     every day in book.house.notice_days - 1..days_ahead {
       spec step = replay.idle.steps[day]
@@ -70,9 +71,12 @@ pub fn look_ahead(book: Logbook, rates: Rates, last_dip: Dip, today: time.Date) 
     }
   }
 
-  // None is for a day that's sooner than the tanker can come.
+  // None is for a day that's sooner than the tanker can come, or that isn't open. Nor is any of a
+  // year's own loads.
   claim every day in 0..days_ahead {
-    if result.has_load[day] { day + 1 >= book.house.notice_days }
+    if result.has_load[day] or any replay in result.replays { replay.hindsight.has_load[day] } {
+      day + 1 >= book.house.notice_days and book.timetable.is_open(result.date(day))
+    }
   }
 
   // The load that the page tells the owner to order goes in whole in every year that it shows.
@@ -101,6 +105,7 @@ pub fn look_ahead(book: Logbook, rates: Rates, last_dip: Dip, today: time.Date) 
     load: house.load,
     reserve: house.reserve,
     first_day: house.notice_days - 1,
+    closed_days: book.timetable.closed_days(today, days_ahead),
   }
 
   (level, days) = catch_up(book, rates, last_dip, today)

@@ -26,6 +26,28 @@ pub fn Terms.is_usable(self, day: Int) -> Bool {
   day >= @first_day and @is_open(day)
 }
 
+pub fn Terms.last_usable(self, up_to: Size) -> Size? {
+  claim if result is some(day) { day <= up_to and @is_usable(day) }
+  claim every later in (result else -1) + 1..=up_to { not @is_usable(later) }
+
+  for day in reverse 0..=up_to {
+    if @is_usable(day) { return day }
+  }
+
+  none
+}
+
+pub fn Terms.first_usable(self, length: Size) -> Size? {
+  claim if result is some(day) { day < length and @is_usable(day) }
+  claim every sooner in 0..(result else length) { not @is_usable(sooner) }
+
+  for day in 0..length {
+    if @is_usable(day) { return day }
+  }
+
+  none
+}
+
 pub fn is_low(step: Step, terms: Terms) -> Bool {
   step.closing < terms.reserve or step.flow.unmet > 0
 }

@@ -5,6 +5,7 @@ import ../drawing/section { Section }
 import ../rules/advice { Suggestion }
 import ../rules/logbook { LogDate }
 import ../rules/outlook { Outlook }
+import ../rules/schedule
 import ../store
 import ../words { day_and_month, liters, relative, spelled_out }
 import ./gaps { Gaps }
@@ -19,11 +20,22 @@ pub view Verdict(ahead: Outlook) {
       <p class="eyebrow">"{store.book.house.name} · {spelled_out(ahead.today)}"</p>
       match ahead.advice {
         :order(suggestion) => <OrderAdvice ahead={ahead} suggestion={suggestion}/>
-        :no_room(low_day, room) => <NoRoomAdvice ahead={ahead} low_day={low_day} room={room}/>
-        :order_too_late(low_day, order_day) => <SoonerAdvice
+        :no_room(low_day, last_chance, room) => <NoRoomAdvice
           ahead={ahead}
           low_day={low_day}
+          last_chance={last_chance}
+          room={room}
+        />
+        :order_too_late(low_day, last_chance, order_day) => <SoonerAdvice
+          ahead={ahead}
+          low_day={low_day}
+          last_chance={last_chance}
           order_day={order_day}
+        />
+        :cannot_come(low_day, first_usable) => <CannotComeAdvice
+          ahead={ahead}
+          low_day={low_day}
+          first_usable={first_usable}
         />
         :enough => <EnoughAdvice ahead={ahead}/>
       }
@@ -45,24 +57,34 @@ pub view Verdict(ahead: Outlook) {
 }
 
 view OrderAdvice(ahead: Outlook, suggestion: Suggestion) {
-  live date = ahead.date(suggestion.day)
-  live call_by = ahead.date(suggestion.day - store.book.house.notice_days)
   live which = if has_order_before(ahead, suggestion.day) { "another" } else { "the" }
 
-  fn mark_as_ordered() {
-    day = LogDate.of(@date) else return
-    if not store.order(day) { return }
-    store.report_success("The load for {day_and_month(day)} is in the log as ordered.")
-  }
-
-  <h1>"Have {@which} tanker come on " <em>{spelled_out(@date)}</em></h1>
+  <h1>"Have {@which} tanker come on " <em>{spelled_out(ahead.date(suggestion.day))}</em></h1>
   <p class="reason">
     "{driest(ahead)}, you'd be below the reserve on {day_and_month(ahead.date(suggestion.low_day))}. "
     "The whole " <b>{liters(ahead.terms.load)}</b>
     " should fit from {day_and_month(ahead.date(suggestion.earliest))}, "
     "and on the day there'd be at least " <b>{liters(suggestion.spare_room)}</b>
     " of room to spare."
+    if suggestion.order_at_risk is some(order_day) {
+      " If it came before your order for {day_and_month(ahead.date(order_day))}, that one might spill."
+    }
+    if suggestion.low_day - suggestion.day > schedule.days_in_hand {
+      " It's this early because later loads wouldn't be in time, or wouldn't be enough."
+    }
   </p>
+  <MarkAsOrdered ahead={ahead} day={suggestion.day}/>
+}
+
+view MarkAsOrdered(ahead: Outlook, day: Size) {
+  live call_by = ahead.date(day - store.book.house.notice_days)
+
+  fn mark_as_ordered() {
+    date = LogDate.of(ahead.date(day)) else return
+    if not store.order(date) { return }
+    store.report_success("The load for {day_and_month(date)} is in the log as ordered.")
+  }
+
   <div class="row">
     <OnceButton class="primary" on.press={mark_as_ordered()}>
       <Icon name={icons.truck}/>"Mark as ordered"
@@ -73,22 +95,48 @@ view OrderAdvice(ahead: Outlook, suggestion: Suggestion) {
   </div>
 }
 
-view NoRoomAdvice(ahead: Outlook, low_day: Size, room: Int) {
+view NoRoomAdvice(ahead: Outlook, low_day: Size, last_chance: Size, room: Int) {
   <h1>"You may need water by " <em>{spelled_out(ahead.date(low_day))}</em></h1>
   <p class="reason">
-    "{driest(ahead)}, you'd be below the reserve that day. But there may be room for only "
+    "{driest(ahead)}, you'd be below the reserve that day. "
+    if last_chance < low_day {
+      "The tanker's last day before that is {spelled_out(ahead.date(last_chance))}, when "
+    } else {
+      "But "
+    }
+    "there may be room for only "
     "{liters(room)} of the {liters(ahead.terms.load)} load, so no delivery is suggested. "
     "Dip again nearer the time, or ask for a smaller load."
   </p>
 }
 
-view SoonerAdvice(ahead: Outlook, low_day: Size, order_day: Size) {
+view SoonerAdvice(ahead: Outlook, low_day: Size, last_chance: Size, order_day: Size) {
   <h1>"You may need water by " <em>{spelled_out(ahead.date(low_day))}</em></h1>
   <p class="reason">
     "{driest(ahead)}, you'd be below the reserve that day. You have a load ordered for "
-    "{spelled_out(ahead.date(order_day))}, and there isn't room for both that and another. "
-    "Ask for that one to come sooner."
+    "{spelled_out(ahead.date(order_day))}, and there isn't room for both that and another"
+    if last_chance < low_day {
+      " on {spelled_out(ahead.date(last_chance))}, the tanker's last day before you'd be low"
+    }
+    ". Ask for that one to come sooner."
   </p>
+}
+
+view CannotComeAdvice(ahead: Outlook, low_day: Size, first_usable: Size?) {
+  <h1>"You may need water by " <em>{spelled_out(ahead.date(low_day))}</em></h1>
+  <p class="reason">
+    "{driest(ahead)}, you'd be below the reserve that day, and the tanker can't come in time. "
+    if first_usable is some(day) {
+      "The first day that it can is {spelled_out(ahead.date(day))}."
+      if ahead.days[day].delivery > 0 { " You have a load ordered for then." }
+      if ahead.has_load[day] {
+        " A load of {liters(ahead.terms.load)} is suggested for that day."
+      }
+    } else {
+      "There's no day that it can come within twelve months."
+    }
+  </p>
+  if first_usable is some(day) and ahead.has_load[day] { <MarkAsOrdered ahead={ahead} day={day}/> }
 }
 
 view EnoughAdvice(ahead: Outlook) {
