@@ -8,7 +8,8 @@ import ./rules/logbook { Booking, Entry, House, LogDate, Logbook, People, Timing
 import ./rules/rain_file
 import ./rules/sample
 import ./rules/study { Study }
-import ./words { full_date }
+import ./rules/timetable { Spell, Weekdays }
+import ./words { full_date, span }
 
 pub var today = local_today()
 
@@ -75,6 +76,17 @@ pub fn save_booking(id: Str, seen: Booking?, booking: Booking) -> ignorable Bool
 }
 
 pub fn save_house(house: House) -> Bool { save(:save_house(house)) }
+
+pub fn save_weekdays(weekdays: Weekdays) -> Bool { save(:save_weekdays(weekdays)) }
+
+pub fn add_spell(spell: Spell) -> ignorable Bool { save(:add_spell(spell)) }
+
+pub action remove_spell(spell: Spell) {
+  overlap if running
+
+  if not save(:remove_spell(spell)) { return }
+  if await wants_undo("Removed the spell {span(spell.first, spell.last)}.") { add_spell(spell) }
+}
 
 // Returns how many days were added, or none if the saved log can't be read.
 pub fn add_rain(readings: [rain_file.Reading]) -> Int? {

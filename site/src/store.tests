@@ -1,7 +1,7 @@
 import json
 import test_tabs { BrowserTab, css, open_tab }
 import ./pages { damaged_text, leaking_book, open_damaged, open_with, saved_book, two_year_book }
-import ./rules/helpers { booking, on }
+import ./rules/helpers { booking, on, spell }
 
 with test_tabs
 
@@ -54,6 +54,15 @@ test "the house isn't saved over a log that can't be read" {
   tab = open_damaged("house")
   tab.click("Save")
   expect was_refused(tab)
+}
+
+test "the timetable isn't saved over a log that can't be read" {
+  set_time_limit(120s)
+  tab = open_damaged("house")
+  tab.type("First day", "2027-03-10")
+  tab.type("Last day", "2027-03-15")
+  tab.click(each("Save the weekdays", "Add the spell"))
+  expect was_refused(tab) and tab.value("First day") == "2027-03-10"
 }
 
 test "a form that's open when another tab saves something unreadable doesn't save over it" {
@@ -172,6 +181,24 @@ fn make_change(tab: BrowserTab, change: Str) -> Text {
       tab.click("Save")
       "Saved."
     }
+    "Save the weekdays" => {
+      tab.click("Cistern")
+      tab.click("Sunday")
+      tab.click("Save the weekdays")
+      "Saved the tanker's weekdays."
+    }
+    "Add a spell" => {
+      tab.click("Cistern")
+      tab.type("First day", "2027-03-10")
+      tab.type("Last day", "2027-03-15")
+      tab.click("Add the spell")
+      "The tanker is closed"
+    }
+    "Remove a spell" => {
+      tab.click("Cistern")
+      tab.click("Remove the spell 1 Jun – 2 Jun 2027")
+      "Removed the spell"
+    }
     "Add rain" => {
       tab.click("Cistern")
       tab.add_file("rain.csv", "text/csv", "2020-01-01,4".bytes)
@@ -193,6 +220,7 @@ test "every change reports success when it's saved, and none does when it isn't"
   var before = two_year_book()
   before.add(on("2027-06-01"), Entry { delivery: 1000 })
   before.bookings["one"] = booking("2027-04-01", "2027-04-03", 2)
+  before.timetable.spells.add(spell("2027-06-01", "2027-06-02"))
   change = each(
     "Save a day",
     "Delete a day",
@@ -201,6 +229,9 @@ test "every change reports success when it's saved, and none does when it isn't"
     "Book",
     "Remove a booking",
     "Save the house",
+    "Save the weekdays",
+    "Add a spell",
+    "Remove a spell",
     "Add rain",
     "Restore",
   )

@@ -30,8 +30,11 @@ pub fn month(date: time.Date) -> Text { months[date.month - 1].first_bytes(3) }
 pub fn day_and_month(date: time.Date) -> Text { "{date.day} {month(date)}" }
 pub fn full_date(date: time.Date) -> Text { "{day_and_month(date)} {date.year}" }
 
+// Monday is 1.
+pub fn weekday_name(weekday: Int) -> Text { weekdays[weekday - 1] }
+
 pub fn spelled_out(date: time.Date) -> Text {
-  "{weekdays[date.weekday() - 1]} {date.day} {months[date.month - 1]}"
+  "{weekday_name(date.weekday())} {date.day} {months[date.month - 1]}"
 }
 
 pub fn span(from: time.Date, to: time.Date) -> Text {

@@ -5,6 +5,7 @@ import ../rules/logbook { House, People }
 import ../store
 import ./files { Backup, PastRain }
 import ./house_form { HouseForm }
+import ./timetable_form { Spells, WeekdaysForm }
 
 pub view HouseScreen() {
   var draft = Draft.of(store.book.house)
@@ -36,6 +37,10 @@ pub view HouseScreen() {
       <small class="muted">"Every past dip is worked out again from these measures."</small>
     </div>
   </HouseForm>
+  <div class="halves">
+    <WeekdaysForm/>
+    <Spells/>
+  </div>
   <div class="halves">
     <PastRain/>
     <Backup/>
