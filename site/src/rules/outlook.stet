@@ -221,14 +221,15 @@ pub fn Outlook.first_shortfall(self, from: Size = 0) -> Size? {
   @replays.filter_map(replay => advice.first_low(replay.planned, from, @terms)).min()
 }
 
-// Returns the day of an order that kept out a load which would have come in time for `low_day`.
+// Returns the day of an order that kept out a load which would have come in time for `low_day`: on
+// that day, on one of the three before it, or on the last usable day up to it.
 pub fn Outlook.order_behind(self, low_day: Size) -> Size? {
-  spec first = max(low_day - 3, 0)
+  spec first = min(max(low_day - 3, 0), @terms.last_usable(low_day) else low_day)
   claim (result is none) == every day in first..=low_day { @order_in_the_way[day] is none }
   claim result is none or any day in first..=low_day { @order_in_the_way[day] == result }
 
-  in_time = @order_in_the_way[max(low_day - schedule.days_in_hand, 0)..low_day + 1]
-  in_time.filter_map(order => order).last()
+  from = min(max(low_day - schedule.days_in_hand, 0), @terms.last_usable(low_day) else low_day)
+  @order_in_the_way[from..low_day + 1].filter_map(order => order).last()
 }
 
 // The rest of this file says what the claims above mean.

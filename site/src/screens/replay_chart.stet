@@ -1,8 +1,10 @@
 // The coming year's level, with one line for each past year's rain. Today is at x = 0.
+import time
 import ../drawing/axes { Axes, round_ticks }
 import ../drawing/people_plot { PeoplePlot }
 import ../drawing/plot { Cursor, Key, Plot, RuleLabel }
 import ../rules/outlook { Outlook }
+import ../store
 import ../words { full_date, liters, people }
 
 pub view ReplayChart(ahead: Outlook) {
@@ -11,6 +13,7 @@ pub view ReplayChart(ahead: Outlook) {
   var cursor = 0
 
   live axes = Axes { width: ahead.days.size, high: ahead.terms.capacity }
+  live closed = closed_spells(ahead, @axes)
   live lines = levels(ahead, @shows_loads)
   live lows = List.filled_by(@axes.width + 1, x => @lines.map(line => line[x]).min() else 0)
   live highs = List.filled_by(@axes.width + 1, x => @lines.map(line => line[x]).max() else 0)
@@ -36,6 +39,9 @@ pub view ReplayChart(ahead: Outlook) {
     </header>
     <div>
       <Plot label="The coming year's level" axes={@axes} y_ticks={round_ticks(0, @axes.high)}>
+        if not @closed.is_empty() {
+          <path class="area closed tone-plain" d={@closed.join("")}/>
+        }
         <path class="area tone-water" d={@axes.band(@lows, @highs)}/>
         if ahead.advice is :order(suggestion) {
           <path
@@ -81,6 +87,7 @@ pub view ReplayChart(ahead: Outlook) {
         if ahead.advice is :order(_) {
           <Key tone="tanker" kind="wash">"The next load fits, and is in time"</Key>
         }
+        if not @closed.is_empty() { <Key tone="plain" kind="wash">"The tanker is closed"</Key> }
         <Key tone="people">"People"</Key>
       </div>
       if ahead.replays.size > 1 {
@@ -124,6 +131,15 @@ fn limits(ahead: Outlook) -> List<Limit> {
 fn window(axes: Axes, first_day: Int, last_day: Int) -> Text {
   (left, right) = (first_day, last_day + 1)
   "{axes.line([(left, 0), (left, axes.high), (right, axes.high), (right, 0)])}z"
+}
+
+// Returns a window for each spell that has any of the chart's days.
+fn closed_spells(ahead: Outlook, axes: Axes) -> List<Text> {
+  store.book.timetable.spells.filter_map(spell => {
+    first = max(time.days_between(ahead.date(0), spell.first), 0)
+    last = min(time.days_between(ahead.date(0), spell.last), ahead.days.size - 1)
+    if first <= last { some(window(axes, first, last)) } else { none }
+  })
 }
 
 fn load_marks(ahead: Outlook, with_suggested: Bool) -> List<(Int, Int)> {

@@ -1,6 +1,6 @@
 import test_tabs { css }
-import ../pages { open_with, ordered_book, plotted, two_year_book }
-import ../rules/helpers { booking }
+import ../pages { closed_book, open_with, ordered_book, plotted, two_year_book }
+import ../rules/helpers { booking, spell }
 
 with test_tabs
 
@@ -47,4 +47,18 @@ test "a load that would spill an order isn't drawn" {
   expect plotted(tab, ".loads", 365, 160)[..2] == [(13, 0), (41, 0)]
   expect plotted(tab, ".replay .year", 365, 160)[12..14] == [(12, 24), (13, 121)]
   expect tab.count(css(".window")) == 0
+}
+
+test "closed spells are shaded, as far as they lie in the coming year" {
+  var book = closed_book("2027-01-01", "2027-03-01")
+  past = open_with(book)
+  expect past.count(css(".closed")) == 0 and not past.is_visible("The tanker is closed")
+
+  book.timetable.spells.add(spell("2027-02-01", "2027-03-02"))
+  book.timetable.spells.add(spell("2027-03-10", "2027-05-15"))
+  book.timetable.spells.add(spell("2028-02-28", "2029-01-01"))
+  book.timetable.spells.add(spell("2028-03-01", "2028-03-05"))
+  tab = open_with(book)
+  edges = plotted(tab, ".closed", 365, 300).filter(((_, y)) => y == 300).map(((x, _)) => x)
+  expect edges == [0, 1, 8, 75, 363, 365] and tab.is_visible("The tanker is closed")
 }

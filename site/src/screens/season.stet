@@ -30,14 +30,18 @@ pub view Loads(ahead: Outlook) {
     // The verdict warns of the days before a tanker could come.
     if ahead.first_shortfall(from: ahead.terms.first_day) is some(day) {
       <p class="alert warning shortfall">
-        "On {full_date(ahead.date(day))} the hardest year still falls below the reserve, "
+        "On {full_date(ahead.date(day))}"
+        if not ahead.terms.is_open(day) { ", when the tanker doesn't come," }
+        " the hardest year still falls below the reserve"
         if ahead.order_behind(day) is some(order_day) {
-          "since there isn't room for both another load and the one that's ordered for "
+          ", since there isn't room for both another load and the one that's ordered for "
           "{full_date(ahead.date(order_day))}."
         } else if ahead.has_load[day] {
-          "even with that day's load."
+          ", even with that day's load."
+        } else if ahead.terms.is_open(day) {
+          ", since no load is sure to fit in time."
         } else {
-          "since no load is sure to fit in time."
+          "."
         }
       </p>
     }

@@ -1,5 +1,5 @@
 import test_tabs { css }
-import ../pages { open_with, ordered_book, saved_book, two_year_book }
+import ../pages { closed_book, open_with, ordered_book, saved_book, two_year_book }
 import ../rules/helpers { on }
 import ../rules/logbook { Entry }
 
@@ -67,4 +67,20 @@ test "a shortfall on a day that has a load isn't put down to a lack of room" {
   book.house.reserve = 25_000
   expect open_with(book).texts(css(".shortfall"))
     == ["On 3 Mar 2027 the hardest year still falls below the reserve, even with that day's load."]
+}
+
+test "a shortfall says if the tanker doesn't come that day" {
+  tab = open_with(closed_book("2027-03-10", "2027-05-15", height: 160))
+  expect tab.texts(css(".arrivals strong"))[..2] == ["8 Mar", "16 May"]
+  expect tab.texts(css(".shortfall")) == [
+    "On 14 Apr 2027, when the tanker doesn't come, the hardest year still falls below the reserve.",
+  ]
+}
+
+test "it also names an order that kept a load out on the last usable day, however long before" {
+  var book = closed_book("2027-03-05", "2027-03-14", height: 160)
+  book.add(on("2027-03-15"), Entry { delivery: 10_000 })
+  expect open_with(book).texts(css(".shortfall")) == [
+    "On 12 Mar 2027, when the tanker doesn't come, the hardest year still falls below the reserve, since there isn't room for both another load and the one that's ordered for 15 Mar 2027.",
+  ]
 }
