@@ -4,6 +4,7 @@ import ./advice { Advice }
 import ./cistern { Liters, Tenths }
 import ./ledger { Dip }
 import ./logbook { Logbook }
+import ./moving { Offer }
 import ./rain_years { RainYear, days_ahead }
 import ./rates { Rates }
 import ./schedule { Schedule, Terms }
@@ -14,7 +15,8 @@ import ./water { Day, Run }
 // that would do if it were known that just this year's rain was coming.
 pub data Replay { key label: Text, rain: Tenths, idle: Run, planned: Run, hindsight: Schedule }
 
-// `level` is today's, and the lists of days begin tomorrow.
+// `level` is today's, and the lists of days begin tomorrow. `closed_orders` are those on days that
+// aren't open, and `late_order` is the one that the advice asks to come sooner.
 pub data Outlook {
   today: time.Date,
   last_dip: Dip,
@@ -26,6 +28,8 @@ pub data Outlook {
   has_load: List<Bool>,
   order_in_the_way: List<Size?>,
   advice: Advice,
+  closed_orders: List<Offer>,
+  late_order: Offer?,
 }
 
 pub fn look_ahead(book: Logbook, rates: Rates, last_dip: Dip, today: time.Date) -> Outlook {
@@ -96,6 +100,32 @@ pub fn look_ahead(book: Logbook, rates: Rates, last_dip: Dip, today: time.Date) 
     }
   }
 
+  // Just the orders on days that aren't open are warned of.
+  claim every day in 0..days_ahead {
+    (any it in result.closed_orders { it.order_day == day })
+      == (result.days[day].delivery > 0 and not book.timetable.is_open(result.date(day)))
+  }
+
+  // Each is offered the latest day that would do, and so is an order that comes too late.
+  claim every it in result.closed_orders {
+    moving.is_right(it, it.order_day, futures, result.idle_runs(), result.terms)
+  }
+
+  claim if result.advice is :order_too_late(low_day, _, order_day) {
+    result.late_order is some(it)
+      and it.order_day == order_day
+      and moving.is_right(it, low_day, futures, result.idle_runs(), result.terms)
+  } else {
+    result.late_order is none
+  }
+
+  // No order is offered a day that's sooner than the tanker can come, or that isn't open.
+  claim every it: Offer {
+    if (result.closed_orders.has(it) or result.late_order == it) and it.new_day is some(day) {
+      day + 1 >= book.house.notice_days and book.timetable.is_open(result.date(day))
+    }
+  }
+
   claim result.replays.size > 0
 
   house = book.house
@@ -123,6 +153,20 @@ pub fn look_ahead(book: Logbook, rates: Rates, last_dip: Dip, today: time.Date) 
     Replay { label: weather[y].label, rain, idle: idle[y], planned: plan.runs[y], hindsight }
   })
 
+  next_step = advice.advise(level, years, idle, plan, terms)
+  late_order = match next_step {
+    :order_too_late(low_day, _, order_day) =>
+      some(moving.offer(order_day, low_day, years, idle, terms))
+    else => none
+  }
+
+  var closed_orders = List<Offer>()
+  for day, facts in days {
+    if facts.delivery > 0 and not terms.is_open(day) {
+      closed_orders.push(moving.offer(day, day, years, idle, terms))
+    }
+  }
+
   prove replays.map(replay => replay.idle) == idle
   Outlook {
     today,
@@ -134,7 +178,9 @@ pub fn look_ahead(book: Logbook, rates: Rates, last_dip: Dip, today: time.Date) 
     replays,
     has_load: plan.has_load,
     order_in_the_way: plan.order_in_the_way,
-    advice: advice.advise(level, years, idle, plan, terms),
+    advice: next_step,
+    closed_orders,
+    late_order,
   }
 }
 

@@ -1,5 +1,5 @@
 import ./advice { Suggestion }
-import ./helpers { booking, empty_book, log_dry_months, on }
+import ./helpers { booking, empty_book, log_dry_months, on, spell }
 import ./cistern { Depth }
 import ./logbook { Entry }
 
@@ -102,4 +102,16 @@ test "rain that overflowed since the last dip isn't in today's level" {
   var book = dipped_at(290)
   book.add(on("2026-06-02"), Entry { rain: 80 })
   expect on_june(5, book).level == 30_000 - 3 * 250
+}
+
+test "only an order on a day that isn't open is offered another, which the notice must allow" {
+  var book = dipped_at(100)
+  for date in ["2026-06-03", "2026-06-06", "2026-06-07"] {
+    book.add(on(date), Entry { delivery: 1000 })
+  }
+
+  book.timetable.spells.add(spell("2026-06-03", "2026-06-03"))
+  book.timetable.spells.add(spell("2026-06-07", "2026-06-07"))
+  expect on_june(1, book).closed_orders
+    == [Offer { order_day: 1, new_day: none }, Offer { order_day: 5, new_day: 3 }]
 }

@@ -393,7 +393,7 @@ pub spec fn level_after(opening: Int, year: [Day], has_load: [Bool], terms: Term
   next_level(before + (if comes { terms.load } else { 0 }), day, terms)
 }
 
-spec fn next_level(level: Int, day: Day, terms: Terms) -> Int {
+pub spec fn next_level(level: Int, day: Day, terms: Terms) -> Int {
   filled = min(level + day.delivery, terms.capacity)
   min(max(filled - day.demand - day.loss, 0) + day.runoff, terms.capacity)
 }
