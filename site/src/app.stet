@@ -32,7 +32,7 @@ claim never uses Storage.set except [
 ]
 
 // A toast of success has to go through the store, which knows whether the change was saved.
-claim never uses toasts.show except [store.report_success, store.report_error, store.save]
+claim never uses toasts.show except [store.report_success, store.report_error, store.refuse]
 claim never uses toasts.show_with_button except [store.wants_undo]
 
 table Screen | label: Str {

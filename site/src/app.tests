@@ -1,7 +1,7 @@
 import test_tabs { BrowserTab, css, open_tab, wait }
 import ./pages { leaking_book, open_with, saved_book, two_year_book }
 import ./rules/cistern { Cistern }
-import ./rules/helpers { booking, empty_book, on }
+import ./rules/helpers { booking, empty_book, on, spell }
 import ./rules/logbook { Entry, LogDate }
 
 with test_tabs
@@ -76,6 +76,10 @@ fn after_pressing(screen: Str, button: Str, how: Press) -> (Map<LogDate, Entry>,
     book.add(on(date), Entry { delivery: 1000 })
   }
 
+  if button.starts_with("Move") {
+    for date in ["2027-04-01", "2027-04-20"] { book.timetable.spells.add(spell(date, date)) }
+  }
+
   tab = open_with(book, screen: screen)
   if screen == "log" { tab.type("Delivery (L)", "9500") }
   if screen == "bookings" {
@@ -95,6 +99,7 @@ test "no button that saves does more for a double press or a held key than for o
   (screen, button) = each(
     ("outlook", "Mark as ordered"),
     ("outlook", "Cancel the order for 1 Apr 2027"),
+    ("outlook", "Move the order to Wednesday 31 March"),
     ("log", "Add to the log"),
     ("log", "Remove that load"),
     ("bookings", "Add booking"),

@@ -54,7 +54,11 @@ pub fn closed_book(first: Str, last: Str, height: Int = 300) -> Logbook {
   book
 }
 
-pub fn ordered_book(height: Int, ordered_for: Str = "2027-03-14", weekdays: [Weekday] = Weekday.all) -> Logbook {
+pub fn ordered_book(
+  height: Int,
+  ordered_for: Str = "2027-03-14",
+  weekdays: [Weekday] = Weekday.all,
+) -> Logbook {
   var book = dipped_book(height: height, weekdays: weekdays)
   book.add(on(ordered_for), Entry { delivery: 10_000 })
   book

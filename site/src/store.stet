@@ -63,6 +63,22 @@ pub fn cancel_order(date: LogDate) {
   replace_entry(date, seen, without_load, none, "Removed the load for {full_date(date)}.")
 }
 
+pub action move_order(from: LogDate, to: LogDate) {
+  overlap if running
+
+  // The new day was chosen for the log and the date that are shown, and either may have moved on.
+  (shown, shown_on) = (copy @book, @today)
+  @today = local_today()
+  if is_readable() and (@book != shown or @today != shown_on) { return refuse(:changed_meanwhile) }
+
+  before = (shown.entry(from), shown.entry(to))
+  if not save(:move_order(from, to, before, none)) { return }
+  after = (@book.entry(to), @book.entry(from))
+  if await wants_undo("Moved the order to {full_date(to)}.") {
+    save(:move_order(to, from, after, before.0.timing()))
+  }
+}
+
 pub action remove_booking(id: Text) {
   overlap if running
 
@@ -100,9 +116,11 @@ fn save(wanted: Change) -> ignorable Bool {
   }
 
   refusal = write(wanted) else return true
-  toasts.show(reason(refusal), kind: :warning)
+  refuse(refusal)
   false
 }
+
+fn refuse(refusal: Refusal) { toasts.show(reason(refusal), kind: :warning) }
 
 table reason(refusal: Refusal) -> Str {
   :changed_meanwhile => "That was changed meanwhile, so it's been left as it is."

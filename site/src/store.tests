@@ -162,6 +162,10 @@ fn make_change(tab: BrowserTab, change: Str) -> Text {
       tab.click("Cancel the order for 1 Jun 2027")
       "Removed the load"
     }
+    "Move an order" => {
+      tab.click("Move the order to Monday 31 May")
+      "Moved the order"
+    }
     "Book" => {
       tab.click("Bookings")
       tab.type(css("[name=arrives]"), "2027-03-10")
@@ -226,6 +230,7 @@ test "every change reports success when it's saved, and none does when it isn't"
     "Delete a day",
     "Order",
     "Cancel an order",
+    "Move an order",
     "Book",
     "Remove a booking",
     "Save the house",

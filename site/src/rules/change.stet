@@ -3,11 +3,12 @@ import ./logbook { Booking, Entry, House, LogDate, Logbook, Timing, max_load }
 import ./timetable { Spell, Weekdays }
 
 // `seen` is the day or booking as the owner had it in front of them, which is none for a new one.
-// `chosen` is the timing that they picked, if they picked one.
+// A move has both of its days there. `chosen` is the timing that they picked, if they picked one.
 pub type Change =
   | add_entry(date: LogDate, added: Entry, chosen: Timing?)
   | replace_entry(date: LogDate, seen: Entry, entry: Entry, chosen: Timing?)
   | order(LogDate)
+  | move_order(from: LogDate, to: LogDate, seen: (Entry, Entry), chosen: Timing?)
   | save_booking(id: Text, seen: Booking?, booking: Booking)
   | remove_booking(id: Text)
   | save_house(House)
@@ -24,6 +25,9 @@ pub fn Change.apply(self, edit book: Logbook) -> ignorable Refusal? {
   // A day or a booking is only ever written over by someone who has seen what it holds.
   spec is_seen = match self {
     :replace_entry(date, seen, _, _) => (old book).entry(date) == seen
+    :move_order(from, to, seen, _) => ((old book).entry(from), (old book).entry(to)) == seen
+      and seen.0.delivery is not none
+      and seen.1.delivery is none
     :save_booking(id, seen, _) => (old book).bookings.get(id) == seen
     else => true
   }
@@ -33,9 +37,11 @@ pub fn Change.apply(self, edit book: Logbook) -> ignorable Refusal? {
   claim is_made == (is_seen and (@chosen() is not none or not @brings_dip_and_load(old book)))
   claim if not is_made { identical(book, old book) }
 
-  // Nothing is lost but the one day, booking, house or part of the timetable that's named.
+  // Nothing is lost but the days, booking, house or part of the timetable that are named.
   claim every date: LogDate {
-    @day() == date or book.entries.get(date) == (old book).entries.get(date)
+    @day() == date
+      or @day_moved_from() == date
+      or book.entries.get(date) == (old book).entries.get(date)
   }
 
   claim every id: Text {
@@ -91,6 +97,14 @@ pub fn Change.apply(self, edit book: Logbook) -> ignorable Refusal? {
       and book.entry(date).delivery == min((was.delivery else 0) + book.house.load, 1_000_000)
   }
 
+  // A move takes all of one day's liters to a day that had none, and nothing else goes with them.
+  claim if is_made and self is :move_order(from, to, seen, _) {
+    spec (left, reached) = (book.entry(from), book.entry(to))
+    left == Entry { ..seen.0, delivery: none, came_after_dip: false }
+      and reached
+        == Entry { ..seen.1, delivery: seen.0.delivery, came_after_dip: reached.came_after_dip }
+  }
+
   match self {
     :add_entry(date, added, chosen) => {
       return write_day(edit book, date, book.entry(date).plus(added), chosen)
@@ -103,6 +117,14 @@ pub fn Change.apply(self, edit book: Logbook) -> ignorable Refusal? {
       var entry = book.entry(date)
       entry.delivery = min((entry.delivery else 0) + book.house.load, max_load)
       return write_day(edit book, date, entry, none)
+    }
+    :move_order(from, to, seen, chosen) => {
+      (source, target) = seen
+      if (book.entry(from), book.entry(to)) != seen { return :changed_meanwhile }
+      if source.delivery is none or target.delivery is not none { return :changed_meanwhile }
+      refusal = write_day(edit book, to, Entry { ..target, delivery: source.delivery }, chosen)
+      if refusal is not none { return refusal }
+      book.replace(from, Entry { ..source, delivery: none, came_after_dip: false })
     }
     :save_booking(id, seen, booking) => {
       if book.bookings.get(id) != seen { return :changed_meanwhile }
@@ -138,7 +160,7 @@ spec fn Change.brings_dip_and_load(self, book: Logbook) -> Bool {
     :add_entry(_, added, _) =>
       (has_dip or added.depth is not none) and (has_load or added.delivery is not none)
     :replace_entry(_, _, entry, _) => entry.depth is not none and entry.delivery is not none
-    :order(_) => has_dip
+    :order(_) | :move_order(_, _, _, _) => has_dip
     else => false
   }
 }
@@ -146,13 +168,19 @@ spec fn Change.brings_dip_and_load(self, book: Logbook) -> Bool {
 spec fn Change.day(self) -> LogDate? {
   match self {
     :add_entry(date, _, _) | :replace_entry(date, _, _, _) | :order(date) => some(date)
+    :move_order(_, to, _, _) => some(to)
     else => none
   }
+}
+
+spec fn Change.day_moved_from(self) -> LogDate? {
+  if self is :move_order(from, _, _, _) { some(from) } else { none }
 }
 
 spec fn Change.chosen(self) -> Timing? {
   match self {
     :add_entry(_, _, chosen) | :replace_entry(_, _, _, chosen) => chosen
+    :move_order(_, _, _, chosen) => chosen
     else => none
   }
 }

@@ -22,3 +22,24 @@ test "removing a spell leaves one that overlaps it, and saving the house leaves 
   Change.save_house(House { ..book.house, roof_area: 90 }).apply(edit book)
   expect book.timetable.spells.keys() == [april] and book.timetable.weekdays.keys() == [:thursday]
 }
+
+test "a move that's sent twice, or onto another load or a dip, changes nothing" {
+  var book = empty_book()
+  (from, to) = (on("2027-03-10"), on("2027-03-08"))
+  book.add(from, Entry { delivery: 9000 })
+  seen = (book.entry(from), Entry {})
+  expect Change.move_order(from, to, seen, none).apply(edit book) is none
+  moved = copy book
+  expect Change.move_order(from, to, seen, none).apply(edit book) == :changed_meanwhile
+  expect book == moved and book.entries.keys() == [to]
+
+  (there, refusal) = each(
+    (Entry { delivery: 500 }, Refusal.changed_meanwhile),
+    (Entry { depth: 40 }, Refusal.timing_not_chosen),
+  )
+
+  book.add(from, there)
+  before = copy book
+  expect Change.move_order(to, from, (book.entry(to), there), none).apply(edit book) == refusal
+  expect book == before
+}

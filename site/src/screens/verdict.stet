@@ -9,6 +9,7 @@ import ../rules/schedule
 import ../store
 import ../words { day_and_month, liters, relative, spelled_out }
 import ./gaps { Gaps }
+import ./move_order { ClosedOrders, MoveOrder }
 import ./once_button { OnceButton }
 
 // After this long, the level is more of a guess than a measurement.
@@ -40,6 +41,7 @@ pub view Verdict(ahead: Outlook) {
         :enough => <EnoughAdvice ahead={ahead}/>
       }
       for caution in cautions(ahead) { <p class="alert warning">{caution}</p> }
+      <ClosedOrders ahead={ahead}/>
       <Gaps/>
       if store.findings.learned.model.leak() == :likely {
         <p class="leak">
@@ -120,6 +122,9 @@ view SoonerAdvice(ahead: Outlook, low_day: Size, last_chance: Size, order_day: S
     }
     ". Ask for that one to come sooner."
   </p>
+  if ahead.late_order is some(offer) {
+    <MoveOrder ahead={ahead} offer={offer} is_urgent={true}/>
+  }
 }
 
 view CannotComeAdvice(ahead: Outlook, low_day: Size, first_usable: Size?) {
