@@ -65,6 +65,7 @@ pub fn advise(
     last_chance = terms.last_usable(low_day)
       else return :cannot_come(low_day, terms.first_usable(plan.has_load.size))
 
+    proof needed_on_last_chance(opening, years, idle, last_chance, low_day, terms)
     if plan.order_in_the_way[last_chance] is some(order_day) {
       return :order_too_late(low_day, last_chance, order_day)
     }
@@ -72,23 +73,52 @@ pub fn advise(
     return :no_room(low_day, last_chance, max(least_room(years, idle, last_chance, terms), 0))
   }
 
+  earliest = earliest_fit(day, years, idle, terms)
+  spare_room = least_room(years, idle, day, terms) - terms.load
+  order_at_risk = last_crowded_order(earliest, day, years, idle, terms)
+  :order(Suggestion { day, earliest, low_day, spare_room, order_at_risk })
+}
+
+fn earliest_fit(day: Size, years: [List<Day>], idle: [Run], terms: Terms) -> Size {
+  proved require idle.size == years.size
+    and idle.all(run => day < run.steps.size)
+    and years.all(year => day < year.size)
+  proved require terms.is_usable(day) and fits_on(day, years, idle, terms)
+  claim result <= day and fits_from(result, day, years, idle, terms)
+  claim every sooner in 0..result { not fits_from(sooner, day, years, idle, terms) }
+
   var earliest = day
   for sooner in reverse terms.first_day..day {
+    invariant sooner <= earliest <= day and fits_from(earliest, day, years, idle, terms)
+    invariant every between in sooner..earliest { not terms.is_open(between) }
+
     if not terms.is_open(sooner) { continue }
     if least_room(years, idle, sooner, terms) < terms.load { break }
     earliest = sooner
   }
 
-  spare_room = least_room(years, idle, day, terms) - terms.load
-  var order_at_risk: Size? = none
-  for between in earliest..day {
-    has_order = years.any(year => year[between].delivery > 0)
-    if has_order and least_room(years, idle, between, terms) < terms.load {
-      order_at_risk = between
-    }
+  earliest
+}
+
+// Returns the last day before `until`, and no sooner than `from`, whose order leaves no room for a
+// load.
+fn last_crowded_order(
+  from: Size,
+  until: Size,
+  years: [List<Day>],
+  idle: [Run],
+  terms: Terms,
+) -> Size? {
+  proved require idle.size == years.size
+    and idle.all(run => until < run.steps.size)
+    and years.all(year => until < year.size)
+
+  for day in reverse from..until {
+    has_order = years.any(year => year[day].delivery > 0)
+    if has_order and least_room(years, idle, day, terms) < terms.load { return day }
   }
 
-  :order(Suggestion { day, earliest, low_day, spare_room, order_at_risk })
+  none
 }
 
 // Returns the first day, counting from `from`, on which any of the runs is low.

@@ -3,6 +3,8 @@ import ./cistern { Liters }
 import ./schedule { Terms }
 import ./water { Day, Run, Step }
 
+part proofs/moving
+
 // `new_day` is none if there's no day that the order could be moved to.
 pub data Offer { key order_day: Size, new_day: Size? }
 
@@ -112,6 +114,8 @@ spec fn spills_no_more(
   order_day: Int,
   terms: Terms,
 ) -> Bool {
+  decreases max(year.size - at, 0)
+
   (some(logged), some(step)) = (year.get(at), steps.get(at)) else return true
   day = if at == order_day { Day { ..logged, delivery: 0 } } else { logged }
   level + day.delivery - terms.capacity <= step.flow.delivery_spilled

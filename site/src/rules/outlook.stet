@@ -79,7 +79,7 @@ pub fn look_ahead(book: Logbook, rates: Rates, last_dip: Dip, today: time.Date) 
   // year's own loads.
   claim every day in 0..days_ahead {
     if result.has_load[day] or any replay in result.replays { replay.hindsight.has_load[day] } {
-      day + 1 >= book.house.notice_days and book.timetable.is_open(result.date(day))
+      day + 1 >= book.house.notice_days and book.timetable.is_open_on(day, today)
     }
   }
 
@@ -103,7 +103,7 @@ pub fn look_ahead(book: Logbook, rates: Rates, last_dip: Dip, today: time.Date) 
   // Just the orders on days that aren't open are warned of.
   claim every day in 0..days_ahead {
     (any it in result.closed_orders { it.order_day == day })
-      == (result.days[day].delivery > 0 and not book.timetable.is_open(result.date(day)))
+      == (result.days[day].delivery > 0 and not book.timetable.is_open_on(day, today))
   }
 
   // Each is offered the latest day that would do, and so is an order that comes too late.
@@ -122,7 +122,7 @@ pub fn look_ahead(book: Logbook, rates: Rates, last_dip: Dip, today: time.Date) 
   // No order is offered a day that's sooner than the tanker can come, or that isn't open.
   claim every it: Offer {
     if (result.closed_orders.has(it) or result.late_order == it) and it.new_day is some(day) {
-      day + 1 >= book.house.notice_days and book.timetable.is_open(result.date(day))
+      day + 1 >= book.house.notice_days and book.timetable.is_open_on(day, today)
     }
   }
 
@@ -160,13 +160,6 @@ pub fn look_ahead(book: Logbook, rates: Rates, last_dip: Dip, today: time.Date) 
     else => none
   }
 
-  var closed_orders = List<Offer>()
-  for day, facts in days {
-    if facts.delivery > 0 and not terms.is_open(day) {
-      closed_orders.push(moving.offer(day, day, years, idle, terms))
-    }
-  }
-
   prove replays.map(replay => replay.idle) == idle
   Outlook {
     today,
@@ -179,9 +172,34 @@ pub fn look_ahead(book: Logbook, rates: Rates, last_dip: Dip, today: time.Date) 
     has_load: plan.has_load,
     order_in_the_way: plan.order_in_the_way,
     advice: next_step,
-    closed_orders,
+    closed_orders: closed_orders(days, years, idle, terms),
     late_order,
   }
+}
+
+fn closed_orders(days: [DayFacts], years: [List<Day>], idle: [Run], terms: Terms) -> List<Offer> {
+  require idle.size == years.size
+  require every y in 0..years.size {
+    years[y].size == days.size and idle[y].steps.size == days.size
+  }
+
+  claim every it in result {
+    it.order_day < days.size and moving.is_right(it, it.order_day, years, idle, terms)
+  }
+
+  claim every day in 0..days.size {
+    (any it in result { it.order_day == day })
+      == (days[day].delivery > 0 and not terms.is_open(day))
+  }
+
+  var offers = List<Offer>()
+  for day, facts in days {
+    if facts.delivery > 0 and not terms.is_open(day) {
+      offers.push(moving.offer(day, day, years, idle, terms))
+    }
+  }
+
+  offers
 }
 
 // Returns today's level, and the days that follow.

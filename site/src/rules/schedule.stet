@@ -407,8 +407,10 @@ pub spec fn later_loads_fall_short(
   at: Int,
   terms: Terms,
 ) -> Bool {
+  decreases max(year.size - at, 0)
+
   day = year.get(at) else return false
-  comes = at - 3 > skipped and terms.is_open(at - 3)
+  comes = at - 3 > skipped and not terms.closed_days.has(at - 3)
   loaded = level + (if comes { terms.load } else { 0 })
   if comes and loaded + day.delivery > terms.capacity { return false }
   next = next_level(loaded, day, terms)

@@ -25,12 +25,18 @@ pub fn Timetable.is_open(self, date: time.Date) -> Bool {
 
 // Returns those of the next `count` days that aren't open. Tomorrow is day 0.
 pub fn Timetable.closed_days(self, today: time.Date, count: Size) -> Set<Int> {
-  claim every day in 0..count { result.has(day) == not @is_open(later(today, day + 1)) }
+  claim every day in 0..count { result.has(day) == not @is_open_on(day, today) }
 
   var closed = Set<Int>()
   for day in 0..count {
+    invariant every it: Size { closed.has(it) == (it < day and not @is_open_on(it, today)) }
+
     if not @is_open(later(today, day + 1)) { closed.add(day) }
   }
 
   closed
+}
+
+pub spec fn Timetable.is_open_on(self, day: Size, today: time.Date) -> Bool {
+  today.plus_days(day + 1) is some(date) and @is_open(date)
 }

@@ -1,5 +1,54 @@
-// The lemma behind the advice's claims.
+// The lemmas behind the advice's claims.
 part of advice
+
+// The timetable never hides a low day. `usual` is the advice with every day open.
+pub proof fn low_day_ignores_the_timetable(
+  given: Advice,
+  has_load: [Bool],
+  usual: Advice,
+  has_usual_load: [Bool],
+  years: [List<Day>],
+  idle: [Run],
+  terms: Terms,
+) {
+  require idle.size == years.size and has_usual_load.size == has_load.size
+  require every y in 0..years.size {
+    years[y].size == has_load.size and idle[y].steps.size == has_load.size
+  }
+
+  spec all_open = Terms { ..terms, closed_days: Set() }
+
+  require is_right(given, years, idle, has_load, terms)
+  require is_right(usual, years, idle, has_usual_load, all_open)
+
+  claim low_day_of(given) == low_day_of(usual)
+
+  proof tells_first_low(given, years, idle, has_load, terms)
+  proof tells_first_low(usual, years, idle, has_usual_load, all_open)
+  prove every day: Int {
+    is_low_on(day, idle, terms) == is_low_on(day, idle, all_open)
+  }
+}
+
+proof fn tells_first_low(
+  given: Advice,
+  years: [List<Day>],
+  idle: [Run],
+  has_load: [Bool],
+  terms: Terms,
+) {
+  require idle.size == years.size
+  require every y in 0..years.size {
+    years[y].size == has_load.size and idle[y].steps.size == has_load.size
+  }
+
+  require is_right(given, years, idle, has_load, terms)
+  claim if low_day_of(given) is some(day) {
+    day < has_load.size and is_first_low(day, terms.first_day, idle, terms)
+  } else {
+    every day in terms.first_day..has_load.size { not is_low_on(day, idle, terms) }
+  }
+}
 
 // Up to its first load, the schedule goes by the same levels that the advice quotes.
 proof fn before_any_load(
@@ -39,6 +88,34 @@ proof fn before_any_load(
       day,
       terms,
     )
+  }
+}
+
+// So if no load comes on the last usable day up to a low one, that's not for want of a need.
+proof fn needed_on_last_chance(
+  opening: Liters,
+  years: [List<Day>],
+  idle: [Run],
+  day: Int,
+  low_day: Int,
+  terms: Terms,
+) {
+  require idle.size == years.size and is_last_usable(day, low_day, terms)
+  require is_low_on(low_day, idle, terms)
+  require every y in 0..years.size {
+    low_day < years[y].size and water.follows(idle[y].steps, opening, years[y], terms.capacity)
+  }
+
+  claim any y in 0..years.size {
+    schedule.later_loads_fall_short(idle[y].steps[day].opening, years[y], day, day, terms)
+  }
+
+  prove every y in 0..years.size {
+    if schedule.is_low(idle[y].steps[low_day], terms) {
+      schedule.later_loads_fall_short(idle[y].steps[day].opening, years[y], day, day, terms)
+    }
+  } by {
+    schedule.needed_if_last(idle[y].steps, opening, years[y], day, day, low_day, terms)
   }
 }
 

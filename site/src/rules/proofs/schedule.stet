@@ -88,9 +88,12 @@ pub proof fn needed_if_last(
   terms: Terms,
 ) {
   require water.follows(steps, opening, year, terms.capacity) and 0 <= at <= low_day < year.size
-  require is_low(steps[low_day], terms)
   require every day in skipped + 1..=low_day { not terms.is_open(day) }
-  claim later_loads_fall_short(steps[at].opening, year, skipped, at, terms)
+  claim if is_low(steps[low_day], terms) {
+    later_loads_fall_short(steps[at].opening, year, skipped, at, terms)
+  }
+
+  prove at - 3 <= skipped or not terms.is_open(at - 3)
 
   if at < low_day {
     needed_if_last(steps, opening, year, skipped, at + 1, low_day, terms)
