@@ -23,30 +23,8 @@ pub proof fn low_day_ignores_the_timetable(
 
   claim low_day_of(given) == low_day_of(usual)
 
-  proof tells_first_low(given, years, idle, has_load, terms)
-  proof tells_first_low(usual, years, idle, has_usual_load, all_open)
   prove every day: Int {
     is_low_on(day, idle, terms) == is_low_on(day, idle, all_open)
-  }
-}
-
-proof fn tells_first_low(
-  given: Advice,
-  years: [List<Day>],
-  idle: [Run],
-  has_load: [Bool],
-  terms: Terms,
-) {
-  require idle.size == years.size
-  require every y in 0..years.size {
-    years[y].size == has_load.size and idle[y].steps.size == has_load.size
-  }
-
-  require is_right(given, years, idle, has_load, terms)
-  claim if low_day_of(given) is some(day) {
-    day < has_load.size and is_first_low(day, terms.first_day, idle, terms)
-  } else {
-    every day in terms.first_day..has_load.size { not is_low_on(day, idle, terms) }
   }
 }
 
