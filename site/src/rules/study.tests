@@ -1,6 +1,8 @@
-import ./helpers { on }
+import ./advice { Advice }
+import ./helpers { empty_book, log_dry_months, on }
 import ./logbook { Booking, Entry, House }
 import ./timeline { later }
+import ./timetable { Spell, Weekdays }
 
 data Stay { starts: u8, nights: u8, guests: u8 }
 
@@ -28,4 +30,40 @@ test "any log at all can be studied, and every interval adds up" (
     expect account.interval.to.volume - account.interval.from.volume == gained
     if flow.rain_overflowed > 0 { expect account.standing != :taught }
   }
+}
+
+fn low_day(given: Advice) -> Size? {
+  match given {
+    :enough => none
+    :order(suggestion) => suggestion.low_day
+    :no_room(day, _, _) | :order_too_late(day, _, _) | :cannot_come(day, _) => day
+  }
+}
+
+test "a timetable never changes the ledger, the rates, today's level or the low day" (
+  weekdays: Weekdays,
+  spells: List<(u8, u8)>,
+  ordered_in: u8,
+) {
+  set_time_limit(120s)
+  today = on("2027-03-01")
+  var book = empty_book()
+  log_dry_months(edit book, "2025-02-01", "2027-02-01")
+  book.add(on("2026-03-20"), Entry { rain: 150 })
+  book.add(on("2027-02-13"), Entry { depth: 60, household: 2 })
+  book.add(on("2027-02-20"), Entry { depth: 120, delivery: 8000 })
+  book.add(on("2027-02-25"), Entry { delivery: 1000 })
+  book.add(later(today, 1 + Int(ordered_in)), Entry { delivery: 12_000 })
+  usual = Study.of(book, today)
+
+  book.timetable.weekdays = weekdays
+  for (starts, lasts) in spells {
+    first = later(today, Int(starts) - 20)
+    book.timetable.spells.add(Spell { first, last: later(first, Int(lasts)) })
+  }
+
+  timed = Study.of(book, today)
+  expect timed.accounts == usual.accounts and timed.rates == usual.rates
+  (some(ahead), some(usually)) = (timed.outlook, usual.outlook) else panic("there's a dip")
+  expect ahead.level == usually.level and low_day(ahead.advice) == low_day(usually.advice)
 }
