@@ -56,21 +56,24 @@ overflow, so it's an estimate from the learned rates. That real storms are recog
 the rates, and that the other intervals are learned from, is only tested.
 
 **A delivery is suggested only when the whole load should fit.** It's proved that a load is scheduled
-on just those of the next 365 days when the house's notice allows it, it fits in every replayed year, it
-makes no ordered load spill more in any of them, and some year would otherwise be below the house's
-reserve within three more days. A day is judged with the loads suggested before it, and none after it.
+on just those of the next 365 days when the day is usable, it fits in every replayed year, it makes no
+ordered load spill more in any of them, and it's needed as said above. Low means below the house's
+reserve, or dry. A day is judged with the loads suggested before it, and none after it.
 Every suggested load is proved to go in whole in every year that's drawn. The season's list is proved to
 have each order and each suggested load, and no other. All of this is at the learned rates. If people
 use less than those say, or a year is wetter than any on record, there could still be less room.
 
 **You're told when water will run low.** It's proved that the headline's advice names the first day,
-from when a tanker could come, on which any replayed year is below the reserve or runs dry with only
+from when the notice allows, on which any replayed year is below the reserve or runs dry with only
 what's ordered. It says that no tanker is needed only if there's no such day. These are proved too:
 
-- The load that it says to order is the schedule's first, on the low day or up to three days before.
-- There's room for it on each day from the "should fit from" date to its own, and that date is the
-  earliest such that the notice allows. The room to spare is the least that any year leaves.
-- It says that there's too little room only if there is, and the room that it gives is the least.
+- The load that it says to order is the schedule's first, on the low day or before it.
+- There's room for it on each open day from the "should fit from" date to its own, and that date is the
+  earliest such that's usable. The room to spare is the least that any year leaves.
+- It says that there's too little room only if there is on the last usable day up to the low one, and
+  the room that it gives is the least.
+- It says that the tanker can't come in time only if no day up to the low one is usable. The day that
+  it names then is the first usable one, and it names none only if the next 365 have none.
 - The day of a shortfall is the first on which some year is low even with the suggested loads.
 
 The proofs about the outlook start from today's level and each replayed year's rain.
@@ -83,12 +86,22 @@ none. The same is proved of the loads behind each year's count of more loads, wh
 for that year's rain alone. An order that's named as being in the way is proved to be the earliest that
 the load would make spill more.
 
-**No load is suggested for, and no order is moved to, a day that isn't usable.**
+**No load is suggested for, and no order is moved to, a day that isn't usable.** That's proved from the
+log's timetable and notice, for the season's loads, each year's own loads and every day that an order is
+offered. It's also proved that the orders listed for a warning are just those of the next 365 days that
+aren't on open days. That the button hands over the day which it names is only tested.
 
-**A move loses or doubles no liters.** The moved order fits whole in every replayed year, and no other
-spills more.
+**A move loses or doubles no liters.** It's proved that a move takes all of one day's liters to a day
+that had none and changes nothing else, or else is refused and changes nothing. It's also proved that
+the day offered is the latest that meets the rule above, and that none is offered only if none does.
+When any replayed year is played again with the order moved there, it's proved to go in whole, and no
+other spills more. The button refuses if the log or the date has changed since it was drawn. That
+check is made at run time, and only its half about the date is tested.
 
-**The timetable never hides a low day.** The headline's low day is the same as with every day open.
+**The timetable never hides a low day.** It's proved that from the same level, rain and orders, the
+headline's low day is the same as with every day open. That the timetable leaves today's level, the
+rates and the ledger alone is only tested. So is that with every day open, and a load that covers any
+day's use and loss, a load is needed just when some year would be low within three more days.
 
 **Each interval adds up exactly.** It's proved that the ledger has an account from each of the log's
 dips up to today to the next. In each, the opening volume, plus the rain stored and the deliveries,
@@ -135,7 +148,7 @@ sample is shown in its place, and every edit is refused.
 The compiler checks that only four functions write to storage. It's proved that those which replace
 the log are only called after a yes, or for a new log, after finding that there's nothing to lose.
 It's proved that the other two are only called after finding that the saved log can be read. It's also
-proved that an edit changes only the day, booking or house that it names, and that starting a log
+proved that an edit changes only the days, booking, house, weekdays or spell that it names, and that starting a log
 leaves a real one as it was. Whether the log can be read, and whether there's anything to lose, are
 checked at run time. Those two checks are only tested, and so is that the four functions save just what
 the proved rules give them.
@@ -164,6 +177,9 @@ learning has been tried on simulated houses whose true rates are known, but not 
 - **A storm that a station dates just outside your own rain can count twice.** That's just before the
   first logged rainfall, just after the last, or at either end of a silence in which nobody was logging.
 - **The season names only its first shortfall,** so a slight one can hide a worse one.
+- **An order that's over 365 days off** isn't in the Outlook, so it gets no warning until it's nearer.
+- **An order in the way may itself be due by the low day,** as when it's a small one on a closed day.
+  The headline still asks for it to come sooner, though that alone may not bring enough water.
 - **Two tabs that save within a few milliseconds can lose a change,** since a browser has no lock on its
   storage.
 
@@ -188,6 +204,10 @@ learning has been tried on simulated houses whose true rates are known, but not 
   the headline names the earliest order that would spill more, and says to ask for that one to come
   sooner. The page never moves or cancels an order unless you press its button. A load fits only if
   there's also room for any order on its own day.
+- "Should fit from" goes by open days alone. If an order on a closed day after it would leave no room
+  for the load, the headline says that the order might spill if the load came first.
+- The weekdays are saved by their own button. Adding a spell that's already there changes nothing, and
+  removing one has Undo. Undo of a move is refused if either of its days has changed since.
 - The headline and the season's warning of a shortfall each name the first low day that the notice
   allows. A low day before that gets a warning of its own. The season's warning says if its day isn't
   open. It names an order that kept a load out on the day, on one of the three before it, or on the last
@@ -202,7 +222,7 @@ learning has been tried on simulated houses whose true rates are known, but not 
 ## The code
 
 In site/src, `rules/` has no vars or views, and holds all the arithmetic that's proved. Begin with
-`water.stet`, `ledger.stet` and `schedule.stet`. Their lemmas are in `rules/proofs/`. `store.stet` is
+`water.stet`, `ledger.stet` and `schedule.stet`. The lemmas are in `rules/proofs/`. `store.stet` is
 the saved state, `screens/` has the views, and `drawing/` has the charts and the cross-section.
 
 The page uses Stet's look, data tables, dialogs, toasts, icons and file buttons. It leaves out tabs,
