@@ -46,6 +46,12 @@ and the headline that asks for an order to come sooner, each offer to move it. I
 usable one before its own which has no order, and on which it fits whole and makes no other order spill
 more, in every year and with no suggested loads. The headline's is also no later than the low day.
 
+**Part loads.** The headline that says there may be too little room for a whole load suggests a part
+load, for the day on which it judges the room. The amount is the largest, in whole thousands of liters,
+that fits in every year and makes no order spill more in any, with no suggested loads. If not even
+1,000 L would do, it says so. Its button adds the amount to the day's order, and has Undo. Until then
+the part load counts for nothing: the season's list, the chart and each year's count suggest whole loads.
+
 ## The rules that it keeps
 
 **Rain that overflowed is never counted as stored or consumed.** It's proved that each liter of a
@@ -199,7 +205,13 @@ learning has been tried on simulated houses whose true rates are known, but not 
 - A delivery that's logged for a coming day is an order, and counts as delivered once that day comes.
 - A button that orders, moves or removes a load acts once for a double click, a held key, or presses of Enter
   or Space that are up to half a second apart.
-- If water will be needed before a load is sure to fit, the page says so and suggests no load for then.
+- If water will be needed before a whole load is sure to fit, the page says so, and suggests at most a
+  part load for then.
+- A part load can be smaller than the room, since no suggested load may make an order spill more. The
+  headline then names the earliest order that another 1,000 L would. Nor does a part load take its day
+  past the 1,000,000 L that the log can hold.
+- The season says that its loads would see you through only if no year is low with them on any day, even
+  one before the notice allows.
 - If a load would fit on the last usable day up to the low day, and only an order stands in its way,
   the headline names the earliest order that would spill more, and says to ask for that one to come
   sooner. The page never moves or cancels an order unless you press its button. A load fits only if
