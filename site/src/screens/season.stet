@@ -18,7 +18,8 @@ pub view Loads(ahead: Outlook) {
     <hgroup>
       <h2>"The season's loads"</h2>
       <p>
-        "These would see you through the hardest year. Expect fewer, and later, as rain is logged."
+        if ahead.first_shortfall() is none { "These would see you through the hardest year. " }
+        "Expect fewer, and later, as rain is logged."
       </p>
     </hgroup>
     if @arrivals.is_empty() { <p class="empty">"None is ordered or suggested."</p> }

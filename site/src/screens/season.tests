@@ -1,5 +1,6 @@
 import test_tabs { css }
-import ../pages { closed_book, open_with, ordered_book, saved_book, two_year_book }
+import ../pages { closed_book, dipped_book, open_with, ordered_book, saved_book, two_year_book }
+import ../rules/cistern { Tenths }
 import ../rules/helpers { on }
 import ../rules/logbook { Entry }
 
@@ -83,4 +84,18 @@ test "it also names an order that kept a load out on the last usable day, howeve
   expect open_with(book).texts(css(".shortfall")) == [
     "On 12 Mar 2027, when the tanker doesn't come, the hardest year still falls below the reserve, since there isn't room for both another load and the one that's ordered for 15 Mar 2027.",
   ]
+}
+
+test "the loads are said to see you through only if there's no shortfall" {
+  expect open_with(dipped_book()).is_visible(
+    "These would see you through the hardest year. Expect fewer, and later, as rain is logged."
+  )
+
+  // The second is low only on 2 March, before a tanker could come.
+  (height, depth, warnings) = each((120, 60, 1), (300, 32, 0))
+  var book = dipped_book(height: height)
+  book.add(on("2027-03-01"), Entry { depth: Tenths.units(10 * depth) })
+  tab = open_with(book)
+  expect tab.count(css(".shortfall")) == warnings and not tab.screen().contains("see you through")
+  expect tab.is_visible("Expect fewer, and later, as rain is logged.")
 }
