@@ -54,14 +54,16 @@ pub view Spells() {
   live spells = store.book.timetable.spells.keys().sorted_by(it => (it.first, it.last))
   live is_backward = @first is some(first) and @last is some(last) and last < first
 
-  fn submit() {
-    (some(from), some(to)) = (@first, @last) else return
-    if to < from or not store.add_spell(Spell { first: from, last: to }) { return }
+  fn add() -> Bool {
+    (some(from), some(to)) = (@first, @last) else return false
+    if to < from or not store.add_spell(Spell { first: from, last: to }) { return false }
     store.report_success("The tanker is closed for {span(from, to)}.")
     (@first, @last) = (none, none)
+    true
   }
 
-  <form class="panel spells" on.submit={submit()}>
+  // Without a reset, the browser would mark the emptied fields as ones that were left out.
+  <form class="panel spells" on.submit={if add() { form.reset() }}>
     <h2>"Closed spells"</h2>
     <p>"The tanker doesn't come from a spell's first day to its last, both included."</p>
     <ul class="list" tabindex="-1">

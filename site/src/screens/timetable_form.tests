@@ -1,4 +1,4 @@
-import test_tabs { BrowserTab, css, open_tab }
+import test_tabs { BrowserTab, css, open_tab, wait }
 import ../pages { closed_book, dipped_book, open_with, saved_book }
 import ../rules/helpers { spell }
 
@@ -131,4 +131,23 @@ test "two tabs with the timetable's forms open each keep what the other saved" {
   expect timetable.spells.size == 2
     and timetable.weekdays.size == 6
     and ticked(second) == all_seven[..6]
+}
+
+test "adding a spell leaves its fields empty and unmarked, and a second press asks for dates" {
+  tab = open_with(dipped_book(), screen: "house")
+  tab.type("First day", "2027-08-07")
+  tab.type("Last day", "2027-08-22")
+  if each(false, true) { tab.click("Add the spell") } else { tab.press("enter") }
+  tab.focus("Name")
+  marked = css(".spells input:is(:user-invalid, [aria-invalid=true])")
+  expect tab.texts(css(".spells li")) == ["7 Aug – 22 Aug 2027"]
+  expect tab.value("First day") == "" and tab.value("Last day") == "" and tab.count(marked) == 0
+
+  wait(1s)
+  tab.click("Add the spell")
+  expect saved_book(tab) == closed_book("2027-08-07", "2027-08-22")
+  expect tab.count(marked) == 2 and tab.is_focused("First day")
+
+  add_spell(tab, "2027-08-07", "2027-08-23")
+  expect tab.count(css(".spells li")) == 2 and tab.count(marked) == 0
 }
