@@ -52,7 +52,7 @@ fn can_take(
 // Returns the most that each day may open with, once the order is gone from `order_day`, if no
 // other is to spill more than it does in `steps`. Working back from the year's end judges every day
 // at once.
-fn highest_levels(year: [Day], steps: [Step], order_day: Size, terms: Terms) -> List<Int> {
+pub fn highest_levels(year: [Day], steps: [Step], order_day: Size, terms: Terms) -> List<Int> {
   require steps.size == year.size
   claim result.size == year.size + 1
   claim every at in 0..=year.size { is_highest(result[at], at, year, steps, order_day, terms) }

@@ -5,6 +5,7 @@ import ./cistern { Liters, Tenths }
 import ./ledger { Dip }
 import ./logbook { Logbook }
 import ./moving { Offer }
+import ./part_load { PartLoad }
 import ./rain_years { RainYear, days_ahead }
 import ./rates { Rates }
 import ./schedule { Schedule, Terms }
@@ -16,7 +17,8 @@ import ./water { Day, Run }
 pub data Replay { key label: Text, rain: Tenths, idle: Run, planned: Run, hindsight: Schedule }
 
 // `level` is today's, and the lists of days begin tomorrow. `closed_orders` are those on days that
-// aren't open, and `late_order` is the one that the advice asks to come sooner.
+// aren't open, and `late_order` is the one that the advice asks to come sooner. `part_load` goes
+// with the advice that there's no room for a whole one, and is in none of the replays.
 pub data Outlook {
   today: time.Date,
   last_dip: Dip,
@@ -30,6 +32,7 @@ pub data Outlook {
   advice: Advice,
   closed_orders: List<Offer>,
   late_order: Offer?,
+  part_load: PartLoad?,
 }
 
 pub fn look_ahead(book: Logbook, rates: Rates, last_dip: Dip, today: time.Date) -> Outlook {
@@ -160,6 +163,11 @@ pub fn look_ahead(book: Logbook, rates: Rates, last_dip: Dip, today: time.Date) 
     else => none
   }
 
+  smaller_load = match next_step {
+    :no_room(_, last_chance, _) => some(part_load.suggest(last_chance, years, idle, terms))
+    else => none
+  }
+
   prove replays.map(replay => replay.idle) == idle
   Outlook {
     today,
@@ -174,6 +182,7 @@ pub fn look_ahead(book: Logbook, rates: Rates, last_dip: Dip, today: time.Date) 
     advice: next_step,
     closed_orders: closed_orders(days, years, idle, terms),
     late_order,
+    part_load: smaller_load,
   }
 }
 

@@ -59,6 +59,7 @@ test "if the wet year has no room when the dry one is in need, no load is sugges
 
   // The storm leaves 29,250 liters on day 2, and five more days pass before day 8 opens.
   expect on_june(1, book).advice == :no_room(8, 8, 2000)
+  expect on_june(1, book).part_load == PartLoad { day: 8, liters: 2000, order_in_the_way: none }
 }
 
 test "below the reserve, the load comes as soon as the notice allows" {
@@ -82,6 +83,7 @@ test "an order is behind a shortfall even if a storm leaves no room on the day i
   // a larger storm, the wet year is full either way.
   ahead = on_june(1, book)
   expect ahead.advice == :no_room(4, 4, 7000) and ahead.order_behind(4) == 8
+  expect ahead.part_load == PartLoad { day: 4, liters: none, order_in_the_way: 8 }
   book.add(on("2025-06-04"), Entry { rain: 300 })
   expect on_june(1, book).advice is :order(Suggestion { day: 1, .. })
 }

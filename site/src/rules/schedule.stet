@@ -181,7 +181,7 @@ fn with_load(day: Day, comes: Bool, terms: Terms) -> Day {
   if comes { Day { ..day, delivery: day.delivery + terms.load } } else { day }
 }
 
-fn fits_all(levels: [Liters], years: [List<Day>], day: Size, terms: Terms) -> Bool {
+pub fn fits_all(levels: [Liters], years: [List<Day>], day: Size, terms: Terms) -> Bool {
   require levels.size == years.size and years.all(year => day < year.size)
   claim result == every y in 0..levels.size {
     levels[y] + years[y][day].delivery + terms.load <= terms.capacity
@@ -229,7 +229,7 @@ fn runs_low(opening: Liters, year: [Day], skipped: Size, terms: Terms) -> Bool {
 }
 
 // Returns the day of the first order that would spill more, in any year, if a load came on `day`.
-fn first_order_spilled(levels: [Liters], years: [List<Day>], day: Size, terms: Terms) -> Size? {
+pub fn first_order_spilled(levels: [Liters], years: [List<Day>], day: Size, terms: Terms) -> Size? {
   require levels.size == years.size and levels.all(level => level + terms.load <= terms.capacity)
   claim (result is none)
     == every y in 0..levels.size { spares_orders(levels[y], years[y], day, terms) }
