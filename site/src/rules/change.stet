@@ -1,5 +1,5 @@
 // The edits that the owner makes without being asked for a yes. Each touches just one thing.
-import ./logbook { Booking, Entry, House, LogDate, Logbook, Timing, max_load }
+import ./logbook { Booking, Entry, House, Load, LogDate, Logbook, Timing, max_load }
 import ./timetable { Spell, Weekdays }
 
 // `seen` is the day or booking as the owner had it in front of them, which is none for a new one.
@@ -8,6 +8,7 @@ pub type Change =
   | add_entry(date: LogDate, added: Entry, chosen: Timing?)
   | replace_entry(date: LogDate, seen: Entry, entry: Entry, chosen: Timing?)
   | order(LogDate)
+  | order_part(date: LogDate, seen: Entry, liters: Load)
   | move_order(from: LogDate, to: LogDate, seen: (Entry, Entry), chosen: Timing?)
   | save_booking(id: Text, seen: Booking?, booking: Booking)
   | remove_booking(id: Text)
@@ -25,6 +26,8 @@ pub fn Change.apply(self, edit book: Logbook) -> ignorable Refusal? {
   // A day or a booking is only ever written over by someone who has seen what it holds.
   spec is_seen = match self {
     :replace_entry(date, seen, _, _) => (old book).entry(date) == seen
+    :order_part(date, seen, liters) =>
+      (old book).entry(date) == seen and (seen.delivery else 0) + liters <= 1_000_000
     :move_order(from, to, seen, _) => ((old book).entry(from), (old book).entry(to)) == seen
       and seen.0.delivery is not none
       and seen.1.delivery is none
@@ -97,6 +100,13 @@ pub fn Change.apply(self, edit book: Logbook) -> ignorable Refusal? {
       and book.entry(date).delivery == min((was.delivery else 0) + book.house.load, 1_000_000)
   }
 
+  // A part load adds just its own liters to its day.
+  claim if is_made and self is :order_part(date, _, liters) {
+    spec (was, now) = ((old book).entry(date), book.entry(date))
+    now == Entry { ..was, delivery: now.delivery }
+      and now.delivery == (was.delivery else 0) + liters
+  }
+
   // A move takes all of one day's liters to a day that had none, and nothing else goes with them.
   claim if is_made and self is :move_order(from, to, seen, _) {
     spec (left, reached) = (book.entry(from), book.entry(to))
@@ -117,6 +127,13 @@ pub fn Change.apply(self, edit book: Logbook) -> ignorable Refusal? {
       var entry = book.entry(date)
       entry.delivery = min((entry.delivery else 0) + book.house.load, max_load)
       return write_day(edit book, date, entry, none)
+    }
+    :order_part(date, seen, liters) => {
+      if book.entry(date) != seen { return :changed_meanwhile }
+
+      // No part load is suggested that the day can't hold, so such a one was for another log.
+      delivery = Load.of((seen.delivery else 0) + liters) else return :changed_meanwhile
+      return write_day(edit book, date, Entry { ..seen, delivery }, none)
     }
     :move_order(from, to, seen, chosen) => {
       (source, target) = seen
@@ -160,7 +177,7 @@ spec fn Change.brings_dip_and_load(self, book: Logbook) -> Bool {
     :add_entry(_, added, _) =>
       (has_dip or added.depth is not none) and (has_load or added.delivery is not none)
     :replace_entry(_, _, entry, _) => entry.depth is not none and entry.delivery is not none
-    :order(_) | :move_order(_, _, _, _) => has_dip
+    :order(_) | :order_part(_, _, _) | :move_order(_, _, _, _) => has_dip
     else => false
   }
 }
@@ -168,6 +185,7 @@ spec fn Change.brings_dip_and_load(self, book: Logbook) -> Bool {
 spec fn Change.day(self) -> LogDate? {
   match self {
     :add_entry(date, _, _) | :replace_entry(date, _, _, _) | :order(date) => some(date)
+    :order_part(date, _, _) => some(date)
     :move_order(_, to, _, _) => some(to)
     else => none
   }

@@ -12,6 +12,17 @@ test "a second order for a day adds to the first, up to the most that a day can 
   expect book.entry(date).delivery == 1_000_000
 }
 
+test "a part load is added once, and is refused sooner than cut down to what a day can hold" {
+  var book = empty_book()
+  date = on("2027-03-11")
+  book.add(date, Entry { delivery: 992_000, household: 3 })
+  seen = copy book.entry(date)
+  expect Change.order_part(date, seen, 9000).apply(edit book) == :changed_meanwhile
+  expect Change.order_part(date, seen, 4000).apply(edit book) is none
+  expect Change.order_part(date, seen, 4000).apply(edit book) == :changed_meanwhile
+  expect book.entry(date) == Entry { delivery: 996_000, household: 3 }
+}
+
 test "removing a spell leaves one that overlaps it, and saving the house leaves the timetable" {
   var book = empty_book()
   (march, april) = (spell("2027-03-10", "2027-04-20"), spell("2027-04-01", "2027-05-15"))
