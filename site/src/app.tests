@@ -80,6 +80,8 @@ fn after_pressing(screen: Str, button: Str, how: Press) -> (Map<LogDate, Entry>,
     for date in ["2027-04-01", "2027-04-20"] { book.timetable.spells.add(spell(date, date)) }
   }
 
+  if button.starts_with("Order") { book.house.load = 28_000 }
+
   tab = open_with(book, screen: screen)
   if screen == "log" { tab.type("Delivery (L)", "9500") }
   if screen == "bookings" {
@@ -98,6 +100,7 @@ test "no button that saves does more for a double press or a held key than for o
   set_time_limit(120s)
   (screen, button) = each(
     ("outlook", "Mark as ordered"),
+    ("outlook", "Order 16,000 L for Monday 5 April"),
     ("outlook", "Cancel the order for 1 Apr 2027"),
     ("outlook", "Move the order to Wednesday 31 March"),
     ("log", "Add to the log"),

@@ -4,12 +4,12 @@ import storage
 import time
 import widgets/toasts
 import ./rules/change { Change, Refusal }
-import ./rules/logbook { Booking, Entry, House, LogDate, Logbook, People, Timing }
+import ./rules/logbook { Booking, Entry, House, Load, LogDate, Logbook, People, Timing }
 import ./rules/rain_file
 import ./rules/sample
 import ./rules/study { Study }
 import ./rules/timetable { Spell, Weekdays }
-import ./words { full_date, span }
+import ./words { day_and_month, full_date, liters, span }
 
 pub var today = local_today()
 
@@ -57,6 +57,14 @@ action offer_undo(date: LogDate, before: Entry, notice: Text) {
 
 pub fn order(date: LogDate) -> Bool { save(:order(date)) }
 
+pub fn order_part(date: LogDate, amount: Load) {
+  if is_out_of_date() { return refuse(:changed_meanwhile) }
+
+  before = @book.entry(date)
+  if not save(:order_part(date, before, amount)) { return }
+  offer_undo(date, before, "{liters(amount)} for {day_and_month(date)} is in the log as ordered.")
+}
+
 pub fn cancel_order(date: LogDate) {
   seen = @book.entry(date)
   without_load = Entry { ..seen, delivery: none, came_after_dip: false }
@@ -66,12 +74,9 @@ pub fn cancel_order(date: LogDate) {
 pub action move_order(from: LogDate, to: LogDate) {
   overlap if running
 
-  // The new day was chosen for the log and the date that are shown, and either may have moved on.
-  (shown, shown_on) = (copy @book, @today)
-  @today = local_today()
-  if is_readable() and (@book != shown or @today != shown_on) { return refuse(:changed_meanwhile) }
+  if is_out_of_date() { return refuse(:changed_meanwhile) }
 
-  before = (shown.entry(from), shown.entry(to))
+  before = (@book.entry(from), @book.entry(to))
   if not save(:move_order(from, to, before, none)) { return }
   after = (@book.entry(to), @book.entry(from))
   if await wants_undo("Moved the order to {full_date(to)}.") {
@@ -142,6 +147,14 @@ fn wants_undo(notice: Str) -> Bool {
 fn is_readable() -> Bool {
   @saved.read_again()
   not @saved.is_unreadable
+}
+
+// A part load and an order's new day are chosen for the log and the date that are shown, and either
+// may have moved on. This brings both up to date, and tells whether one had.
+fn is_out_of_date() -> Bool {
+  (shown, shown_on) = (copy @book, @today)
+  @today = local_today()
+  is_readable() and (@book != shown or @today != shown_on)
 }
 
 // Tells whether nothing is saved, or else just the sample as it comes.

@@ -1,6 +1,8 @@
 import json
 import test_tabs { BrowserTab, css, open_tab }
-import ./pages { damaged_text, leaking_book, open_damaged, open_with, saved_book, two_year_book }
+import ./pages {
+  damaged_text, dipped_book, leaking_book, open_damaged, open_with, saved_book, two_year_book,
+}
 import ./rules/helpers { booking, on, spell }
 
 with test_tabs
@@ -47,6 +49,13 @@ test "a booking isn't changed or removed over a log that can't be read" {
 test "an order isn't saved over a log that can't be read" {
   tab = open_damaged("outlook")
   tab.click("Mark as ordered")
+  expect was_refused(tab)
+}
+
+test "a part load isn't saved over a log that has become unreadable" {
+  tab = open_with(dipped_book(height: 120))
+  tab.store(:unsent, "logbook", damaged_text, is_heard: false)
+  tab.click("Order 9,000 L for Friday 12 March")
   expect was_refused(tab)
 }
 
@@ -246,4 +255,14 @@ test "every change reports success when it's saved, and none does when it isn't"
   success = make_change(tab, change)
   expect (saved_book(tab) == before) == is_full and tab.is_visible(not_saved) == is_full
   expect tab.screen().contains(success) == not is_full
+}
+
+test "a part load reports success and has Undo only when it's saved" {
+  is_full = each(false, true)
+  tab = open_with(dipped_book(height: 120))
+  tab.set_storage_full(is_full)
+  tab.click("Order 9,000 L for Friday 12 March")
+  expect (saved_book(tab) == dipped_book(height: 120)) == is_full
+  expect tab.is_visible("9,000 L for 12 Mar is in the log as ordered.") == not is_full
+  expect tab.is_visible("Undo") == not is_full and tab.is_visible(not_saved) == is_full
 }

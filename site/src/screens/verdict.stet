@@ -3,8 +3,9 @@ import icons { Icon }
 import time
 import ../drawing/section { Section }
 import ../rules/advice { Suggestion }
-import ../rules/logbook { LogDate }
+import ../rules/logbook { Load, LogDate }
 import ../rules/outlook { Outlook }
+import ../rules/part_load { PartLoad }
 import ../rules/schedule
 import ../store
 import ../words { day_and_month, liters, relative, spelled_out }
@@ -79,8 +80,6 @@ view OrderAdvice(ahead: Outlook, suggestion: Suggestion) {
 }
 
 view MarkAsOrdered(ahead: Outlook, day: Size) {
-  live call_by = ahead.date(day - store.book.house.notice_days)
-
   fn mark_as_ordered() {
     date = LogDate.of(ahead.date(day)) else return
     if not store.order(date) { return }
@@ -91,10 +90,16 @@ view MarkAsOrdered(ahead: Outlook, day: Size) {
     <OnceButton class="primary" on.press={mark_as_ordered()}>
       <Icon name={icons.truck}/>"Mark as ordered"
     </OnceButton>
-    <span class="muted call-by">
-      "Call by {day_and_month(@call_by)}, {relative(@call_by, ahead.today)}"
-    </span>
+    <CallBy ahead={ahead} day={day}/>
   </div>
+}
+
+view CallBy(ahead: Outlook, day: Size) {
+  live call_by = ahead.date(day - store.book.house.notice_days)
+
+  <span class="muted call-by">
+    "Call by {day_and_month(@call_by)}, {relative(@call_by, ahead.today)}"
+  </span>
 }
 
 view NoRoomAdvice(ahead: Outlook, low_day: Size, last_chance: Size, room: Int) {
@@ -107,9 +112,38 @@ view NoRoomAdvice(ahead: Outlook, low_day: Size, last_chance: Size, room: Int) {
       "But "
     }
     "there may be room for only "
-    "{liters(room)} of the {liters(ahead.terms.load)} load, so no delivery is suggested. "
-    "Dip again nearer the time, or ask for a smaller load."
+    "{liters(room)} of the {liters(ahead.terms.load)} load, so no whole load is suggested. "
+    if ahead.part_load is some(offer) { "{about_part_load(ahead, offer)} " }
+    "Dip again nearer the time."
   </p>
+  if ahead.part_load is some(offer) and offer.liters is some(amount) {
+    <OrderPartLoad ahead={ahead} day={offer.day} amount={amount}/>
+  }
+}
+
+fn about_part_load(ahead: Outlook, offer: PartLoad) -> Text {
+  order = offer.order_in_the_way.map(day => "your order for {spelled_out(ahead.date(day))}")
+  match (offer.liters, order) {
+    (some(amount), none) => "A part load of {liters(amount)} should fit."
+    (some(amount), some(spilled)) =>
+      "A part load of {liters(amount)} should fit, but a larger one might make {spilled} spill."
+    (none, none) =>
+      "Not even {liters(part_load.unit)} more is sure to fit, so no part load can be suggested."
+    (none, some(spilled)) =>
+      "Even {liters(part_load.unit)} might make {spilled} spill, so no part load can be suggested."
+  }
+}
+
+view OrderPartLoad(ahead: Outlook, day: Size, amount: Load) {
+  <div class="row">
+    <OnceButton
+      class="primary"
+      on.press={store.order_part(LogDate.of(ahead.date(day)) else return, amount)}
+    >
+      <Icon name={icons.truck}/>"Order {liters(amount)} for {spelled_out(ahead.date(day))}"
+    </OnceButton>
+    <CallBy ahead={ahead} day={day}/>
+  </div>
 }
 
 view SoonerAdvice(ahead: Outlook, low_day: Size, last_chance: Size, order_day: Size) {
