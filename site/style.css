@@ -128,3 +128,6 @@ form.panel h1 { font-size: 1.4rem }
 .fields input, .fields select { width: 100%; min-width: 0 }
 .fields small { color: var(--muted-foreground) }
 input:user-invalid { border-color: var(--loss) }
+
+/* A label that names an amount and a day can be wider than a phone. */
+button.wraps { max-width: 100%; height: auto; padding-block: 0.35rem; white-space: normal }

@@ -137,7 +137,7 @@ fn about_part_load(ahead: Outlook, offer: PartLoad) -> Text {
 view OrderPartLoad(ahead: Outlook, day: Size, amount: Load) {
   <div class="row">
     <OnceButton
-      class="primary"
+      class="primary wraps"
       on.press={store.order_part(LogDate.of(ahead.date(day)) else return, amount)}
     >
       <Icon name={icons.truck}/>"Order {liters(amount)} for {spelled_out(ahead.date(day))}"

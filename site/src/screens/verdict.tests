@@ -440,3 +440,14 @@ test "a part load isn't undone once another tab has changed its day" {
   expect saved_book(tab).entry(on("2027-03-12")) == Entry { delivery: 9000, household: 5 }
   expect tab.is_visible(refused)
 }
+
+test "a part load's button fits a phone, even with a long date" {
+  var book = dipped_book(height: 200)
+  book.house.load = 28_000
+  book.add(on("2027-03-01"), Entry { depth: 117, household: 0 })
+  book.add(on("2027-08-24"), Entry { household: 2 })
+  tab = open_with(book)
+  tab.resize(360, 740)
+  expect buttons(tab) == ["Order 17,000 L for Wednesday 22 September"]
+  expect not tab.overflows_horizontally(css(".verdict"))
+}
