@@ -249,7 +249,7 @@ spec fn is_short_of_room(
 }
 
 // A load on `day` would make the order for `order_day` spill more in some year, and no earlier one.
-spec fn is_first_spilled(
+pub spec fn is_first_spilled(
   order_day: Int,
   day: Int,
   years: [List<Day>],

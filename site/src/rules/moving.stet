@@ -106,7 +106,7 @@ spec fn would_do(day: Int, order_day: Int, years: [List<Day>], idle: [Run], term
 
 // If day `at` opens at `level`, and nothing comes on `order_day`, then no day from `at` on spills
 // more than it does in `steps`.
-spec fn spills_no_more(
+pub spec fn spills_no_more(
   level: Int,
   at: Int,
   year: [Day],

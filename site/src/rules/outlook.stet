@@ -129,6 +129,30 @@ pub fn look_ahead(book: Logbook, rates: Rates, last_dip: Dip, today: time.Date) 
     }
   }
 
+  // Just the advice that there's no room has a part load, which is for the day that it judges.
+  claim if result.advice is :no_room(_, last_chance, _) {
+    result.part_load is some(it)
+      and it.day == last_chance
+      and part_load.is_right(it, futures, result.idle_runs(), result.terms)
+  } else {
+    result.part_load is none
+  }
+
+  // It's less than a load, and for a usable day.
+  claim if result.part_load is some(it) and it.liters is some(liters) {
+    liters < book.house.load
+      and it.day + 1 >= book.house.notice_days
+      and book.timetable.is_open_on(it.day, today)
+  }
+
+  // All of it fits, beside the day's order, in every year that the page shows.
+  claim if result.part_load is some(it) and it.liters is some(liters) {
+    every y in 0..result.replays.size {
+      spec opening = result.replays[y].idle.steps[it.day].opening
+      opening + result.days[it.day].delivery + liters <= result.terms.capacity
+    }
+  }
+
   claim result.replays.size > 0
 
   house = book.house
@@ -166,6 +190,13 @@ pub fn look_ahead(book: Logbook, rates: Rates, last_dip: Dip, today: time.Date) 
   smaller_load = match next_step {
     :no_room(_, last_chance, _) => some(part_load.suggest(last_chance, years, idle, terms))
     else => none
+  }
+
+  prove if smaller_load is some(it) and it.liters is some(liters) {
+    every y in 0..years.size {
+      years[y][it.day].delivery == days[it.day].delivery
+        and idle[y].steps[it.day].opening + days[it.day].delivery + liters <= capacity
+    }
   }
 
   prove replays.map(replay => replay.idle) == idle

@@ -1,9 +1,13 @@
 // Sizes a part load, for a day that may have too little room for a whole one. Suggested loads play
 // no part, since they may never be ordered.
+import ./advice
+import ./cistern { Liters }
 import ./logbook { Load, max_load }
 import ./moving
 import ./schedule { Terms }
-import ./water { Day, Run }
+import ./water { Day, Run, Step }
+
+part proofs/part_load
 
 // The tanker sells part loads in multiples of this many liters.
 pub const unit = 1000
@@ -15,7 +19,16 @@ pub data PartLoad { day: Size, liters: Load?, order_in_the_way: Size? }
 // `idle` has each year's replay with the orders as they are.
 pub fn suggest(day: Size, years: [List<Day>], idle: [Run], terms: Terms) -> PartLoad {
   require idle.size == years.size
-  require every y in 0..years.size { day < years[y].size and idle[y].steps.size == years[y].size }
+  require every y in 0..years.size {
+    day < years[y].size and years[y].size == years[0].size and idle[y].steps.size == years[y].size
+  }
+
+  claim result.day == day and is_right(result, years, idle, terms)
+  claim if result.liters is some(liters) {
+    every y in 0..years.size {
+      idle[y].steps[day].opening + years[y][day].delivery + liters <= terms.capacity
+    }
+  }
 
   levels = idle.map(run => run.steps[day].opening)
   limits = List.filled_by(years.size, y => {
@@ -35,4 +48,40 @@ pub fn suggest(day: Size, years: [List<Day>], idle: [Run], terms: Terms) -> Part
   }
 
   PartLoad { day, liters: Load.of(liters), order_in_the_way }
+}
+
+// The rest of this file says what the claims above mean.
+
+// The amount is the largest number of thousands that would do. An order that's named is the first
+// that another thousand would spill.
+pub spec fn is_right(it: PartLoad, years: [List<Day>], idle: [Run], terms: Terms) -> Bool {
+  opaque
+
+  require idle.size == years.size
+  require every y in 0..years.size {
+    it.day < years[y].size and idle[y].steps.size == years[y].size
+  }
+
+  liters = it.liters else 0
+  liters % 1000 == 0
+    and (liters == 0 or would_do(liters, it.day, years, idle, terms))
+    and (every more: Int {
+      more < liters + 1000 or not would_do(more, it.day, years, idle, terms)
+    })
+    and if it.order_in_the_way is some(order_day) {
+      larger = Terms { ..terms, load: liters + 1000 }
+      (every year in years { it.day <= order_day < year.size })
+        and advice.is_first_spilled(order_day, it.day, years, idle, larger)
+    }
+}
+
+// The log can hold the day's total. In every year, all of it fits and no later order spills more.
+spec fn would_do(liters: Int, day: Int, years: [List<Day>], idle: [Run], terms: Terms) -> Bool {
+  every y, year in years {
+    total = year[day].delivery + liters
+    loaded = idle[y].steps[day].opening + total
+    total <= 1_000_000
+      and loaded <= terms.capacity
+      and moving.spills_no_more(loaded, day, year, idle[y].steps, day, terms)
+  }
 }

@@ -52,7 +52,7 @@ pub spec fn is_moved(moved: [Day], year: [Day], from: Int, to: Int) -> Bool {
 }
 
 // Nothing changes before the new day, and from then on `spills_no_more` follows the replay.
-spec fn keeps_up(
+pub spec fn keeps_up(
   day: Int,
   after: [Step],
   before: [Step],

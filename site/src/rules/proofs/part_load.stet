@@ -1,0 +1,73 @@
+// What a part load means for the owner, said of the whole year played again with it ordered.
+part of part_load
+
+// `ordered` is year `y` with the part load added to its day, and `after` is its replay.
+pub proof fn part_load_is_harmless(
+  it: PartLoad,
+  liters: Load,
+  opening: Liters,
+  years: [List<Day>],
+  idle: [Run],
+  y: Size,
+  ordered: [Day],
+  after: [Step],
+  terms: Terms,
+) {
+  require y < years.size and idle.size == years.size
+  require every other in 0..years.size {
+    it.day < years[other].size
+      and water.follows(idle[other].steps, opening, years[other], terms.capacity)
+  }
+
+  require is_right(it, years, idle, terms) and it.liters == liters
+  require is_added(ordered, years[y], it.day, liters)
+  require water.follows(after, opening, ordered, terms.capacity)
+
+  // It goes in whole, along with the day's own order, and no day spills more than it did.
+  claim after[it.day].flow.delivery_stored == years[y][it.day].delivery + liters
+  claim every day in 0..after.size {
+    after[day].flow.delivery_spilled <= idle[y].steps[day].flow.delivery_spilled
+  }
+
+  prove every day in 0..after.size {
+    moving.keeps_up(day, after, idle[y].steps, years[y], it.day, it.day, terms)
+  } by {
+    replay_keeps_up(day, opening, years[y], idle[y].steps, ordered, after, it.day, liters, terms)
+  }
+}
+
+pub spec fn is_added(ordered: [Day], year: [Day], on: Int, liters: Int) -> Bool {
+  ordered.size == year.size and every day in 0..year.size {
+    ordered[day] == Day { ..year[day], delivery: ordered[day].delivery }
+      and ordered[day].delivery == year[day].delivery + (if day == on { liters } else { 0 })
+  }
+}
+
+proof fn replay_keeps_up(
+  day: Int,
+  opening: Liters,
+  year: [Day],
+  before: [Step],
+  ordered: [Day],
+  after: [Step],
+  on: Int,
+  liters: Int,
+  terms: Terms,
+) {
+  require 0 <= day < year.size and 0 <= on < year.size and is_added(ordered, year, on, liters)
+  require water.follows(before, opening, year, terms.capacity)
+  require water.follows(after, opening, ordered, terms.capacity)
+  require moving.spills_no_more(
+    before[on].opening + ordered[on].delivery,
+    on,
+    year,
+    before,
+    on,
+    terms,
+  )
+  claim moving.keeps_up(day, after, before, year, on, on, terms)
+
+  if day > 0 {
+    replay_keeps_up(day - 1, opening, year, before, ordered, after, on, liters, terms)
+  }
+}
