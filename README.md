@@ -3,7 +3,8 @@
 A page for a guesthouse that lives on winter rain and summer tankers. From dipstick depths, rainfall,
 deliveries and the people staying, it learns what the roof really collects, what each person uses, and
 whether something leaks. Then it runs the coming bookings through each past year's rain, and names
-the day when a whole tanker load will both fit and be needed.
+the day when a whole tanker load will both fit and be needed. If there's no room for one in time, it
+suggests a part load.
 
 It's written in Stet, whose pages are experimental and have been tried mostly in Chromium. There's no
 server, and the log stays in the browser.
@@ -61,13 +62,25 @@ proved that no interval which the ledger marks as learned from shows any overflo
 overflow, so it's an estimate from the learned rates. That real storms are recognized and don't bend
 the rates, and that the other intervals are learned from, is only tested.
 
-**A delivery is suggested only when the whole load should fit.** It's proved that a load is scheduled
+**A delivery is suggested only when the whole load should fit.** It's proved that a whole load is scheduled
 on just those of the next 365 days when the day is usable, it fits in every replayed year, it makes no
 ordered load spill more in any of them, and it's needed as said above. Low means below the house's
 reserve, or dry. A day is judged with the loads suggested before it, and none after it.
 Every suggested load is proved to go in whole in every year that's drawn. The season's list is proved to
 have each order and each suggested load, and no other. All of this is at the learned rates. If people
 use less than those say, or a year is wetter than any on record, there could still be less room.
+
+**A part load is for a usable day, fits whole, and makes no order spill more.** It's proved that just
+the advice about too little room has one, for the day that it judges, which is usable by the log's
+timetable and notice. When any replayed year is played again with it ordered, it's proved to go in
+whole beside the day's own order, and no order in the next 365 days spills more. It's also proved to be
+less than a load, and the most thousands of liters that would do. There's none only if no amount from
+1,000 L would do. An order that's named is proved to be the first that another 1,000 L would spill.
+That one is named whenever it's in the way is only tested.
+
+**The part load's button orders just what it names.** It's proved that the edit adds exactly its liters
+to its day and changes nothing else, or else is refused and changes nothing. That the button hands over
+the liters and the day which it names, acts once and has Undo is only tested.
 
 **You're told when water will run low.** It's proved that the headline's advice names the first day,
 from when the notice allows, on which any replayed year is below the reserve or runs dry with only
@@ -101,8 +114,8 @@ aren't on open days. That the button hands over the day which it names is only t
 that had none and changes nothing else, or else is refused and changes nothing. It's also proved that
 the day offered is the latest that meets the rule above, and that none is offered only if none does.
 When any replayed year is played again with the order moved there, it's proved to go in whole, and no
-other spills more. The button refuses if the log or the date has changed since it was drawn. That
-check is made at run time, and only its half about the date is tested.
+other spills more. The button refuses if the log or the date has changed since it was drawn, and so does
+a part load's. That check is made at run time, and is only tested.
 
 **The timetable never hides a low day.** It's proved that from the same level, rain and orders, the
 headline's low day is the same as with every day open. That the timetable leaves today's level, the
@@ -219,7 +232,7 @@ learning has been tried on simulated houses whose true rates are known, but not 
 - "Should fit from" goes by open days alone. If an order on a closed day after it would leave no room
   for the load, the headline says that the order might spill if the load came first.
 - The weekdays are saved by their own button. Adding a spell that's already there changes nothing, and
-  removing one has Undo. Undo of a move is refused if either of its days has changed since.
+  removing one has Undo. Undo of a move or a part load is refused if a day of it has changed since.
 - The headline and the season's warning of a shortfall each name the first low day that the notice
   allows. A low day before that gets a warning of its own. The season's warning says if its day isn't
   open. It names an order that kept a load out on the day, on one of the three before it, or on the last
