@@ -55,6 +55,20 @@ the part load counts for nothing: the season's list, the chart and each year's c
 
 ## The rules that it keeps
 
+Each rule says how much of it is proved. These gaps are shared:
+
+- **The proofs take the learned rates as given.** Learning them, and finding a leak, are only tested. If
+  the rates are wrong, or the rain is unlike any year on record, water can run low sooner than the page
+  says, or a load may not fit.
+- **The Outlook's proofs start from today's level and each replayed year's rain.** Working those out is
+  only tested. The coming days' orders and people are proved to be what the log says.
+- **The Outlook covers the 365 days from tomorrow.** A load that's down for today counts as delivered, and
+  isn't checked for room.
+- **What the screens show is only tested.** That includes the wording, the dates, which warnings appear,
+  the "A load fits up to" depth, and that a button hands over the day and the liters which it names.
+- **Turning a depth into liters is only tested,** and so is the cistern's capacity.
+- **No proof rules out a panic,** which would stop a calculation before it gave an answer.
+
 **Rain that overflowed is never counted as stored or consumed.** It's proved that each liter of a
 day's runoff is either stored or overflows, that it overflows only a full cistern, that more rain on
 such a day changes nothing but the overflow, and that each total is the sum of its days. It's also
@@ -67,37 +81,38 @@ on just those of the next 365 days when the day is usable, it fits in every repl
 ordered load spill more in any of them, and it's needed as said above. Low means below the house's
 reserve, or dry. A day is judged with the loads suggested before it, and none after it.
 Every suggested load is proved to go in whole in every year that's drawn. The season's list is proved to
-have each order and each suggested load, and no other. All of this is at the learned rates. If people
-use less than those say, or a year is wetter than any on record, there could still be less room.
+have each order and each suggested load, and no other.
 
-**A part load is for a usable day, fits whole, and makes no order spill more.** It's proved that just
-the advice about too little room has one, for the day that it judges, which is usable by the log's
-timetable and notice. When any replayed year is played again with it ordered, it's proved to go in
-whole beside the day's own order, and no order in the next 365 days spills more. It's also proved to be
-less than a load, and the most thousands of liters that would do. There's none only if no amount from
-1,000 L would do. An order that's named is proved to be the first that another 1,000 L would spill.
-That one is named whenever it's in the way is only tested.
+**A part load is for a usable day, fits whole, and makes no order spill more.** These are proved:
+
+- Only the headline about too little room suggests one. It's for the day on which that headline judges
+  the room, and that day is usable.
+- In every replayed year it goes in whole, along with the day's own order, and no order spills more.
+- It's less than a whole load, and is the most thousands of liters that would do. It's left out only if
+  not even 1,000 L would do.
+- If the headline names an order as being in the way, it's the first that another 1,000 L would spill.
+  It's only tested that such an order always gets named.
 
 **The part load's button orders just what it names.** It's proved that the edit adds exactly its liters
-to its day and changes nothing else, or else is refused and changes nothing. That the button hands over
-the liters and the day which it names, acts once and has Undo is only tested.
+to its day and changes nothing else, or else is refused and changes nothing. That the button acts once
+and has Undo is only tested.
 
 **You're told when water will run low.** It's proved that the headline's advice names the first day,
 from when the notice allows, on which any replayed year is below the reserve or runs dry with only
-what's ordered. It says that no tanker is needed only if there's no such day. These are proved too:
+what's ordered. It says that no tanker is needed only if there's no such day. Water can still run out
+before the notice allows a load, even under that headline. The warning of that is only tested.
+
+These are proved too:
 
 - The load that it says to order is the schedule's first, on the low day or before it.
 - There's room for it on each open day from the "should fit from" date to its own, and that date is the
   earliest such that's usable. The room to spare is the least that any year leaves.
-- It says that there's too little room only if there is on the last usable day up to the low one, and
-  the room that it gives is the least.
+- It says that there's too little room only if, in some year, a whole load wouldn't fit on the last
+  usable day up to the low one. The room that it gives is the least that any year has.
 - It says that the tanker can't come in time only if no day up to the low one is usable. The day that
   it names then is the first usable one, and it names none only if the next 365 have none.
-- The day of a shortfall is the first on which some year is low even with the suggested loads.
-
-The proofs about the outlook start from today's level and each replayed year's rain.
-Working those out is only tested, and so are turning a day into a date, which warnings are shown, and
-the "A load fits up to" depth. The coming days' orders and people are proved to be what the log says.
+- The season's shortfall is the first day, from when the notice allows, on which some year is low even
+  with the suggested loads.
 
 **A suggested load never makes an ordered one spill more.** It's proved that in every year that's
 drawn, no order in the next 365 days spills more with the suggested loads than in the same year with
@@ -108,26 +123,27 @@ the load would make spill more.
 **No load is suggested for, and no order is moved to, a day that isn't usable.** That's proved from the
 log's timetable and notice, for the season's loads, each year's own loads and every day that an order is
 offered. It's also proved that the orders listed for a warning are just those of the next 365 days that
-aren't on open days. That the button hands over the day which it names is only tested.
+aren't on open days.
 
 **A move loses or doubles no liters.** It's proved that a move takes all of one day's liters to a day
 that had none and changes nothing else, or else is refused and changes nothing. It's also proved that
 the day offered is the latest that meets the rule above, and that none is offered only if none does.
 When any replayed year is played again with the order moved there, it's proved to go in whole, and no
 other spills more. The button refuses if the log or the date has changed since it was drawn, and so does
-a part load's. That check is made at run time, and is only tested.
+a part load's. That check is only tested, and "Mark as ordered" doesn't make it.
 
 **The timetable never hides a low day.** It's proved that from the same level, rain and orders, the
 headline's low day is the same as with every day open. That the timetable leaves today's level, the
-rates and the ledger alone is only tested. So is that with every day open, and a load that covers any
-day's use and loss, a load is needed just when some year would be low within three more days.
+rates and the ledger alone is only tested. So is the simplest case: if every day is open, and a load
+covers any day's use and loss, then one is needed just when some year would be low within three more days.
 
 **Each interval adds up exactly.** It's proved that the ledger has an account from each of the log's
 dips up to today to the next. In each, the opening volume, plus the rain stored and the deliveries,
 less the use and the steady loss, plus the unexplained remainder, is the closing volume in whole
 liters. It's also proved that the flows come from each day's logged rain, deliveries, headcount and
 bookings, at the rates that were learned for the interval's first date, and that they alone never
-leave a level above full or below empty. Turning a depth into liters is only tested.
+leave a level above full or below empty. The remainder is whatever the flows leave over, so an interval
+adds up even when the rates or the log are wrong.
 
 **It never guesses whether a day's load came before or after its dip.** When saving would give a day
 both, and it didn't have both before, you have to choose. A day that has both keeps its answer, even
@@ -182,10 +198,9 @@ notice says so, and there's no "Logged", "Saved" or Undo. The change still shows
 in with the next save that works. Until then a reload loses it, and a banner says so. The compiler checks
 that every toast goes through the store. That the messages are held back is only tested.
 
-The proofs are about calls that return, and don't rule out a panic. Everything else is only tested:
-the shapes' volumes, the fit, finding and dating a leak, reading files, and all that the screens show.
-Page tests read the figures and the charts back, and compare them with answers worked out by hand. The
-learning has been tried on simulated houses whose true rates are known, but not on a real one.
+Everything else is only tested. Page tests read the figures and the charts back, and compare them with
+answers worked out by hand. The learning has been tried on simulated houses whose true rates are known,
+but not on a real one. REVIEWS.md has cases that it gets wrong.
 
 ## Limits
 
