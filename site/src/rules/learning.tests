@@ -191,3 +191,58 @@ test "whatever the true rates, what happened decides which intervals teach them"
 
   expect (rates.use_per_person - 10 * house.use).abs() <= house.use
 }
+
+// A house whose water comes from one storm a fortnight, on a roof of 340 m² that's guessed to give
+// 272 liters a millimeter. The storm falls on `storm_day` of its week.
+data StormFed { roof: Tens, use: Tens, people: Few, has_visitors: Bool, storm_day: Few }
+type Few = Int where 1 <= it <= 6
+
+// Logs twenty exact weeks from a level of 10,000 liters, with the overflow `height` cm up. From
+// week `leak_week`, `leak` liters go each day. Returns the most that each week would have held with
+// no brim.
+fn StormFed.log(self, height: Int, leak: Int = 0, leak_week: Int = 0) -> (Logbook, List<Int>) {
+  var book = empty_book(), level = 10_000, peaks = List.filled(20, 0)
+  (book.house.cistern.height, book.house.roof_area) = (height, 340)
+  start = on("2026-10-12")
+  book.add(start, Entry { depth: 100 })
+  for day in 1..=140 {
+    week = (day - 1) / 7
+    people = @people + if @has_visitors { [0, 2, 1, 1][week % 4] } else { 0 }
+    level -= 10 * @use * people + if week >= leak_week { leak } else { 0 }
+    var entry = Entry { household: people }
+    if day % 14 == @storm_day {
+      tenths = 10 * 14 * (@usual_draw() + leak) / (10 * @roof)
+      entry.rain = Tenths.units(tenths)
+      level += tenths * @roof
+    }
+
+    peaks[week] = max(peaks[week], level)
+    level = level.clamp(0, 100 * height)
+    if day % 7 == 0 { entry.depth = Tenths.units(level / 10) }
+    book.add(later(start, day), entry)
+  }
+
+  (book, peaks)
+}
+
+fn StormFed.usual_draw(self) -> Int { 10 * @use * (@people + Int(@has_visitors)) }
+
+test "whatever a roof gives, it's learned if the water stays well below the top" (house: StormFed) {
+  // The overflow is 20 cm and a week's use above the most that the cistern ever holds.
+  highest = house.log(5000).1.max() else 0
+  (book, _) = house.log((highest + 7 * house.usual_draw()) / 100 + 20)
+  (rates, set_aside) = study(book)
+  expect set_aside == [] and (rates.roof_yield - 10 * house.roof).abs() <= house.roof
+}
+
+test "storms that overflow aren't taken for a poor roof, even once a leak keeps the dips low" (
+  house: StormFed,
+  leak: Tens,
+  leak_week: Few,
+) {
+  (book, peaks) = house.log(110, leak: 30 * leak, leak_week: 2 + leak_week)
+  (_, set_aside) = study(book)
+  for week, peak in peaks {
+    if peak > 11_500 { expect set_aside.any(((other, _)) => other == week) }
+  }
+}
