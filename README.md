@@ -210,6 +210,9 @@ but not on a real one. REVIEWS.md has cases that it gets wrong.
   dry winter, log 0 mm about once a month.
 - **A storm that a station dates just outside your own rain can count twice.** That's just before the
   first logged rainfall, just after the last, or at either end of a silence in which nobody was logging.
+- **A poor roof can't always be told from overflow.** It stays at its guess if every storm leaves the water
+  within a few days' use of the top, or if no interval next to one was learned from. And while no rain has
+  been learned from, a large leak or a running tap that starts with a storm can pass for a poor roof.
 - **The season names only its first shortfall,** so a slight one can hide a worse one.
 - **An order that's over 365 days off** isn't in the Outlook, so it gets no warning until it's nearer.
 - **An order in the way may itself be due by the low day,** as when it's a small one on a closed day.
@@ -254,7 +257,13 @@ but not on a real one. REVIEWS.md has cases that it gets wrong.
   usable day up to it.
 - The rates start as guesses: 80% of the roof's rain, 150 liters a person, and no loss. They're learned
   from the last three years, leaving out intervals that were near full, may have run dry, or stand far
-  out from their neighbors. That's first judged from the dips, so a wrong guess can't keep them all out.
+  out from their neighbors. That's first judged from the dips, and not by the guessed use.
+- A roof that gives far less than the guess makes every storm seem to overflow. So a rainy interval that
+  seems near full is judged again, if it's next to one that was learned from. It shows a poorer roof if
+  its closing dip is too low for it to have overflowed, even with half as much again drawn and another
+  100 L a day. If two show that, or the only one that can be judged does, the rates are learned afresh.
+- If past rain is replayed and no rainy interval has been learned from, the Outlook says that the roof's
+  yield is a guess, unless it says so of all the rates.
 - The steady loss may change up to three times, as when a leak starts or is mended. It's called a leak
   from 20 liters a day, if that's also three standard errors.
 - The ledger always uses the newest rates, so an old interval's remainder can shift as the log grows.

@@ -4,6 +4,7 @@ import time
 import ./ledger { Interval }
 import ./logbook { House }
 import ./model { Lesson, Model }
+import ./rates { Rates }
 import ./regression
 import ./water
 
@@ -22,15 +23,39 @@ pub fn learn(house: House, intervals: [Interval]) -> Learned {
 
   claim every interval in result.taught_by { intervals.has(interval) }
 
+  usable = intervals.filter(interval => not is_forgotten(interval, intervals))
+  learned = learn_from(house, usable, Model.of(model.guesses(house), []))
+
+  // A roof that gives far less than the guess makes storms seem to overflow, and then few or none
+  // are left to correct it. If any may have been left out for that, a better guess is tried.
+  left_out = usable.filter(interval => {
+    interval.rain() > 0 and learned.standing(house, interval, usable) is :brimming | :dry
+  })
+
+  signs = learned.signs_of_a_poorer_roof(house, left_out)
+  is_any_clear = left_out.any(interval => is_clear(house, interval, learned.model))
+  if signs.is_empty() and not is_any_clear { return learned }
+
+  retried = learn_from(house, usable, rough_fit(house, learned.taught_by + signs, learned.model))
+  if retried.taught_by.size > learned.taught_by.size { retried } else { learned }
+}
+
+fn learn_from(house: House, intervals: [Interval], guess: Model) -> Learned {
+  spec capacity = house.cistern.capacity()
+  claim every interval in result.taught_by {
+    spec flow = interval.run(result.model.rates_from(interval.from.date), capacity).total
+    flow.rain_overflowed == 0 and flow.delivery_spilled == 0
+  }
+
+  claim every interval in result.taught_by { intervals.has(interval) }
+
   // Whether an interval overflowed depends on the rates, so a rough fit comes first.
-  recent = intervals.filter(interval => not is_forgotten(interval, intervals))
-  guess = Model.of(model.guesses(house), [])
-  likely_clear = recent.filter(interval => is_clear_by_dips(house, interval, guess))
+  likely_clear = intervals.filter(interval => is_clear_by_dips(house, interval, guess))
   first = rough_fit(house, likely_clear, guess)
 
   // A misread dip or a load that never came can seem to touch an edge. Such an interval is kept if
   // it's clear at these rates, so that it's flagged as odd below.
-  clear = recent.filter(interval => {
+  clear = intervals.filter(interval => {
     is_clear_by_dips(house, interval, first) or is_clear(house, interval, first)
   })
 
@@ -54,6 +79,46 @@ pub fn learn(house: House, intervals: [Interval]) -> Learned {
 
     taught_by = taught_by.filter(interval => is_clear(house, interval, fitted))
   }
+}
+
+// Returns those of the rainy intervals whose dips show that the roof gives less than was learned.
+fn Learned.signs_of_a_poorer_roof(self, house: House, rainy: [Interval]) -> List<Interval> {
+  var signs = List<Interval>(), judged = 0
+  for interval in rainy {
+    if @standing(house, interval, rainy) != :brimming { continue }
+
+    // A new leak lowers the dips as a poor roof does. Only the intervals next to it can tell which.
+    neighbors = @taught_by.filter(it => it.to == interval.from or it.from == interval.to)
+    if neighbors.is_empty() { continue }
+    judged += 1
+    if shows_a_poorer_roof(house, interval, neighbors, @model) { signs.push(interval) }
+  }
+
+  // One alone may be a tap that was left on, so it only counts if there's no other to judge by.
+  if signs.size < min(judged, 2) { [] } else { signs }
+}
+
+// Plays an interval with far more drawn than is likely, and just the yield that then leads to its
+// closing dip. If even that leaves room for all the rain, the roof gave less than was assumed.
+fn shows_a_poorer_roof(
+  house: House,
+  interval: Interval,
+  neighbors: [Interval],
+  assumed: Model,
+) -> Bool {
+  (rates, capacity) = (assumed.rates_from(interval.from.date), house.cistern.capacity())
+  shortages = neighbors.map(it => -it.balance(rates, capacity).unexplained / it.days.size)
+  loss = (rates.loss + max(shortages.max() else 0, 0)) * 3 / 2 + 100
+  use_per_person =
+    rates.use_per_person + max(rates.use_per_person / 2, model.doubt(assumed.use_per_person))
+
+  drawn = interval.nights() * use_per_person + interval.days.size * loss
+  collected = max(interval.to.volume - interval.from.volume - interval.delivered() + drawn, 0)
+  roof_yield = (10 * collected).ceil_div(interval.rain().units)
+  flow = interval.run(Rates { roof_yield, use_per_person, loss }, capacity).total
+  interval.balance(rates, capacity).unexplained < 0
+    and flow.rain_overflowed == 0
+    and flow.delivery_spilled == 0
 }
 
 pub type Standing = taught | brimming | dry | odd | forgotten

@@ -197,14 +197,14 @@ test "whatever the true rates, what happened decides which intervals teach them"
 data StormFed { roof: Tens, use: Tens, people: Few, has_visitors: Bool, storm_day: Few }
 type Few = Int where 1 <= it <= 6
 
-// Logs twenty exact weeks from a level of 10,000 liters, with the overflow `height` cm up. From
+// Logs twenty exact weeks from a level of 20,000 liters, with the overflow `height` cm up. From
 // week `leak_week`, `leak` liters go each day. Returns the most that each week would have held with
 // no brim.
 fn StormFed.log(self, height: Int, leak: Int = 0, leak_week: Int = 0) -> (Logbook, List<Int>) {
-  var book = empty_book(), level = 10_000, peaks = List.filled(20, 0)
+  var book = empty_book(), level = 20_000, peaks = List.filled(20, 0)
   (book.house.cistern.height, book.house.roof_area) = (height, 340)
   start = on("2026-10-12")
-  book.add(start, Entry { depth: 100 })
+  book.add(start, Entry { depth: 200 })
   for day in 1..=140 {
     week = (day - 1) / 7
     people = @people + if @has_visitors { [0, 2, 1, 1][week % 4] } else { 0 }
@@ -240,9 +240,9 @@ test "storms that overflow aren't taken for a poor roof, even once a leak keeps 
   leak: Tens,
   leak_week: Few,
 ) {
-  (book, peaks) = house.log(110, leak: 30 * leak, leak_week: 2 + leak_week)
+  (book, peaks) = house.log(210, leak: 30 * leak, leak_week: 2 + leak_week)
   (_, set_aside) = study(book)
   for week, peak in peaks {
-    if peak > 11_500 { expect set_aside.any(((other, _)) => other == week) }
+    if peak > 21_500 { expect set_aside.any(((other, _)) => other == week) }
   }
 }

@@ -29,6 +29,11 @@ pub fn whole(estimate: Estimate) -> Liters {
   estimate.value.round().to_int_clamped(0, 1_000_000_000)
 }
 
+// How far off an estimate may be, which is two standard errors.
+pub fn doubt(estimate: Estimate) -> Liters {
+  whole(Estimate { ..estimate, value: 2.0 * estimate.error })
+}
+
 fn period_of(date: time.Date, changes: [time.Date]) -> Size {
   changes.count(change => change <= date)
 }

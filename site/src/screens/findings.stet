@@ -3,7 +3,7 @@ import time
 import ../drawing/axes { Axes, Tick, month_ticks, round_ticks }
 import ../drawing/plot { Plot }
 import ../rules/evidence
-import ../rules/model { Model, whole }
+import ../rules/model { Model, doubt, whole }
 import ../rules/regression { Estimate }
 import ../store
 import ../words { full_date, liters }
@@ -102,14 +102,12 @@ view Loss() {
   </section>
 }
 
-// The range is two standard errors each way.
 view Rate(title: Str, estimate: Estimate, unit: Str) {
-  live doubt = whole(Estimate { ..estimate, value: 2.0 * estimate.error })
-
   <div>
     <h2 class="eyebrow">{title}</h2>
     <p class="rate">
-      <strong>{liters(whole(estimate))}</strong>" {unit}, give or take {@doubt.with_commas()}"
+      <strong>{liters(whole(estimate))}</strong>
+      " {unit}, give or take {doubt(estimate).with_commas()}"
     </p>
   </div>
 }

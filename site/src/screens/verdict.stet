@@ -256,8 +256,11 @@ fn cautions(ahead: Outlook) -> List<Text> {
     )
   }
 
-  if store.findings.learned.taught_by.size < 4 {
+  taught_by = store.findings.learned.taught_by
+  if taught_by.size < 4 {
     found.push("There are few dips to learn from so far, so the rates are still largely guesses.")
+  } else if ahead.has_history and taught_by.all(interval => interval.rain() == 0) {
+    found.push("No rainy interval has been learned from yet, so the roof's yield is still a guess.")
   }
 
   found
