@@ -1,7 +1,7 @@
 import test_tabs { BrowserTab, css, open_tab }
 import ../pages { leaking_book, open_with, two_year_book }
-import ../rules/helpers { on }
-import ../rules/logbook { Entry }
+import ../rules/helpers { Year, on }
+import ../rules/logbook { Entry, Logbook }
 
 with test_tabs
 
@@ -75,4 +75,51 @@ test "the sample's rows add up as they're printed, and each opens where the last
 test "with one dip there's nothing to balance" {
   tab = open_with(two_year_book(), screen: "ledger")
   expect tab.is_visible("After your second dip, every liter between the two is accounted for here.")
+}
+
+// The notes of the ten newest intervals, newest first.
+fn notes(tab: BrowserTab) -> List<Text> {
+  tab.texts(css(".intervals td")).chunks(10).map(row => row[9])
+}
+
+// A leak takes 200 liters a day, and nothing is measured from 30 November until today.
+fn winter_away() -> Logbook {
+  var book = Year { leak: 200 }.log(until: "2026-11-30")
+  book.add(on("2026-12-01"), Entry { household: 0 })
+  book.add(on("2027-03-01"), Entry { depth: 270, household: 2 })
+  book
+}
+
+const nothing_in_winter = "No dip or rainfall is logged from 1 Dec 2026 to 28 Feb 2027."
+
+test "a winter away isn't learned from and says why, so a leak stays known" {
+  tab = open_with(winter_away())
+  expect tab.has_text(css(".leak"), "A steady loss of 198 L a day suggests a leak.")
+  expect tab.texts(css("h1")) == ["Have the tanker come on Wednesday 28 April"]
+
+  tab.click("Ledger")
+  expect notes(tab)[0] == "Not logged"
+  expect tab.texts(css(".remarks")) == [
+    "{nothing_in_winter} That's too long to have been dry, so nothing was learned from this interval.",
+  ]
+}
+
+test "nor is it when the level rose, and a dip before it was misread" {
+  var book = winter_away()
+  book.add(on("2026-11-23"), Entry { depth: 246 })
+  book.add(on("2027-03-01"), Entry { depth: 286 })
+  tab = open_with(book)
+  expect tab.has_text(css(".leak"), "A steady loss of 198 L a day suggests a leak.")
+  expect tab.texts(css("h1")) == ["Have the tanker come on Sunday 2 May"]
+
+  tab.click("Ledger")
+  expect tab.has_text(css(".remarks"), nothing_in_winter)
+}
+
+test "weekly dips through a dry winter are all learned from" {
+  tab = open_with(Year { leak: 200, dry_from: on("2026-11-25") }.log(), screen: "ledger")
+  expect notes(tab) == List.filled(10, "")
+
+  // Of the 43 weeks, just the last that had rain was near full.
+  expect tab.has_text(css(".taught-by"), "Learned from 42 intervals")
 }
