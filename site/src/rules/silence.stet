@@ -83,6 +83,21 @@ pub spec fn is_silence(it: Silence, book: Logbook, today: Int) -> Bool {
     and has_no_rain_between(book, it.from, it.to)
 }
 
+// An absence is the days between one dip or rainfall and the next, if nobody was logging in them.
+pub spec fn is_absence(it: Silence, book: Logbook) -> Bool {
+  it.from < it.to
+    and is_measured(book, it.from)
+    and is_measured(book, it.to)
+    and (every day: DayNumber { not (it.from < day < it.to and is_measured(book, day)) })
+    and nobody_was_logging(it.from, it.to)
+}
+
+spec fn is_measured(book: Logbook, day: Int) -> Bool {
+  any date, entry in book.entries {
+    (entry.depth is not none or entry.rain is not none) and date.day_number() == day
+  }
+}
+
 pub spec fn has_rain(book: Logbook, day: Int) -> Bool {
   any date, entry in book.entries { entry.rain is not none and date.day_number() == day }
 }

@@ -5,6 +5,7 @@ import ./ledger { Balance, Dip, Interval }
 import ./logbook { Logbook }
 import ./outlook { Outlook }
 import ./rates { Rates }
+import ./silence { Silence }
 
 // One interval as the ledger shows it. `levels` has the level that's expected after each day.
 pub data Account {
@@ -55,6 +56,19 @@ pub fn Study.of(book: Logbook, today: time.Date) -> Study {
         - flow.lost
         + account.balance.unexplained
       == result.dips[i + 1].volume
+  }
+
+  // The accounts that are marked as learned from are just those that were.
+  claim every account in result.accounts {
+    (account.standing == :taught) == result.learned.taught_by.has(account.interval)
+  }
+
+  // Nothing is learned from a time when nobody was logging.
+  claim every interval in result.learned.taught_by {
+    spec (from, to) = (interval.from.date.day_number(), interval.to.date.day_number())
+    every it: Silence {
+      not silence.is_absence(it, book) or it.to <= from or to <= it.from
+    }
   }
 
   // No account that's marked as learned from shows any water going over the top.
