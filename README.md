@@ -163,6 +163,11 @@ last 30 years is replayed just if the rain log had begun by its first day, and i
 silence. When only the 45-day rule leaves a year out, the Outlook names the year and the silence.
 That notice is only tested.
 
+**Nothing is learned from a time when nobody was logging.** That's a stretch with neither a dip nor a
+rainfall, which is long enough by the same rule. It's proved that no interval with such a stretch is
+learned from, or marked as if it were. That the Ledger names the stretch, and that weekly dips through a
+dry spell still teach, is only tested. The note is "Not logged", unless the cistern was found empty.
+
 **A rain file never changes a logged rainfall, or, after your first dip, any other silence between
 two.** A file's day is left out if it already has rain or is still to come. It's also left out when both
 of these are true, as the log stood before the file:
@@ -205,7 +210,8 @@ but not on a real one. REVIEWS.md has cases that it gets wrong.
 ## Limits
 
 - **A shorter gap in the rain log counts as dry,** even if you were only away. That's one with up to 45
-  days in November to March, between dates that are up to 240 days apart.
+  days in November to March, between dates that are up to 240 days apart. Its interval can be learned
+  from, and so can one that a rain file has filled.
 - **A real drought needs a 0.** Without one it looks like an absence, and its year is left out. So in a
   dry winter, log 0 mm about once a month.
 - **A storm that a station dates just outside your own rain can count twice.** That's just before the

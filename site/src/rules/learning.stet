@@ -21,9 +21,13 @@ pub fn learn(house: House, intervals: [Interval]) -> Learned {
     flow.rain_overflowed == 0 and flow.delivery_spilled == 0
   }
 
-  claim every interval in result.taught_by { intervals.has(interval) }
+  claim every interval in result.taught_by {
+    intervals.has(interval) and interval.absences.is_empty()
+  }
 
-  usable = intervals.filter(interval => not is_forgotten(interval, intervals))
+  usable = intervals.filter(
+    interval => interval.absences.is_empty() and not is_forgotten(interval, intervals)
+  )
   learned = learn_from(house, usable, Model.of(model.guesses(house), []))
 
   // A roof that gives far less than the guess makes storms seem to overflow, and then few or none
@@ -121,7 +125,7 @@ fn shows_a_poorer_roof(
     and flow.delivery_spilled == 0
 }
 
-pub type Standing = taught | brimming | dry | odd | forgotten
+pub type Standing = taught | brimming | dry | odd | unlogged | forgotten
 
 // Says whether an interval was learned from, and if it wasn't, why.
 pub fn Learned.standing(self, house: House, interval: Interval, all: [Interval]) -> Standing {
@@ -131,6 +135,9 @@ pub fn Learned.standing(self, house: House, interval: Interval, all: [Interval])
   if @taught_by.any(taught => taught.from.date == date) { return :taught }
   if @odd.has(date) { return :odd }
   if is_forgotten(interval, all) { return :forgotten }
+
+  // A cistern that was found empty ran dry, whether or not anybody was logging.
+  if not interval.absences.is_empty() and interval.to.volume > 0 { return :unlogged }
 
   run = interval.run(@model.rates_from(date), house.cistern.capacity())
   if may_have_run_dry(interval, run) or is_nearer_the_floor(run) { :dry } else { :brimming }

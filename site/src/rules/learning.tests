@@ -246,3 +246,23 @@ test "storms that overflow aren't taken for a poor roof, even once a leak keeps 
     if peak > 21_500 { expect set_aside.any(((other, _)) => other == week) }
   }
 }
+
+test "a gap of over 45 winter days or 240 in all isn't learned from, unless a rainfall breaks it" {
+  (from, to, is_too_long) = each(
+    ("2026-12-01", "2027-01-16", false),
+    ("2026-12-01", "2027-01-17", true),
+    ("2026-03-20", "2026-11-15", false),
+    ("2026-03-20", "2026-11-16", true),
+  )
+
+  var book = empty_book()
+  book.add(on(from), Entry { depth: 200, household: 0 })
+  book.add(on(to), Entry { depth: 199 })
+
+  // A load or a headcount may have been logged ahead of time, so it doesn't show that anyone was.
+  book.add(later(on(from), 20), Entry { delivery: 100, household: 0 })
+  expect study(book).1 == if is_too_long { [(0, :unlogged)] } else { [] }
+
+  book.add(later(on(from), 20), Entry { rain: 0 })
+  expect study(book).1 == []
+}

@@ -3,13 +3,14 @@ import time
 import ./cistern { Liters, Tenths }
 import ./logbook { Logbook }
 import ./rates { Rates }
+import ./silence { Silence }
 import ./timeline { DayFacts }
 import ./water { Flow }
 
 pub data Dip { date: time.Date, volume: Liters }
 
-// What was measured and logged from one dip to the next.
-pub data Interval { from: Dip, to: Dip, days: List<DayFacts> }
+// What was measured and logged from one dip to the next. Nobody was logging in its `absences`.
+pub data Interval { from: Dip, to: Dip, days: List<DayFacts>, absences: List<Silence> = [] }
 
 pub fn Interval.rain(self) -> Tenths { @days.sum(day => Tenths.units(day.rain.units)) }
 pub fn Interval.nights(self) -> Int { @days.sum(day => day.people) }
@@ -53,13 +54,30 @@ pub fn intervals(book: Logbook, readings: [Dip]) -> List<Interval> {
   }
 
   claim every interval in result { interval.has_logged_days(book) }
+  claim every interval in result {
+    every it: Silence {
+      interval.absences.has(it)
+        == (silence.is_absence(it, book) and overlaps(it, interval.from, interval.to))
+    }
+  }
 
   [first, ..] = readings else return []
   day_of = readings.map(dip => time.days_between(first.date, dip.date))
   days = timeline.days_after(book, first.date, day_of[readings.size - 1])
+  absences = silence.absences(book)
   List.filled_by(readings.size - 1, i => {
-    Interval { from: readings[i], to: readings[i + 1], days: days[day_of[i]..day_of[i + 1]] }
+    (from, to) = (readings[i], readings[i + 1])
+    Interval {
+      from,
+      to,
+      days: days[day_of[i]..day_of[i + 1]],
+      absences: absences.filter(it => overlaps(it, from, to)),
+    }
   })
+}
+
+fn overlaps(absence: Silence, from: Dip, to: Dip) -> Bool {
+  absence.from < to.date.day_number() and from.date.day_number() < absence.to
 }
 
 // It has each day after its first dip and up to its second, with what the log tells of that day.

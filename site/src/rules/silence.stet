@@ -38,6 +38,31 @@ pub fn unlogged(book: Logbook, today: time.Date) -> List<Silence> {
   between(marks(book, today.day_number())).filter(it => it.is_unlogged())
 }
 
+// Returns the stretches with no dip or rainfall in which nobody was logging, oldest first.
+pub fn absences(book: Logbook) -> List<Silence> {
+  claim every it: Silence { result.has(it) == is_absence(it, book) }
+
+  between(measured_days(book)).filter(it => it.is_unlogged())
+}
+
+fn measured_days(book: Logbook) -> List<DayNumber> {
+  claim every day in result { is_measured(book, day) }
+  claim every date, entry in book.entries {
+    if entry.depth is not none or entry.rain is not none { result.has(date.day_number()) }
+  }
+
+  claim every j in 0..result.size {
+    every i in 0..j { result[i] < result[j] }
+  }
+
+  var found = List<DayNumber>()
+  for (date, entry) in book.entries_in_order() {
+    if entry.depth is not none or entry.rain is not none { found.push(date.day_number()) }
+  }
+
+  found
+}
+
 // Returns the days before today that have rain logged, and then today.
 fn marks(book: Logbook, today: DayNumber) -> List<DayNumber> {
   claim every day: DayNumber {

@@ -139,6 +139,7 @@ view Note(standing: Standing) {
     :brimming => <span class="badge primary">"Near full"</span>
     :dry => <span class="badge danger">"Ran dry"</span>
     :odd => <span class="badge warning">"Check this"</span>
+    :unlogged => <span class="badge">"Not logged"</span>
     :forgotten => <span class="badge">"Old"</span>
   }
 }

@@ -100,7 +100,7 @@ test "a winter away isn't learned from and says why, so a leak stays known" {
   tab.click("Ledger")
   expect notes(tab)[0] == "Not logged"
   expect tab.texts(css(".remarks")) == [
-    "{nothing_in_winter} That's too long to have been dry, so nothing was learned from this interval.",
+    "{nothing_in_winter} Nobody seems to have been logging, so nothing was learned from this interval.",
   ]
 }
 

@@ -93,6 +93,11 @@ fn remarks(account: Account) -> List<Text> {
     all.push("By these rates, the water fell {liters(flow.unmet)} short.")
   }
 
+  for absence in account.interval.absences {
+    (first, last) = (full_date(absence.first_date()), full_date(absence.last_date()))
+    all.push("No dip or rainfall is logged from {first} to {last}.")
+  }
+
   all.push(explanation(account.standing))
   all
 }
@@ -102,5 +107,6 @@ table explanation(standing: Standing) -> Str {
   :brimming  => "The water was at or near the overflow, so nothing was learned from this interval."
   :dry       => "The cistern may have been empty, so nothing was learned from this interval."
   :odd       => "This is too far out to learn from. Was a dip misread, a load not logged, or a tap left on?"
+  :unlogged  => "Nobody seems to have been logging, so nothing was learned from this interval."
   :forgotten => "This interval is over three years old, so it's no longer learned from."
 }
