@@ -1,6 +1,7 @@
 import test_tabs { BrowserTab, css, open_tab }
 import ../pages { leaking_book, open_with, two_year_book }
-import ../rules/helpers { Year, on }
+import ../rules/cistern { Tenths }
+import ../rules/helpers { Year, empty_book, on }
 import ../rules/logbook { Entry, Logbook }
 
 with test_tabs
@@ -122,4 +123,31 @@ test "weekly dips through a dry winter are all learned from" {
 
   // Of the 43 weeks, just the last that had rain was near full.
   expect tab.has_text(css(".taught-by"), "Learned from 42 intervals")
+}
+
+test "in a new log, a week with a forgotten load is questioned, and the tanker is still needed" {
+  var book = empty_book()
+  if each(true, false) {
+    book.add(on("2027-02-15"), Entry { depth: 130, household: 2 })
+  }
+
+  book.add(on("2027-02-22"), Entry { depth: 109, household: 2 })
+  book.add(on("2027-03-01"), Entry { depth: 188 })
+  tab = open_with(book)
+  expect tab.texts(css("h1")) == ["Have the tanker come on Tuesday 20 April"]
+  expect tab.has_text(css(".reason"), "below the reserve on 23 Apr.")
+
+  tab.click("Ledger")
+  expect notes(tab)[0] == "Check this" and amounts(tab)[5] == "+10,000 L"
+  expect tab.has_text(css(".remarks"), "The level rose with no rain or load logged")
+  expect tab.texts(css(".rate strong"))[1] == "150 L"
+}
+
+test "a rise of 2 cm may be the dipstick's, but more isn't" {
+  (depth, note) = each((Tenths.units(1110), ""), (111.1, "Check this"), (112, "Check this"))
+  var book = empty_book()
+  book.add(on("2027-02-15"), Entry { depth: 130, household: 2 })
+  book.add(on("2027-02-22"), Entry { depth: 109 })
+  book.add(on("2027-03-01"), Entry { depth })
+  expect notes(open_with(book, screen: "ledger")) == [note, ""]
 }
