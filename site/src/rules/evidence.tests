@@ -8,8 +8,8 @@ import ./timeline { DayFacts }
 fn two_days(standing: Standing) -> Account {
   rates = Rates { roof_yield: 100, use_per_person: 150, loss: 100 }
   interval = Interval {
-    from: Dip { date: on("2026-03-05"), volume: 10_000 },
-    to: Dip { date: on("2026-03-07"), volume: 10_120 },
+    from: Dip { date: on("2026-03-05"), depth: 100, volume: 10_000 },
+    to: Dip { date: on("2026-03-07"), depth: 101.2, volume: 10_120 },
     days: [DayFacts { rain: 10, people: 2 }, DayFacts { people: 2 }],
   }
 

@@ -1,13 +1,13 @@
 // Accounts for every liter between one dip and the next.
 import time
-import ./cistern { Liters, Tenths }
+import ./cistern { Depth, Liters, Tenths }
 import ./logbook { Logbook }
 import ./rates { Rates }
 import ./silence { Silence }
 import ./timeline { DayFacts }
 import ./water { Flow }
 
-pub data Dip { date: time.Date, volume: Liters }
+pub data Dip { date: time.Date, depth: Depth, volume: Liters }
 
 // What was measured and logged from one dip to the next. Nobody was logging in its `absences`.
 pub data Interval { from: Dip, to: Dip, days: List<DayFacts>, absences: List<Silence> = [] }
@@ -27,8 +27,8 @@ pub fn dips(book: Logbook, today: time.Date) -> List<Dip> {
   claim every dip in result {
     dip.date <= today and any date, entry in book.entries {
       date == dip.date
-        and entry.depth is some(depth)
-        and dip.volume == book.house.cistern.volume(depth)
+        and entry.depth == dip.depth
+        and dip.volume == book.house.cistern.volume(dip.depth)
     }
   }
 
@@ -39,7 +39,7 @@ pub fn dips(book: Logbook, today: time.Date) -> List<Dip> {
   var found = List<Dip>()
   for (date, entry) in book.entries_in_order() {
     if date <= today and entry.depth is some(depth) {
-      found.push(Dip { date, volume: book.house.cistern.volume(depth) })
+      found.push(Dip { date, depth, volume: book.house.cistern.volume(depth) })
     }
   }
 

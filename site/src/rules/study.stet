@@ -71,6 +71,16 @@ pub fn Study.of(book: Logbook, today: time.Date) -> Study {
     }
   }
 
+  // A rise of over 2 cm with nothing coming in is questioned, unless it's too old to matter.
+  claim every account in result.accounts {
+    spec (from, to) = (account.interval.from, account.interval.to)
+    spec is_unfed = every day in account.interval.days { day.rain == 0 and day.delivery == 0 }
+    spec age = result.dips[result.dips.size - 1].date.day_number() - to.date.day_number()
+    if is_unfed and to.depth.units - from.depth.units > 20 {
+      account.standing == (if age > 3 * 365 { Standing.forgotten } else { Standing.odd })
+    }
+  }
+
   // No account that's marked as learned from shows any water going over the top.
   claim every account in result.accounts {
     if account.standing == :taught {
