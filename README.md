@@ -166,7 +166,11 @@ That notice is only tested.
 **Nothing is learned from a time when nobody was logging.** That's a stretch with neither a dip nor a
 rainfall, which is long enough by the same rule. It's proved that no interval with such a stretch is
 learned from, or marked as if it were. That the Ledger names the stretch, and that weekly dips through a
-dry spell still teach, is only tested. The note is "Not logged", unless the cistern was found empty.
+dry spell still teach, is only tested. The note is "Not logged", unless the level rose or ended at 0.
+
+**A rise that nothing accounts for is never learned from.** It's proved that an interval which rose by over
+2 cm, with no rain or load logged, is left out and marked "Check this", or "Old" after three years. Here a
+logged 0 mm is no rain.
 
 **A rain file never changes a logged rainfall, or, after your first dip, any other silence between
 two.** A file's day is left out if it already has rain or is still to come. It's also left out when both
@@ -219,6 +223,9 @@ but not on a real one. REVIEWS.md has cases that it gets wrong.
 - **A poor roof can't always be told from overflow.** It stays at its guess if every storm leaves the water
   within a few days' use of the top, or if no interval next to one was learned from. And while no rain has
   been learned from, a large leak or a running tap that starts with a storm can pass for a poor roof.
+- **A forgotten load shows by itself only if the level rose.** If it came with rain or another load, or was
+  used up by the next dip, it takes several good intervals to stand out from. So does the fall after a dip
+  that was read too high, which until then makes the use seem higher.
 - **The season names only its first shortfall,** so a slight one can hide a worse one.
 - **An order that's over 365 days off** isn't in the Outlook, so it gets no warning until it's nearer.
 - **An order in the way may itself be due by the low day,** as when it's a small one on a closed day.

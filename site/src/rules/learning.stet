@@ -21,13 +21,10 @@ pub fn learn(house: House, intervals: [Interval]) -> Learned {
     flow.rain_overflowed == 0 and flow.delivery_spilled == 0
   }
 
-  claim every interval in result.taught_by {
-    intervals.has(interval) and interval.absences.is_empty()
-  }
+  claim every interval in result.taught_by { intervals.has(interval) and is_believable(interval) }
 
-  usable = intervals.filter(
-    interval => interval.absences.is_empty() and not is_forgotten(interval, intervals)
-  )
+  usable =
+    intervals.filter(interval => is_believable(interval) and not is_forgotten(interval, intervals))
   learned = learn_from(house, usable, Model.of(model.guesses(house), []))
 
   // A roof that gives far less than the guess makes storms seem to overflow, and then few or none
@@ -42,6 +39,11 @@ pub fn learn(house: House, intervals: [Interval]) -> Learned {
 
   retried = learn_from(house, usable, rough_fit(house, learned.taught_by + signs, learned.model))
   if retried.taught_by.size > learned.taught_by.size { retried } else { learned }
+}
+
+// Whatever the rates are, nothing can be learned from an interval whose log has a hole in it.
+fn is_believable(interval: Interval) -> Bool {
+  interval.absences.is_empty() and not interval.rose_by_itself()
 }
 
 fn learn_from(house: House, intervals: [Interval], guess: Model) -> Learned {
@@ -130,11 +132,15 @@ pub type Standing = taught | brimming | dry | odd | unlogged | forgotten
 // Says whether an interval was learned from, and if it wasn't, why.
 pub fn Learned.standing(self, house: House, interval: Interval, all: [Interval]) -> Standing {
   claim (result == :taught) == any taught in @taught_by { taught.from.date == interval.from.date }
+  claim if result != :taught and interval.rose_by_itself() and all.last() is some(newest) {
+    spec age = newest.to.date.day_number() - interval.to.date.day_number()
+    result == (if age > memory_days { Standing.forgotten } else { Standing.odd })
+  }
 
   date = interval.from.date
   if @taught_by.any(taught => taught.from.date == date) { return :taught }
-  if @odd.has(date) { return :odd }
   if is_forgotten(interval, all) { return :forgotten }
+  if @odd.has(date) or interval.rose_by_itself() { return :odd }
 
   // A cistern that was found empty ran dry, whether or not anybody was logging.
   if not interval.absences.is_empty() and interval.to.volume > 0 { return :unlogged }

@@ -16,6 +16,11 @@ pub fn Interval.rain(self) -> Tenths { @days.sum(day => Tenths.units(day.rain.un
 pub fn Interval.nights(self) -> Int { @days.sum(day => day.people) }
 pub fn Interval.delivered(self) -> Liters { @days.sum(day => day.delivery) }
 
+// The level went up with no rain or load logged, and by more than two dips could be misread.
+pub fn Interval.rose_by_itself(self) -> Bool {
+  @to.depth - @from.depth > 2 and @days.all(day => day.rain == 0 and day.delivery == 0)
+}
+
 // Returns the dips up to today, oldest first.
 pub fn dips(book: Logbook, today: time.Date) -> List<Dip> {
   claim every date, entry in book.entries {
@@ -61,6 +66,10 @@ pub fn intervals(book: Logbook, readings: [Dip]) -> List<Interval> {
     }
   }
 
+  claim every interval in result {
+    if interval.absences.is_empty() { interval.has_no_absence(book) }
+  }
+
   [first, ..] = readings else return []
   day_of = readings.map(dip => time.days_between(first.date, dip.date))
   days = timeline.days_after(book, first.date, day_of[readings.size - 1])
@@ -85,6 +94,15 @@ pub spec fn Interval.has_logged_days(self, book: Logbook) -> Bool {
   eve = @from.date.day_number()
   @days.size == @to.date.day_number() - eve
     and every at, facts in @days { timeline.is_as_logged(facts, book, eve + 1 + at) }
+}
+
+// None of its days is in a stretch when nobody was logging.
+pub spec fn Interval.has_no_absence(self, book: Logbook) -> Bool {
+  opaque
+  (from, to) = (@from.date.day_number(), @to.date.day_number())
+  every it: Silence {
+    not silence.is_absence(it, book) or it.to <= from or to <= it.from
+  }
 }
 
 // The remainder is positive if the dipstick found more water than the flows account for.

@@ -5,7 +5,6 @@ import ./ledger { Balance, Dip, Interval }
 import ./logbook { Logbook }
 import ./outlook { Outlook }
 import ./rates { Rates }
-import ./silence { Silence }
 
 // One interval as the ledger shows it. `levels` has the level that's expected after each day.
 pub data Account {
@@ -64,12 +63,7 @@ pub fn Study.of(book: Logbook, today: time.Date) -> Study {
   }
 
   // Nothing is learned from a time when nobody was logging.
-  claim every interval in result.learned.taught_by {
-    spec (from, to) = (interval.from.date.day_number(), interval.to.date.day_number())
-    every it: Silence {
-      not silence.is_absence(it, book) or it.to <= from or to <= it.from
-    }
-  }
+  claim every interval in result.learned.taught_by { interval.has_no_absence(book) }
 
   // A rise of over 2 cm with nothing coming in is questioned, unless it's too old to matter.
   claim every account in result.accounts {
@@ -99,6 +93,10 @@ pub fn Study.of(book: Logbook, today: time.Date) -> Study {
   dips = ledger.dips(book, today)
   intervals = ledger.intervals(book, dips)
   learned = learning.learn(book.house, intervals)
+  prove every interval in learned.taught_by {
+    interval.absences.is_empty() and not interval.rose_by_itself()
+  }
+
   accounts = intervals.map(interval => {
     rates = learned.model.rates_from(interval.from.date)
     Account {

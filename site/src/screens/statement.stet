@@ -98,6 +98,8 @@ fn remarks(account: Account) -> List<Text> {
     all.push("No dip or rainfall is logged from {first} to {last}.")
   }
 
+  if account.interval.rose_by_itself() { all.push("The level rose with no rain or load logged.") }
+
   all.push(explanation(account.standing))
   all
 }
