@@ -1,7 +1,7 @@
 import test_tabs { css }
 import ../pages { dipped_book, leaking_book, open_with, plotted, two_year_book }
 import ../rules/cistern { Tenths }
-import ../rules/helpers { booking, empty_book, log_dry_months, on }
+import ../rules/helpers { Year, booking, empty_book, log_dry_months, on }
 import ../rules/logbook { Entry, Logbook }
 import ../rules/timeline { later }
 
@@ -108,4 +108,36 @@ test "the roof's yield gets no warning while there's no past rain to replay" {
   expect open_with(book).texts(css(".verdict .alert")) == [
     "There isn't a whole year of rain in the log yet, so this assumes none. Real rain would leave less room.",
   ]
+}
+
+fn missing(liters: Str) -> Text {
+  "{liters} is missing in the last three intervals. Check the log, and look for a leak."
+}
+
+test "water that goes missing near full is warned of on both screens, and changes no rate" {
+  tab = open_with(Year { leak: 500, leaks_from: on("2027-01-05") }.log())
+  expect tab.texts(css(".verdict .alert")).has(missing("9,000 L"))
+  expect tab.count(css(".leak")) == 0
+
+  tab.click("Ledger")
+  expect tab.texts(css(".loss .meaning")) == [missing("9,000 L")]
+  expect tab.texts(css(".rate strong")) == ["250 L", "100 L", "0 L"]
+  expect tab.texts(css(".intervals .badge")) == List.filled(10, "Near full")
+}
+
+test "so is water that goes missing while the cistern runs dry" {
+  endless_summer = Year { winter_from: on("2027-03-02"), tanker_weekday: 2 }
+  tab = open_with(Year { ..endless_summer, leak: 2000, leaks_from: on("2027-01-26") }.log())
+  expect tab.texts(css(".verdict .alert")).has(missing("21,600 L"))
+
+  tab.click("Ledger")
+  expect tab.texts(css(".loss .meaning")) == [missing("21,600 L")]
+  expect tab.texts(css(".intervals .badge")) == List.filled(5, "Ran dry")
+}
+
+test "a full cistern that loses nothing has no sign of a leak" {
+  tab = open_with(Year {}.log())
+  expect not tab.screen().contains("is missing")
+  tab.click("Ledger")
+  expect tab.texts(css(".loss .meaning")) == ["There's no sign of a leak."]
 }
