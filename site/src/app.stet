@@ -3,6 +3,8 @@ import calls { CallError }
 import icons { Icon }
 import widgets/dialog
 import widgets/toasts
+import ./rules/model
+import ./rules/study
 import ./screens/bookings_screen { BookingsScreen }
 import ./screens/house_screen { HouseScreen, StartScreen }
 import ./screens/ledger_screen { LedgerScreen }
@@ -34,6 +36,9 @@ claim never uses Storage.set except [
 // A toast of success has to go through the store, which knows whether the change was saved.
 claim never uses toasts.show except [store.report_success, store.report_error, store.refuse]
 claim never uses toasts.show_with_button except [store.wants_undo]
+
+// No screen judges a leak by the learned loss alone, which may not have seen the latest weeks.
+claim never uses model.Model.leak except [study.Study.leak_report]
 
 table Screen | label: Str {
   outlook    | "Outlook"

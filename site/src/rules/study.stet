@@ -112,3 +112,27 @@ pub fn Study.of(book: Logbook, today: time.Date) -> Study {
   ahead = dips.last().map(last_dip => outlook.look_ahead(book, rates, last_dip, today))
   Study { dips, learned, rates, accounts, outlook: ahead }
 }
+
+// What the page says about a leak. `missing` has the liters that the last three intervals lack.
+pub type LeakReport = named | missing(liters: Int) | too_soon | no_sign
+
+pub fn Study.leak_report(self) -> LeakReport {
+  spec count = @accounts.size
+  spec is_short = count >= 3 and every account in @accounts[count - 3..] {
+    account.balance.unexplained < -100 * account.interval.days.size
+  }
+
+  // The owner is never put at ease while water keeps going missing, whatever the notes say.
+  claim if is_short { result is :named | :missing(_) }
+
+  claim (result == :named) == (@learned.model.leak() == :likely)
+  claim if result is :missing(liters) {
+    is_short and liters == -@accounts[count - 3..].sum(account => account.balance.unexplained)
+  }
+
+  match @learned.model.leak() {
+    :likely => :named
+    :unclear => :too_soon
+    :unlikely => :no_sign
+  }
+}

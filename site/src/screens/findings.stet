@@ -5,8 +5,9 @@ import ../drawing/plot { Plot }
 import ../rules/evidence
 import ../rules/model { Model, doubt, whole }
 import ../rules/regression { Estimate }
+import ../rules/study { Study }
 import ../store
-import ../words { full_date, liters }
+import ../words { full_date, liters, water_is_missing }
 
 pub view Findings() {
   live count = store.findings.learned.taught_by.size
@@ -91,7 +92,7 @@ view Loss() {
 
   <section class="panel loss tone-loss">
     <Rate title="The steady loss is" estimate={@learned.model.latest_loss()} unit="a day"/>
-    <p class="meaning">{leak_report(@learned.model)}</p>
+    <p class="meaning">{about_leaks(store.findings)}</p>
     <Scatter
       caption="Liters lost a day, over time"
       axes={@axes}
@@ -151,14 +152,16 @@ fn loss_line(learned: Model, first: time.Date, width: Int) -> List<(Int, Int)> {
   corners
 }
 
-fn leak_report(learned: Model) -> Text {
+fn about_leaks(found: Study) -> Text {
+  learned = found.learned.model
   since = learned.changes.last().map(date => " since about {full_date(date)}") else ""
-  match learned.leak() {
-    :likely => {
+  match found.leak_report() {
+    :named => {
       loads = F64(365 * whole(learned.latest_loss())) / F64(store.book.house.load)
       "That suggests a leak{since}. In a year it comes to {loads.to_fixed(1)} tanker loads."
     }
-    :unlikely => "There's no sign of a leak{since}."
-    :unclear => "It's too soon to tell a leak from use. Dips in dry weeks, with few people here, will settle it."
+    :missing(amount) => water_is_missing(amount)
+    :no_sign => "There's no sign of a leak{since}."
+    :too_soon => "It's too soon to tell a leak from use. Dips in dry weeks, with few people here, will settle it."
   }
 }

@@ -44,7 +44,7 @@ pub view Verdict(ahead: Outlook) {
       for caution in cautions(ahead) { <p class="alert warning">{caution}</p> }
       <ClosedOrders ahead={ahead}/>
       <Gaps/>
-      if store.findings.learned.model.leak() == :likely {
+      if store.findings.leak_report() == :named {
         <p class="leak">
           <Icon name={icons.droplets}/>
           <span>
