@@ -172,6 +172,12 @@ dry spell still teach, is only tested. The note is "Not logged", unless the leve
 2 cm, with no rain or load logged, is left out and marked "Check this", or "Old" after three years. Here a
 logged 0 mm is no rain.
 
+**You're never told that there's no sign of a leak while water keeps going missing.** It's proved that if
+each of the last three intervals is over 100 L a day short, whatever its note, then either a leak is named
+or the liters missing in those three are given, and that they're given in no other case. The compiler
+checks that no screen judges a leak in another way. The warning changes no rate, so the forecast doesn't
+allow for that water. That the Ledger and the Outlook both show it is only tested.
+
 **A rain file never changes a logged rainfall, or, after your first dip, any other silence between
 two.** A file's day is left out if it already has rain or is still to come. It's also left out when both
 of these are true, as the log stood before the file:

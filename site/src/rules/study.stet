@@ -113,6 +113,8 @@ pub fn Study.of(book: Logbook, today: time.Date) -> Study {
   Study { dips, learned, rates, accounts, outlook: ahead }
 }
 
+const worrying_daily_shortage = 100
+
 // What the page says about a leak. `missing` has the liters that the last three intervals lack.
 pub type LeakReport = named | missing(liters: Int) | too_soon | no_sign
 
@@ -130,9 +132,18 @@ pub fn Study.leak_report(self) -> LeakReport {
     is_short and liters == -@accounts[count - 3..].sum(account => account.balance.unexplained)
   }
 
-  match @learned.model.leak() {
-    :likely => :named
-    :unclear => :too_soon
-    :unlikely => :no_sign
+  leak = @learned.model.leak()
+  if leak == :likely { return :named }
+
+  // Nothing is learned near full or dry, so the learned loss can't show a leak that starts there.
+  latest = @accounts[max(@accounts.size - 3, 0)..]
+  if latest.size == 3 and latest.all(account => account.is_short()) {
+    return :missing(-latest.sum(account => account.balance.unexplained))
   }
+
+  if leak == :unlikely { :no_sign } else { :too_soon }
+}
+
+fn Account.is_short(self) -> Bool {
+  -@balance.unexplained > worrying_daily_shortage * @interval.days.size
 }

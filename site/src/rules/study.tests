@@ -1,5 +1,6 @@
 import ./advice { Advice }
-import ./helpers { empty_book, log_dry_months, on }
+import ./cistern { Tenths }
+import ./helpers { Year, empty_book, log_dry_months, on }
 import ./logbook { Booking, Entry, House }
 import ./timeline { later }
 import ./timetable { Spell, Weekdays }
@@ -66,4 +67,21 @@ test "a timetable never changes the ledger, the rates, today's level or the low 
   expect timed.accounts == usual.accounts and timed.rates == usual.rates
   (some(ahead), some(usually)) = (timed.outlook, usual.outlook) else panic("there's a dip")
   expect ahead.level == usually.level and low_day(ahead.advice) == low_day(usually.advice)
+}
+
+test "water is reported missing only if each of the last three intervals lacks over 100 L a day" {
+  // Each of the winter's dips is 288 cm when nothing is missing, and 7 cm is 100 liters a day.
+  (depths, report) = each(
+    ([2809, 2809, 2809], LeakReport.missing(2130)),
+    ([2810, 2809, 2809], :no_sign),
+    ([2700, 2810, 2700], :no_sign),
+    ([2700, 2700, 2810], :no_sign),
+  )
+
+  var book = Year {}.log()
+  for week, depth in depths {
+    book.add(later(on("2027-02-15"), 7 * week), Entry { depth: Tenths.units(depth) })
+  }
+
+  expect Study.of(book, on("2027-03-01")).leak_report() == report
 }

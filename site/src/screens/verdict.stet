@@ -8,7 +8,7 @@ import ../rules/outlook { Outlook }
 import ../rules/part_load { PartLoad }
 import ../rules/schedule
 import ../store
-import ../words { day_and_month, liters, relative, spelled_out }
+import ../words { day_and_month, liters, relative, spelled_out, water_is_missing }
 import ./gaps { Gaps }
 import ./move_order { ClosedOrders, MoveOrder }
 import ./once_button { OnceButton }
@@ -255,6 +255,8 @@ fn cautions(ahead: Outlook) -> List<Text> {
       "There isn't a whole year of rain in the log yet, so this assumes none. Real rain would leave less room."
     )
   }
+
+  if store.findings.leak_report() is :missing(amount) { found.push(water_is_missing(amount)) }
 
   taught_by = store.findings.learned.taught_by
   if taught_by.size < 4 {
