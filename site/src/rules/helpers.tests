@@ -71,3 +71,17 @@ pub fn Year.log(self, until: Str = "2027-03-01") -> Logbook {
 
   book
 }
+
+// Returns the log of an owner who only reads the gauge when taking a dip.
+pub fn with_rain_at_dips(book: Logbook) -> Logbook {
+  var lumped = book, in_gauge = Tenths.units(0)
+  for (date, entry) in book.entries_in_order() {
+    in_gauge += (entry.rain else 0)
+    lumped.replace(date, Entry { ..entry, rain: none })
+    if entry.depth is not none and in_gauge > 0 {
+      lumped.add(date, Entry { rain: replace(edit in_gauge, 0) })
+    }
+  }
+
+  lumped
+}

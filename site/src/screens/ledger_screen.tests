@@ -1,7 +1,7 @@
 import test_tabs { BrowserTab, css, open_tab }
 import ../pages { leaking_book, open_with, two_year_book }
 import ../rules/cistern { Tenths }
-import ../rules/helpers { Year, empty_book, on }
+import ../rules/helpers { Year, empty_book, on, with_rain_at_dips }
 import ../rules/logbook { Entry, Logbook }
 
 with test_tabs
@@ -150,4 +150,20 @@ test "a rise of 2 cm may be the dipstick's, but more isn't" {
   book.add(on("2027-02-22"), Entry { depth: 109 })
   book.add(on("2027-03-01"), Entry { depth })
   expect notes(open_with(book, screen: "ledger")) == [note, ""]
+}
+
+test "overflow isn't taken for a leak if the gauge is only read at each dip" {
+  is_read_at_dips = each(true, false)
+  book = Year { winter_people: 4 }.log()
+  tab = open_with(if is_read_at_dips { with_rain_at_dips(book) } else { book })
+  expect tab.count(css(".leak")) == 0
+  expect tab.texts(css("h1")) == ["Have the tanker come on Thursday 29 April"]
+  expect tab.count(css(".arrivals li")) == 13
+
+  tab.click("Ledger")
+  expect tab.texts(css(".rate strong")) == ["250 L", "100 L", "0 L"]
+  expect tab.has_text(css(".remarks"), "may have fallen sooner") == is_read_at_dips
+  expect notes(tab) == List.filled(10, "Near full")
+  tab.click("Next page")
+  expect notes(tab)[..4] == ["Near full", "Near full", "Near full", ""]
 }

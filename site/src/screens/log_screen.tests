@@ -309,3 +309,11 @@ test "Enter pressed twice removes one nearby load, and not the next one too" {
   tab.press("enter")
   expect saved_book(tab).entries.keys() == [on("2027-02-26")]
 }
+
+test "the form and the dialog both say on which day to log rain" {
+  tab = with_one_day()
+  hint = "Log it on the day that it fell, and rain after a dip on the next day"
+  expect tab.has_text(css("form.panel"), hint)
+  tab.click("Change 20 Feb 2027")
+  expect tab.has_text(css("dialog[open]"), hint)
+}
