@@ -1,5 +1,5 @@
 import ./cistern { Tenths }
-import ./helpers { empty_book, on }
+import ./helpers { empty_book, on, with_rain_at_dips }
 import ./logbook { Entry, Logbook }
 import ./rates { Rates }
 import ./timeline { later }
@@ -198,9 +198,15 @@ data StormFed { roof: Tens, use: Tens, people: Few, has_visitors: Bool, storm_da
 type Few = Int where 1 <= it <= 6
 
 // Logs twenty exact weeks from a level of 20,000 liters, with the overflow `height` cm up. From
-// week `leak_week`, `leak` liters go each day. Returns the most that each week would have held with
-// no brim.
-fn StormFed.log(self, height: Int, leak: Int = 0, leak_week: Int = 0) -> (Logbook, List<Int>) {
+// week `leak_week`, `leak` liters go each day. A storm brings `surplus` liters more than a
+// fortnight takes. Returns the most that each week would have held with no brim.
+fn StormFed.log(
+  self,
+  height: Int,
+  surplus: Int = 0,
+  leak: Int = 0,
+  leak_week: Int = 0,
+) -> (Logbook, List<Int>) {
   var book = empty_book(), level = 20_000, peaks = List.filled(20, 0)
   (book.house.cistern.height, book.house.roof_area) = (height, 340)
   start = on("2026-10-12")
@@ -211,7 +217,7 @@ fn StormFed.log(self, height: Int, leak: Int = 0, leak_week: Int = 0) -> (Logboo
     level -= 10 * @use * people + if week >= leak_week { leak } else { 0 }
     var entry = Entry { household: people }
     if day % 14 == @storm_day {
-      tenths = 10 * 14 * (@usual_draw() + leak) / (10 * @roof)
+      tenths = (14 * (@usual_draw() + leak) + surplus) / @roof
       entry.rain = Tenths.units(tenths)
       level += tenths * @roof
     }
@@ -240,10 +246,21 @@ test "storms that overflow aren't taken for a poor roof, even once a leak keeps 
   leak: Tens,
   leak_week: Few,
 ) {
-  (book, peaks) = house.log(210, leak: 30 * leak, leak_week: 2 + leak_week)
+  (book, peaks) = house.log(210, surplus: 2000, leak: 30 * leak, leak_week: 2 + leak_week)
   (_, set_aside) = study(book)
   for week, peak in peaks {
     if peak > 21_500 { expect set_aside.any(((other, _)) => other == week) }
+  }
+}
+
+test "a storm that overflowed teaches nothing, even if it's logged with the next dip" (
+  house: StormFed,
+  surplus: Tens,
+) {
+  (book, peaks) = house.log(210, surplus: 100 * surplus)
+  (_, set_aside) = study(with_rain_at_dips(book))
+  for week, peak in peaks {
+    if peak > 21_000 { expect set_aside.has((week, :brimming)) }
   }
 }
 

@@ -21,6 +21,28 @@ pub fn Interval.rose_by_itself(self) -> Bool {
   @to.depth - @from.depth > 2 and @days.all(day => day.rain == 0 and day.delivery == 0)
 }
 
+// Rain that's only on an interval's last day may be all that the gauge caught since the dip before.
+// This returns such an interval with that rain on its first day instead.
+pub fn Interval.with_rain_first(self) -> Interval? {
+  spec end = @days.size - 1
+  claim (result is not none)
+    == (end > 0 and @days[end].rain > 0 and every day in @days[..end] { day.rain == 0 })
+  claim if result is some(sooner) {
+    sooner == Interval { ..self, days: sooner.days }
+      and sooner.days.size == @days.size
+      and every at, day in sooner.days {
+        day == DayFacts { ..@days[at], rain: if at == 0 { @days[end].rain } else { 0 } }
+      }
+  }
+
+  last = @days.size - 1
+  if last < 1 or @days.find_where(day => day.rain > 0) != last { return none }
+
+  var days = @days
+  (days[0].rain, days[last].rain) = (@days[last].rain, 0)
+  Interval { ..self, days }
+}
+
 // Returns the dips up to today, oldest first.
 pub fn dips(book: Logbook, today: time.Date) -> List<Dip> {
   claim every date, entry in book.entries {

@@ -82,6 +82,14 @@ pub fn Study.of(book: Logbook, today: time.Date) -> Study {
     }
   }
 
+  // Nor would it if the rain of its last day, being all that it has, had fallen on its first.
+  claim every account in result.accounts {
+    if account.standing == :taught and account.interval.with_rain_first() is some(sooner) {
+      spec flow = sooner.run(account.rates, full).total
+      flow.rain_overflowed == 0 and flow.delivery_spilled == 0
+    }
+  }
+
   // The outlook starts from the newest dip, at today's rates.
   claim result.rates == result.learned.model.rates_from(today)
   claim (result.outlook is none) == result.dips.is_empty()
