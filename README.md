@@ -18,7 +18,8 @@ server, and the log stays in the browser.
 
 The first visit shows an invented guesthouse. Press **Start my own log**, and describe your cistern.
 
-- **Log** a dip about once a week, and each rainfall and delivery.
+- **Log** a dip about once a week, and each rainfall and delivery on its own day. Rain that falls after a
+  dip goes on the next day.
 - **Bookings** takes the guests. Past ones teach the use per person, and coming ones drive the forecast.
 - **Outlook** says when the tanker should come, and draws the year ahead once for each past year's rain.
 - **Ledger** has the learned rates with their evidence, and accounts for every liter between two dips.
@@ -72,9 +73,11 @@ Each rule says how much of it is proved. These gaps are shared:
 **Rain that overflowed is never counted as stored or consumed.** It's proved that each liter of a
 day's runoff is either stored or overflows, that it overflows only a full cistern, that more rain on
 such a day changes nothing but the overflow, and that each total is the sum of its days. It's also
-proved that no interval which the ledger marks as learned from shows any overflow. Nobody measures
+proved that no interval which the ledger marks as learned from shows any overflow. If its only rain is
+on its last day, it's proved that it would show none with that rain on its first, either. Nobody measures
 overflow, so it's an estimate from the learned rates. That real storms are recognized and don't bend
-the rates, and that the other intervals are learned from, is only tested.
+the rates, that coming near the top is enough to be "Near full", and that the other intervals are learned
+from, is only tested.
 
 **A delivery is suggested only when the whole load should fit.** It's proved that a whole load is scheduled
 on just those of the next 365 days when the day is usable, it fits in every replayed year, it makes no
@@ -232,6 +235,10 @@ but not on a real one. REVIEWS.md has cases that it gets wrong.
 - **A forgotten load shows by itself only if the level rose.** If it came with rain or another load, or was
   used up by the next dip, it takes several good intervals to stand out from. So does the fall after a dip
   that was read too high, which until then makes the use seem higher.
+- **Rain that's logged late is only allowed for if it's all on an interval's last day.** That interval is
+  "Near full" if it would have been with the rain on its first, even if the rain really fell on the last.
+  Its row still has the rain as it was logged, so what overflowed can show as unexplained, and bring on the
+  warning of missing water.
 - **The season names only its first shortfall,** so a slight one can hide a worse one.
 - **An order that's over 365 days off** isn't in the Outlook, so it gets no warning until it's nearer.
 - **An order in the way may itself be due by the low day,** as when it's a small one on a closed day.

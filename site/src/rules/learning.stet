@@ -15,12 +15,7 @@ const memory_days = 3 * 365
 pub data Learned { model: Model, taught_by: List<Interval>, odd: List<time.Date> }
 
 pub fn learn(house: House, intervals: [Interval]) -> Learned {
-  spec capacity = house.cistern.capacity()
-  claim every interval in result.taught_by {
-    spec flow = interval.run(result.model.rates_from(interval.from.date), capacity).total
-    flow.rain_overflowed == 0 and flow.delivery_spilled == 0
-  }
-
+  claim every interval in result.taught_by { has_room(house, interval, result.model) }
   claim every interval in result.taught_by { intervals.has(interval) and is_believable(interval) }
 
   usable =
@@ -47,12 +42,7 @@ fn is_believable(interval: Interval) -> Bool {
 }
 
 fn learn_from(house: House, intervals: [Interval], guess: Model) -> Learned {
-  spec capacity = house.cistern.capacity()
-  claim every interval in result.taught_by {
-    spec flow = interval.run(result.model.rates_from(interval.from.date), capacity).total
-    flow.rain_overflowed == 0 and flow.delivery_spilled == 0
-  }
-
+  claim every interval in result.taught_by { has_room(house, interval, result.model) }
   claim every interval in result.taught_by { intervals.has(interval) }
 
   // Whether an interval overflowed depends on the rates, so a rough fit comes first.
@@ -121,10 +111,9 @@ fn shows_a_poorer_roof(
   drawn = interval.nights() * use_per_person + interval.days.size * loss
   collected = max(interval.to.volume - interval.from.volume - interval.delivered() + drawn, 0)
   roof_yield = (10 * collected).ceil_div(interval.rain().units)
-  flow = interval.run(Rates { roof_yield, use_per_person, loss }, capacity).total
+  soonest = interval.with_rain_first() else interval
   interval.balance(rates, capacity).unexplained < 0
-    and flow.rain_overflowed == 0
-    and flow.delivery_spilled == 0
+    and not went_over(soonest.run(Rates { roof_yield, use_per_person, loss }, capacity))
 }
 
 pub type Standing = taught | brimming | dry | odd | unlogged | forgotten
@@ -144,6 +133,7 @@ pub fn Learned.standing(self, house: House, interval: Interval, all: [Interval])
 
   // A cistern that was found empty ran dry, whether or not anybody was logging.
   if not interval.absences.is_empty() and interval.to.volume > 0 { return :unlogged }
+  if may_hide_overflow(house, interval, @model) { return :brimming }
 
   run = interval.run(@model.rates_from(date), house.cistern.capacity())
   if may_have_run_dry(interval, run) or is_nearer_the_floor(run) { :dry } else { :brimming }
@@ -178,6 +168,11 @@ fn fit_without(house: House, all: [Lesson], odd: [time.Date]) -> Model {
 // Rough rates can make every week with a load seem to spill or run dry, and then nothing would be
 // left to correct them. So until the rates are fitted, the dips say how much was drawn.
 fn is_clear_by_dips(house: House, interval: Interval, assumed: Model) -> Bool {
+  if interval.with_rain_first() is some(sooner)
+      and is_near_full(sooner, run_to_the_dip(house, sooner, assumed)) {
+    return false
+  }
+
   stays_clear(interval, run_to_the_dip(house, interval, assumed))
 }
 
@@ -203,6 +198,13 @@ fn weight(day: water.Day) -> F64 { F64(day.demand + day.loss + 1) }
 fn is_clear(house: House, interval: Interval, assumed: Model) -> Bool {
   rates = assumed.rates_from(interval.from.date)
   stays_clear(interval, interval.run(rates, house.cistern.capacity()))
+    and not may_hide_overflow(house, interval, assumed)
+}
+
+// If the gauge was only read at the dip, the log can't say when its rain fell.
+fn may_hide_overflow(house: House, interval: Interval, assumed: Model) -> Bool {
+  sooner = interval.with_rain_first() else return false
+  is_near_full(sooner, sooner.run(assumed.rates_from(interval.from.date), house.cistern.capacity()))
 }
 
 // An interval is clear if the water stayed away from both the overflow pipe and the floor.
@@ -211,9 +213,15 @@ fn stays_clear(interval: Interval, run: water.Run) -> Bool {
     run.total.rain_overflowed == 0 and run.total.delivery_spilled == 0
   }
 
-  if run.total.rain_overflowed > 0 or run.total.delivery_spilled > 0 { return false }
+  not is_near_full(interval, run) and not may_have_run_dry(interval, run)
+}
 
-  not came_near_the_brim(interval, run) and not may_have_run_dry(interval, run)
+fn is_near_full(interval: Interval, run: water.Run) -> Bool {
+  went_over(run) or came_near_the_brim(interval, run)
+}
+
+fn went_over(run: water.Run) -> Bool {
+  run.total.rain_overflowed > 0 or run.total.delivery_spilled > 0
 }
 
 // The rates may be off, so this allows for more rain than they predict, and for any water that the
@@ -252,4 +260,17 @@ fn usual_surprise(surprises: [F64]) -> F64 {
   var sizes = surprises.map(surprise => surprise.abs())
   sizes.sort_with((a, b) => a < b)
   max(1.5 * (sizes.get(sizes.size / 2) else 0.0), 1.0)
+}
+
+// Nothing goes over the top at these rates, even if rain that may have fallen sooner did.
+spec fn has_room(house: House, interval: Interval, assumed: Model) -> Bool {
+  (rates, capacity) = (assumed.rates_from(interval.from.date), house.cistern.capacity())
+  is_all_kept(interval.run(rates, capacity).total)
+    and if interval.with_rain_first() is some(sooner) {
+      is_all_kept(sooner.run(rates, capacity).total)
+    }
+}
+
+spec fn is_all_kept(flow: water.Flow) -> Bool {
+  flow.rain_overflowed == 0 and flow.delivery_spilled == 0
 }

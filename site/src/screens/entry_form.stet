@@ -128,7 +128,7 @@ view EntryFields(edit entry: Entry) {
     <label>
       "Rain (mm)"
       <input aria-label="Rain (mm)" inputmode="decimal" value={edit @entry.rain}/>
-      <small>"Fallen before the dip"</small>
+      <small>"Log it on the day that it fell, and rain after a dip on the next day"</small>
     </label>
     <label>
       "Delivery (L)"

@@ -100,7 +100,14 @@ fn remarks(account: Account) -> List<Text> {
 
   if account.interval.rose_by_itself() { all.push("The level rose with no rain or load logged.") }
 
-  all.push(explanation(account.standing))
+  if account.standing == :brimming and account.interval.with_rain_first() is not none {
+    all.push(
+      "Its only rain is logged on its last day, but may have fallen sooner and overflowed, so nothing was learned from this interval."
+    )
+  } else {
+    all.push(explanation(account.standing))
+  }
+
   all
 }
 
