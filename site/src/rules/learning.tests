@@ -196,6 +196,7 @@ test "whatever the true rates, what happened decides which intervals teach them"
 // 272 liters a millimeter. The storm falls on `storm_day` of its week.
 data StormFed { roof: Tens, use: Tens, people: Few, has_visitors: Bool, storm_day: Few }
 type Few = Int where 1 <= it <= 6
+type LaterWeek = Int where 3 <= it <= 19
 
 // Logs twenty exact weeks from a level of 20,000 liters, with the overflow `height` cm up. From
 // week `leak_week`, `leak` liters go each day. A storm brings `surplus` liters more than a
@@ -244,13 +245,26 @@ test "whatever a roof gives, it's learned if the water stays well below the top"
 test "storms that overflow aren't taken for a poor roof, even once a leak keeps the dips low" (
   house: StormFed,
   leak: Tens,
-  leak_week: Few,
+  leak_week: LaterWeek,
 ) {
-  (book, peaks) = house.log(210, surplus: 2000, leak: 30 * leak, leak_week: 2 + leak_week)
+  (book, peaks) = house.log(210, surplus: 2000, leak: 30 * leak, leak_week: leak_week)
   (_, set_aside) = study(book)
   for week, peak in peaks {
     if peak > 21_500 { expect set_aside.any(((other, _)) => other == week) }
   }
+}
+
+test "nor is one storm in whose week a tap was left on" {
+  house = StormFed { roof: 25, use: 10, people: 2, has_visitors: true, storm_day: 1 }
+  var book = house.log(210, surplus: 6000).0
+  for monday in [on("2026-12-14"), on("2026-12-21")] {
+    depth = book.entry(monday).depth else panic("it's dipped")
+    book.add(monday, Entry { depth: depth - 30 })
+  }
+
+  (rates, set_aside) = study(book)
+  expect rates.roof_yield == 272
+    and set_aside == List.filled_by(10, storm => (2 * storm, Standing.brimming))
 }
 
 test "a storm that overflowed teaches nothing, even if it's logged with the next dip" (
