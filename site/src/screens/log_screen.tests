@@ -317,3 +317,14 @@ test "the form and the dialog both say on which day to log rain" {
   tab.click("Change 20 Feb 2027")
   expect tab.has_text(css("dialog[open]"), hint)
 }
+
+test "a comma before a single last digit is a decimal point, but not in a load's thousands" {
+  tab = open_with(empty_book(), screen: "log")
+  tab.type("Delivery (L)", "10,000")
+  tab.type("Dipstick (cm)", "60,5")
+  tab.type("Rain (mm)", "12,5")
+  expect tab.texts(css(".as-liters")) == ["That's 6,050 L"]
+  tab.click(before)
+  tab.click("Add to the log")
+  expect saved_book(tab).entries.values() == [Entry { depth: 60.5, rain: 12.5, delivery: 10_000 }]
+}
