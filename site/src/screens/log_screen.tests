@@ -1,5 +1,6 @@
-import test_tabs { BrowserTab, css, open_tab, wait }
+import test_tabs { BrowserTab, css, open_blank_tab, open_tab, wait }
 import ../pages { open_with, saved_book }
+import ../rules/cistern { Tenths }
 import ../rules/helpers { empty_book, on }
 import ../rules/logbook { Logbook }
 
@@ -327,4 +328,43 @@ test "a comma before a single last digit is a decimal point, but not in a load's
   tab.click(before)
   tab.click("Add to the log")
   expect saved_book(tab).entries.values() == [Entry { depth: 60.5, rain: 12.5, delivery: 10_000 }]
+}
+
+test "a dip or a rainfall reads the same with either mark, in either form and any language" {
+  set_time_limit(120s)
+  (form, button) = each(("form.panel", "Add to the log"), ("dialog", "Save"))
+  with_one_day().close()
+  tab = open_blank_tab()
+  tab.set_language(each("en", "el"))
+  tab.visit("/?screen=log")
+  tab.type(css("[type=date]"), "2027-02-20")
+  for (text, amount) in [("60.5", Tenths.units(605)), ("0,4", 0.4), (" 7,0 ", 7), (",5", 0.5)] {
+    for uses_enter in [true, false] {
+      if form == "dialog" { tab.click("Change 20 Feb 2027") }
+      for label in ["Dipstick (cm)", "Rain (mm)"] {
+        tab.type(css("{form} [aria-label='{label}']"), text)
+      }
+
+      if uses_enter { tab.press("enter") } else { tab.click(button) }
+      expect saved_book(tab).entries.values() == [Entry { depth: amount, rain: amount }]
+      expect tab.count(css("dialog[open]")) == 0 and tab.value("Rain (mm)") == ""
+      wait(1s)
+    }
+  }
+}
+
+test "no other comma is taken for a decimal point" {
+  (text, rain) = each(
+    ("1,000", some(Tenths.units(10_000))),
+    ("12,55", none),
+    ("1,2,5", none),
+    ("-1,5", none),
+    ("2000,1", none),
+  )
+  tab = open_with(empty_book(), screen: "log")
+  tab.type("People staying", "2")
+  tab.type("Rain (mm)", text)
+  tab.click("Add to the log")
+  expect saved_book(tab).entries.values().map(entry => entry.rain else 0)
+    == if rain is some(amount) { [amount] } else { [] }
 }
