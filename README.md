@@ -253,6 +253,8 @@ but not on a real one. REVIEWS.md has cases that it gets wrong.
   it if you replace a morning's dip with one from after the tanker.
 - A day with no rain logged was dry, as far as the ledger and today's level go. With no year to replay,
   the page assumes no rain, and says so.
+- In the dipstick and rain fields, a comma before a single last digit is a decimal point in any language.
+  It's read as one when you leave the field or press Enter.
 - A rain file's first row is a heading only if it has neither a date nor a rainfall. Any other row that
   can't be read, or that's from before 1950, refuses the file. So do two rows that give one day different
   amounts, to the tenth of a millimeter. Equal rows count as one, and a row with no amount is skipped.

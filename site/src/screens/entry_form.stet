@@ -1,6 +1,7 @@
 // The fields of a day's line, for both logging a day and correcting one.
 import widgets/dialog
-import ../rules/logbook { Entry, LogDate, Mistake, Timing }
+import ../rules/cistern { Depth, Tenths }
+import ../rules/logbook { Entry, LogDate, Mistake, Rainfall, Timing }
 import ../store
 import ../words { full_date, liters, tenths }
 import ./once_button { OnceButton }
@@ -116,7 +117,7 @@ view EntryFields(edit entry: Entry) {
   <div class="fields">
     <label>
       "Dipstick (cm)"
-      <input aria-label="Dipstick (cm)" inputmode="decimal" value={edit @entry.depth}/>
+      <input aria-label="Dipstick (cm)" inputmode="decimal" value={edit @entry.depth} on.change={@entry.depth = Depth.of(with_decimal_comma(value) else return)}/>
       <small class="as-liters">
         if @entry.depth is some(depth) {
           "That's {liters(@house.cistern.volume(depth))}"
@@ -127,7 +128,7 @@ view EntryFields(edit entry: Entry) {
     </label>
     <label>
       "Rain (mm)"
-      <input aria-label="Rain (mm)" inputmode="decimal" value={edit @entry.rain}/>
+      <input aria-label="Rain (mm)" inputmode="decimal" value={edit @entry.rain} on.change={@entry.rain = Rainfall.of(with_decimal_comma(value) else return)}/>
       <small>"Log it on the day that it fell, and rain after a dip on the next day"</small>
     </label>
     <label>
@@ -141,6 +142,13 @@ view EntryFields(edit entry: Entry) {
       <small>"From this day on, besides bookings"</small>
     </label>
   </div>
+}
+
+// A field only takes a decimal comma in a language that has one. But a comma before a single last
+// digit can't be marking thousands, so once such an entry is finished, this reads it in any language.
+fn with_decimal_comma(text: Str) -> Tenths? {
+  (whole, some(tenth)) = text.trim().cut_last(',') else return none
+  if tenth.size == 1 { Tenths.read("{whole}.{tenth}") } else { none }
 }
 
 view TimingChoice(timing: Timing?, on.choose: Timing) {

@@ -340,7 +340,7 @@ test "a dip or a rainfall reads the same with either mark, in either form and an
   tab.type(css("[type=date]"), "2027-02-20")
   for (text, amount) in [("60.5", Tenths.units(605)), ("0,4", 0.4), (" 7,0 ", 7), (",5", 0.5)] {
     for uses_enter in [true, false] {
-      if form == "dialog" { tab.click("Change 20 Feb 2027") }
+      if form == "dialog" { tab.press_in("Change 20 Feb 2027", "enter") }
       for label in ["Dipstick (cm)", "Rain (mm)"] {
         tab.type(css("{form} [aria-label='{label}']"), text)
       }
