@@ -57,13 +57,17 @@ test "the headline moves an order that's too late, once for a double click" {
   expect tab.has_text(css(".reason"), "should fit from 5 Apr")
 }
 
-test "the headline's day is no later than the low day, though a warning's may be" {
+test "the headline's day is no later than the low day" {
   expect offers(open_with(ordered_book(160))) == ["Move the order to Friday 12 March"]
+}
 
+test "an order that's too late and on a closed day is warned of, but has only the headline's button" {
   var book = closed_book("2027-03-14", "2027-03-14", height: 160)
   book.add(on("2027-03-14"), Entry { delivery: 10_000 })
-  expect offers(open_with(book))
-    == ["Move the order to Friday 12 March", "Move the order to Saturday 13 March"]
+  tab = open_with(book)
+  expect offers(tab) == ["Move the order to Friday 12 March"]
+  expect warnings(tab)
+    == ["A load is ordered for Sunday 14 March, when the tanker doesn't come. It's still counted."]
 }
 
 test "the headline says if an order that's too late would fit on no day in time" {
