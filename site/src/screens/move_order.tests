@@ -1,6 +1,6 @@
 import test_tabs { BrowserTab, css, open_tab, wait }
 import ../pages { closed_book, dipped_book, open_with, ordered_book, saved_book }
-import ../rules/helpers { on }
+import ../rules/helpers { on, spell }
 import ../rules/logbook { Entry, Logbook }
 
 with test_tabs
@@ -103,4 +103,21 @@ test "an order isn't moved to a day that the notice allowed only until midnight"
   tab.click("Move the order to Wednesday 3 March")
   expect saved_book(tab) == book and tab.is_visible(refused)
   expect not tab.is_visible("Move the order to Wednesday 3 March")
+}
+
+test "each order on a closed day has one button, and the headline's is the one that it keeps" {
+  // The larger load fits on no day in time, so the headline has no button for it.
+  (ordered_for, liters, offer) = each(
+    ("2027-03-13", 10_000, "Move the order to Friday 12 March"),
+    ("2027-03-16", 10_000, "Move the order to Friday 12 March"),
+    ("2027-03-16", 13_500, "Move the order to Monday 15 March"),
+  )
+
+  var book = closed_book(ordered_for, ordered_for, height: 160)
+  book.add(on(ordered_for), Entry { delivery: liters })
+  book.timetable.spells.add(spell("2027-06-01", "2027-06-01"))
+  book.add(on("2027-06-01"), Entry { delivery: 1000 })
+  tab = open_with(book)
+  expect tab.texts(css(".move button")) == [offer, "Move the order to Monday 31 May"]
+  expect tab.count(css(".closed-order")) == 2
 }
