@@ -46,7 +46,8 @@ fit whole, or at the year's end. The load is needed if some year is low by then.
 **Moving an order.** An order on a day that isn't open still counts, and gets a warning. That warning,
 and the headline that asks for an order to come sooner, each offer to move it. Its new day is the latest
 usable one before its own which has no order, and on which it fits whole and makes no other order spill
-more, in every year and with no suggested loads. The headline's is also no later than the low day.
+more, in every year and with no suggested loads. The headline's is also no later than the low day, and
+when it has a day to offer, the warning of that order has no button.
 
 **Part loads.** The headline that says there may be too little room for a whole load suggests a part
 load, for the day on which it judges the room. The amount is the largest, in whole thousands of liters,

@@ -14,10 +14,17 @@ pub view ClosedOrders(ahead: Outlook) {
           "A load is ordered for {spelled_out(ahead.date(offer.order_day))}, when the tanker doesn't "
           "come. It's still counted."
         </p>
-        <MoveOrder ahead={ahead} offer={offer}/>
+        if not is_offered_by_headline(ahead, offer.order_day) {
+          <MoveOrder ahead={ahead} offer={offer}/>
+        }
       </div>
     </div>
   }
+}
+
+// The headline's day is in time, so a second button could only offer the same or a worse one.
+fn is_offered_by_headline(ahead: Outlook, order_day: Size) -> Bool {
+  ahead.late_order is some(urgent) and urgent.order_day == order_day and urgent.new_day is not none
 }
 
 // With `is_urgent`, the order has to come by the low day.
