@@ -1,4 +1,4 @@
-import test_tabs { BrowserTab, css }
+import test_tabs { BrowserTab, css, wait }
 import ../pages { open_with, plotted, saved_book, two_year_book }
 import ../rules/helpers { booking }
 
@@ -60,4 +60,23 @@ test "a booking can be changed, removed and brought back" {
   expect tab.is_visible("There are no bookings here.")
   tab.click("Undo")
   expect cells(tab)[3..6] == ["5", "2", "1,500 L"] and tab.count(css("dialog[open]")) == 0
+}
+
+test "adding a booking leaves its fields empty and unmarked, and a second press asks for dates" {
+  tab = open_with(two_year_book(), screen: "bookings")
+  fill_in(tab, "2027-07-01", "2027-07-08")
+  if each(false, true) { tab.click("Add booking") } else { tab.press("enter") }
+  tab.focus(css("[name=name]"))
+  marked = css("form input:is(:user-invalid, [aria-invalid=true])")
+  expect cells(tab)[..4] == ["Rossi", "1 Jul 2027", "8 Jul 2027", "4"] and tab.count(marked) == 0
+  expect ["name", "guests", "arrives", "leaves"].map(name => tab.value(css("[name={name}]")))
+    == ["", "2", "", ""]
+
+  wait(1s)
+  tab.click("Add booking")
+  expect saved_book(tab).bookings.size == 1 and tab.count(marked) == 2
+
+  fill_in(tab, "2027-08-01", "2027-08-08")
+  tab.click("Add booking")
+  expect saved_book(tab).bookings.size == 2 and tab.count(marked) == 0
 }
