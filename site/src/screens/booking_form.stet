@@ -36,14 +36,16 @@ fn Draft.booking(self) -> Booking? {
 pub view NewBooking() {
   var draft = Draft {}
 
-  fn submit() {
-    booking = @draft.booking() else return
-    if not store.save_booking(page.uuid(), none, booking) { return }
+  fn add() -> Bool {
+    booking = @draft.booking() else return false
+    if not store.save_booking(page.uuid(), none, booking) { return false }
     store.report_success("Booked {booking.name} for {span(booking.arrives, booking.leaves)}.")
     @draft = Draft {}
+    true
   }
 
-  <form class="panel" aria-label="Add a booking" on.submit={submit()}>
+  // Without a reset, the browser would mark the emptied fields as ones that were left out.
+  <form class="panel" aria-label="Add a booking" on.submit={if add() { form.reset() }}>
     <h1>"Add a booking"</h1>
     <BookingFields draft={edit @draft}/>
     <button class="primary">"Add booking"</button>

@@ -76,7 +76,9 @@ test "adding a booking leaves its fields empty and unmarked, and a second press 
   tab.click("Add booking")
   expect saved_book(tab).bookings.size == 1 and tab.count(marked) == 2
 
-  fill_in(tab, "2027-08-01", "2027-08-08")
+  tab.type(css("[name=arrives]"), "2027-08-01")
+  tab.type(css("[name=leaves]"), "2027-08-08")
   tab.click("Add booking")
-  expect saved_book(tab).bookings.size == 2 and tab.count(marked) == 0
+  expect saved_book(tab).bookings.values().map(it => it.guests) == [4, 2]
+  expect tab.value(css("[name=guests]")) == "2" and tab.count(marked) == 0
 }
