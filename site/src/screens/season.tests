@@ -99,3 +99,11 @@ test "the loads are said to see you through only if there's no shortfall" {
   expect tab.count(css(".shortfall")) == warnings and not tab.screen().contains("see you through")
   expect tab.is_visible("Expect fewer, and later, as rain is logged.")
 }
+
+test "under a headline whose part load fits, the shortfall is put down to whole loads" {
+  tab = open_with(dipped_book(height: 120))
+  expect tab.has_text(css(".reason"), "A part load of 9,000 L should fit.")
+  expect tab.texts(css(".shortfall")) == [
+    "On 12 Mar 2027 the hardest year still falls below the reserve, since no whole load is sure to fit in time.",
+  ]
+}

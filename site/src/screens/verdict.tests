@@ -103,7 +103,7 @@ test "a load that wouldn't fit anyway isn't blamed on an order" {
   book.house.load = 14_000
   tab = open_with(book)
   expect tab.has_text(css(".reason"), "room for only 13,000 L of the 14,000 L load")
-  expect tab.has_text(css(".shortfall"), "since no load is sure to fit in time.")
+  expect tab.has_text(css(".shortfall"), "since no whole load is sure to fit in time.")
 }
 
 test "a thin log says what it's assuming" {
