@@ -40,7 +40,7 @@ pub view Loads(ahead: Outlook) {
         } else if ahead.has_load[day] {
           ", even with that day's load."
         } else if ahead.terms.is_open(day) {
-          ", since no load is sure to fit in time."
+          ", since no whole load is sure to fit in time."
         } else {
           "."
         }
