@@ -59,9 +59,10 @@ the part load counts for nothing: the season's list, the chart and each year's c
 
 Each rule says how much of it is proved. These gaps are shared:
 
-- **The proofs take the learned rates as given.** Learning them, and finding a leak, are only tested. If
-  the rates are wrong, or the rain is unlike any year on record, water can run low sooner than the page
-  says, or a load may not fit.
+- **The proofs take the learned rates as given.** Learning them, and finding a leak, are only tested. The
+  proofs say which intervals can't be among those learned from, but not that the rates are fitted to just
+  those. If the rates are wrong, or the rain is unlike any year on record, water can run low sooner than
+  the page says, or a load may not fit.
 - **The Outlook's proofs start from today's level and each replayed year's rain.** Working those out is
   only tested. The coming days' orders and people are proved to be what the log says.
 - **The Outlook covers the 365 days from tomorrow.** A load that's down for today counts as delivered, and
@@ -219,7 +220,7 @@ that every toast goes through the store. That the messages are held back is only
 
 Everything else is only tested. Page tests read the figures and the charts back, and compare them with
 answers worked out by hand. The learning has been tried on simulated houses whose true rates are known,
-but not on a real one. REVIEWS.md has cases that it gets wrong.
+but not on a real one. Bugs 1, 2 and 4 in REVIEWS.md are cases that the page still gets wrong.
 
 ## Limits
 
@@ -231,8 +232,9 @@ but not on a real one. REVIEWS.md has cases that it gets wrong.
 - **A storm that a station dates just outside your own rain can count twice.** That's just before the
   first logged rainfall, just after the last, or at either end of a silence in which nobody was logging.
 - **A poor roof can't always be told from overflow.** It stays at its guess if every storm leaves the water
-  within a few days' use of the top, or if no interval next to one was learned from. And while no rain has
-  been learned from, a large leak or a running tap that starts with a storm can pass for a poor roof.
+  within a few days' use of the top, or if no interval next to one was learned from. And while little or no rain
+  has been learned from, a large leak or a running tap that starts with a storm can pass for a poor roof,
+  and then that storm's overflow bends the rates.
 - **A forgotten load shows by itself only if the level rose.** If it came with rain or another load, or was
   used up by the next dip, it takes several good intervals to stand out from. So does the fall after a dip
   that was read too high, which until then makes the use seem higher.
@@ -240,6 +242,8 @@ but not on a real one. REVIEWS.md has cases that it gets wrong.
   "Near full" if it would have been with the rain on its first, even if the rain really fell on the last.
   Its row still has the rain as it was logged, so what overflowed can show as unexplained, and bring on the
   warning of missing water.
+- **The warning of missing water takes three short intervals in a row.** It goes by the unexplained
+  remainder, so a wrong rate or log can bring it on too.
 - **The season names only its first shortfall,** so a slight one can hide a worse one.
 - **An order that's over 365 days off** isn't in the Outlook, so it gets no warning until it's nearer.
 - **An order in the way may itself be due by the low day,** as when it's a small one on a closed day.
@@ -291,6 +295,8 @@ but not on a real one. REVIEWS.md has cases that it gets wrong.
   seems near full is judged again, if it's next to one that was learned from. It shows a poorer roof if
   its closing dip is too low for it to have overflowed, even with half as much again drawn and another
   100 L a day. If two show that, or the only one that can be judged does, the rates are learned afresh.
+  So they are if a rainy interval that was left out is clear at the learned rates. The new rates are kept
+  if more intervals teach them.
 - If past rain is replayed and no rainy interval has been learned from, the Outlook says that the roof's
   yield is a guess, unless it says so of all the rates.
 - The steady loss may change up to three times, as when a leak starts or is mended. It's called a leak
