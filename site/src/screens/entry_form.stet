@@ -117,7 +117,12 @@ view EntryFields(edit entry: Entry) {
   <div class="fields">
     <label>
       "Dipstick (cm)"
-      <input aria-label="Dipstick (cm)" inputmode="decimal" value={edit @entry.depth} on.change={@entry.depth = Depth.of(with_decimal_comma(value) else return)}/>
+      <input
+        aria-label="Dipstick (cm)"
+        inputmode="decimal"
+        value={edit @entry.depth}
+        on.change={@entry.depth = Depth.of(with_decimal_comma(value) else return)}
+      />
       <small class="as-liters">
         if @entry.depth is some(depth) {
           "That's {liters(@house.cistern.volume(depth))}"
@@ -128,7 +133,12 @@ view EntryFields(edit entry: Entry) {
     </label>
     <label>
       "Rain (mm)"
-      <input aria-label="Rain (mm)" inputmode="decimal" value={edit @entry.rain} on.change={@entry.rain = Rainfall.of(with_decimal_comma(value) else return)}/>
+      <input
+        aria-label="Rain (mm)"
+        inputmode="decimal"
+        value={edit @entry.rain}
+        on.change={@entry.rain = Rainfall.of(with_decimal_comma(value) else return)}
+      />
       <small>"Log it on the day that it fell, and rain after a dip on the next day"</small>
     </label>
     <label>
@@ -145,7 +155,8 @@ view EntryFields(edit entry: Entry) {
 }
 
 // A field only takes a decimal comma in a language that has one. But a comma before a single last
-// digit can't be marking thousands, so once such an entry is finished, this reads it in any language.
+// digit can't be marking thousands, so once such an entry is finished, this reads it in any
+// language.
 fn with_decimal_comma(text: Str) -> Tenths? {
   (whole, some(tenth)) = text.trim().cut_last(',') else return none
   if tenth.size == 1 { Tenths.read("{whole}.{tenth}") } else { none }
