@@ -1,6 +1,8 @@
 import json
 import test_tabs { BrowserTab, css }
-import ../pages { damaged_text, leaking_book, open_damaged, open_with, saved_book, two_year_book }
+import ../pages {
+  damaged_text, dipped_book, leaking_book, open_damaged, open_with, saved_book, two_year_book,
+}
 import ../rules/helpers { empty_book, on }
 import ../rules/logbook { Entry }
 
@@ -56,6 +58,14 @@ test "a file with a bad line adds nothing at all" {
   choose(tab, ".csv", "rain.csv", "2024-02-01,4\n2024-02-02,heavy")
   expect tab.is_visible("Line 2 isn't a date and a rainfall, so nothing was added.")
   expect saved_book(tab) == two_year_book()
+}
+
+test "a file that isn't UTF-8 adds nothing and says why" {
+  tab = open_with(dipped_book(), screen: "house")
+  tab.add_file("rain.csv", "text/csv", [0xC7, 0xEC, 0xE5, 0xF1, 0x0A])
+  tab.type(css("input[accept^='.csv']"), "rain.csv")
+  expect tab.is_visible("That isn't a UTF-8 text file, so nothing was added.")
+  expect saved_book(tab) == dipped_book()
 }
 
 test "a backup has the whole log, and brings it back after it's been erased" {

@@ -1,6 +1,6 @@
 import json
 import test_tabs { BrowserTab, css, open_tab, wait }
-import ../pages { damaged_text, open_damaged, open_with, saved_book, two_year_book }
+import ../pages { damaged_text, dipped_book, open_damaged, open_with, saved_book, two_year_book }
 import ../rules/cistern { Cistern }
 
 with test_tabs
@@ -124,4 +124,11 @@ test "measures that can't be right are refused, and doubtful ones get a warning"
   tab.click("Save")
   expect tab.is_visible("The shoulder has to be below the overflow.")
   expect saved_book(tab) == two_year_book()
+}
+
+test "a house whose name is only spaces is called My house" {
+  tab = open_with(dipped_book(), screen: "house")
+  tab.type("Name", "   ")
+  tab.click("Save")
+  expect saved_book(tab).house.name == "My house" and tab.value("Name") == "My house"
 }

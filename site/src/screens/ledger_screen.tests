@@ -167,3 +167,57 @@ test "overflow isn't taken for a leak if the gauge is only read at each dip" {
   tab.click("Next page")
   expect notes(tab)[..4] == ["Near full", "Near full", "Near full", ""]
 }
+
+test "a load that had no room is counted only as far as it went in" {
+  var book = empty_book()
+  book.add(on("2027-02-22"), Entry { depth: 250, household: 2 })
+  book.add(on("2027-02-24"), Entry { delivery: 10_000 })
+  book.add(on("2027-03-01"), Entry { depth: 282 })
+  tab = open_with(book, screen: "ledger")
+  expect notes(tab) == ["Near full"]
+  expect amounts(tab) == ["25,000 L", "0 L", "+5,300 L", "−2,100 L", "0 L", "0 L", "28,200 L"]
+  expect tab.texts(css(".remarks")) == [
+    "There seems to have been no room for 4,700 L of what was delivered. The water was at or near the overflow, so nothing was learned from this interval.",
+  ]
+}
+
+const may_have_been_empty =
+  "The cistern may have been empty, so nothing was learned from this interval."
+
+test "water that wasn't there before the tanker came isn't counted as used" {
+  var book = empty_book()
+  book.add(on("2027-02-22"), Entry { depth: 10, household: 2 })
+  book.add(on("2027-02-28"), Entry { delivery: 10_000 })
+  book.add(on("2027-03-01"), Entry { depth: 94 })
+  tab = open_with(book, screen: "ledger")
+  expect notes(tab) == ["Ran dry"]
+  expect amounts(tab) == ["1,000 L", "0 L", "+10,000 L", "−1,600 L", "0 L", "0 L", "9,400 L"]
+  expect tab.texts(css(".remarks"))
+    == ["By these rates, the water fell 500 L short. {may_have_been_empty}"]
+}
+
+test "a winter away that ends empty ran dry, and its dates are still named" {
+  var book = empty_book()
+  book.add(on("2026-12-01"), Entry { depth: 200, household: 2 })
+  book.add(on("2027-03-01"), Entry { depth: 0 })
+  tab = open_with(book, screen: "ledger")
+  expect notes(tab) == ["Ran dry"]
+  expect tab.texts(css(".remarks")) == [
+    "By these rates, the water fell 7,000 L short. No dip or rainfall is logged from 2 Dec 2026 to 28 Feb 2027. {may_have_been_empty}",
+  ]
+}
+
+test "a rise that's over three years old is old, and its statement still tells of the rise" {
+  var book = empty_book()
+  book.add(on("2023-06-05"), Entry { depth: 100, household: 2 })
+  book.add(on("2023-06-12"), Entry { depth: 130 })
+  book.add(on("2027-03-01"), Entry { depth: 60 })
+  tab = open_with(book, screen: "ledger")
+  expect notes(tab) == ["Not logged", "Old"]
+
+  tab.click("Earlier")
+  expect amounts(tab)[5] == "+5,100 L"
+  expect tab.texts(css(".remarks")) == [
+    "The level rose with no rain or load logged. This interval is over three years old, so it's no longer learned from.",
+  ]
+}

@@ -451,3 +451,33 @@ test "a part load's button fits a phone, even with a long date" {
   expect buttons(tab) == ["Order 17,000 L for Wednesday 22 September"]
   expect not tab.overflows_horizontally(css(".verdict"))
 }
+
+test "once an order sees the year out, no more tankers are needed" {
+  var book = ordered_book(300, ordered_for: "2027-03-09")
+  book.add(on("2027-04-01"), Entry { household: 0 })
+  tab = open_with(book)
+  expect tab.texts(css("h1")) == ["No more tankers are needed"]
+  expect load_dates(tab) == ["9 Mar"] and tab.texts(css(".arrivals small")) == ["10,000 L ordered"]
+}
+
+test "with one past year, the reason names that year" {
+  var book = dipped_book()
+  log_dry_months(edit book, "2026-02-01", "2027-02-01")
+  book.add(on("2026-03-03"), Entry { rain: 100 })
+  tab = open_with(book)
+  expect tab.texts(css("h1")) == ["Have the tanker come on Sunday 11 April"]
+  expect tab.texts(css(".reason"))[0]
+    .starts_with("With the rain of 2026–27, you'd be below the reserve on 14 Apr.")
+}
+
+test "a dip gets a warning once it's over three weeks old" {
+  (dipped_on, day, is_warned) =
+    each(("2027-02-08", "Saturday 3 April", false), ("2027-02-07", "Friday 2 April", true))
+
+  var book = empty_book()
+  book.add(on(dipped_on), Entry { depth: 200, household: 2 })
+  tab = open_with(book)
+  expect tab.texts(css("h1")) == ["Have the tanker come on {day}"]
+  expect tab.is_visible("The last dip is over three weeks old. Take a new one before you order.")
+    == is_warned
+}
