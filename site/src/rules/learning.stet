@@ -1,6 +1,7 @@
 // Chooses the intervals that are fit to learn from. Water that overflowed leaves no trace on the
 // dipstick, so learning from such an interval would blame the guests, the roof or a leak for it.
 import time
+import ./edges { Trial }
 import ./ledger { Interval }
 import ./logbook { House }
 import ./model { Lesson, Model }
@@ -16,10 +17,10 @@ pub data Learned { model: Model, taught_by: List<Interval>, odd: List<time.Date>
 
 pub fn learn(house: House, intervals: [Interval]) -> Learned {
   claim every interval in result.taught_by { has_room(house, interval, result.model) }
-  claim every interval in result.taught_by { intervals.has(interval) and is_believable(interval) }
+  claim every interval in result.taught_by { intervals.has(interval) and has_no_hole(interval) }
 
   usable =
-    intervals.filter(interval => is_believable(interval) and not is_forgotten(interval, intervals))
+    intervals.filter(interval => has_no_hole(interval) and not is_forgotten(interval, intervals))
   learned = learn_from(house, usable, Model.of(model.guesses(house), []))
 
   // A roof that gives far less than the guess makes storms seem to overflow, and then few or none
@@ -29,7 +30,7 @@ pub fn learn(house: House, intervals: [Interval]) -> Learned {
   })
 
   signs = learned.signs_of_a_poorer_roof(house, left_out)
-  is_any_clear = left_out.any(interval => is_clear(house, interval, learned.model))
+  is_any_clear = left_out.any(interval => edges.at_rates(house, interval, learned.model).is_clear())
   if signs.is_empty() and not is_any_clear { return learned }
 
   retried = learn_from(house, usable, rough_fit(house, learned.taught_by + signs, learned.model))
@@ -37,7 +38,7 @@ pub fn learn(house: House, intervals: [Interval]) -> Learned {
 }
 
 // Whatever the rates are, nothing can be learned from an interval whose log has a hole in it.
-fn is_believable(interval: Interval) -> Bool {
+fn has_no_hole(interval: Interval) -> Bool {
   interval.absences.is_empty() and not interval.rose_by_itself()
 }
 
@@ -46,13 +47,14 @@ fn learn_from(house: House, intervals: [Interval], guess: Model) -> Learned {
   claim every interval in result.taught_by { intervals.has(interval) }
 
   // Whether an interval overflowed depends on the rates, so a rough fit comes first.
-  likely_clear = intervals.filter(interval => is_clear_by_dips(house, interval, guess))
+  likely_clear = intervals.filter(interval => edges.by_dips(house, interval, guess).is_clear())
   first = rough_fit(house, likely_clear, guess)
 
   // A misread dip or a load that never came can seem to touch an edge. Such an interval is kept if
   // it's clear at these rates, so that it's flagged as odd below.
   clear = intervals.filter(interval => {
-    is_clear_by_dips(house, interval, first) or is_clear(house, interval, first)
+    edges.by_dips(house, interval, first).is_clear()
+      or edges.at_rates(house, interval, first).is_clear()
   })
 
   rough = rough_fit(house, clear, first)
@@ -69,11 +71,11 @@ fn learn_from(house: House, intervals: [Interval], guess: Model) -> Learned {
     invariant every interval in taught_by { intervals.has(interval) }
 
     fitted = model.fit(house, lessons(house, taught_by, rough), changes)
-    if taught_by.all(interval => is_clear(house, interval, fitted)) {
+    if taught_by.all(interval => edges.at_rates(house, interval, fitted).is_clear()) {
       return Learned { model: fitted, taught_by, odd }
     }
 
-    taught_by = taught_by.filter(interval => is_clear(house, interval, fitted))
+    taught_by = taught_by.filter(interval => edges.at_rates(house, interval, fitted).is_clear())
   }
 }
 
@@ -111,9 +113,9 @@ fn shows_a_poorer_roof(
   drawn = interval.nights() * use_per_person + interval.days.size * loss
   collected = max(interval.to.volume - interval.from.volume - interval.delivered() + drawn, 0)
   roof_yield = (10 * collected).ceil_div(interval.rain().units)
-  soonest = interval.with_rain_first() else interval
+  generous = Rates { roof_yield, use_per_person, loss }
   interval.balance(rates, capacity).unexplained < 0
-    and not went_over(soonest.run(Rates { roof_yield, use_per_person, loss }, capacity))
+    and not Trial.of(interval, it => it.run(generous, capacity)).overflows_with_soonest_rain()
 }
 
 pub type Standing = taught | brimming | dry | odd | unlogged | forgotten
@@ -133,17 +135,7 @@ pub fn Learned.standing(self, house: House, interval: Interval, all: [Interval])
 
   // A cistern that was found empty ran dry, whether or not anybody was logging.
   if not interval.absences.is_empty() and interval.to.volume > 0 { return :unlogged }
-  if may_hide_overflow(house, interval, @model) { return :brimming }
-
-  run = interval.run(@model.rates_from(date), house.cistern.capacity())
-  if may_have_run_dry(interval, run) or is_nearer_the_floor(run) { :dry } else { :brimming }
-}
-
-// An interval may have been set aside by its dips, and touch neither edge at the learned rates.
-fn is_nearer_the_floor(run: water.Run) -> Bool {
-  least = run.steps.map(step => step.closing - step.flow.rain_stored).min() else run.opening
-  peaks = run.steps.map(step => max(step.opening + step.flow.delivery_stored, step.closing))
-  least < run.capacity - (peaks.max() else run.opening)
+  if edges.at_rates(house, interval, @model).nearest_edge() == :floor { :dry } else { :brimming }
 }
 
 fn is_forgotten(interval: Interval, all: [Interval]) -> Bool {
@@ -163,78 +155,6 @@ fn rough_fit(house: House, intervals: [Interval], rough: Model) -> Model {
 fn fit_without(house: House, all: [Lesson], odd: [time.Date]) -> Model {
   kept = all.filter(lesson => not odd.has(lesson.from))
   model.fit(house, kept, model.find_changes(house, kept))
-}
-
-// Rough rates can make every week with a load seem to spill or run dry, and then nothing would be
-// left to correct them. So until the rates are fitted, the dips say how much was drawn.
-fn is_clear_by_dips(house: House, interval: Interval, assumed: Model) -> Bool {
-  if interval.with_rain_first() is some(sooner)
-      and is_near_full(sooner, run_to_the_dip(house, sooner, assumed)) {
-    return false
-  }
-
-  stays_clear(interval, run_to_the_dip(house, interval, assumed))
-}
-
-// Plays an interval with just as much drawn as would lead to its closing dip, if nothing overflowed
-// or ran out. If something did, it still does here, since that water is spread over all the days.
-fn run_to_the_dip(house: House, interval: Interval, assumed: Model) -> water.Run {
-  rates = assumed.rates_from(interval.from.date)
-  days = interval.days.map(facts => rates.apply(facts))
-  gained = days.sum(day => day.delivery + day.runoff)
-  drawn = max(interval.from.volume + gained - interval.to.volume, 0)
-  total_weight = days.sum(day => weight(day))
-  scaled = days.map(day => {
-    share = F64(drawn) * weight(day) / total_weight
-    water.Day { ..day, demand: share.to_int_clamped(0, drawn), loss: 0 }
-  })
-
-  water.run(interval.from.volume, scaled, house.cistern.capacity())
-}
-
-// The extra liter shares the water out evenly over days on which none was expected to go.
-fn weight(day: water.Day) -> F64 { F64(day.demand + day.loss + 1) }
-
-fn is_clear(house: House, interval: Interval, assumed: Model) -> Bool {
-  rates = assumed.rates_from(interval.from.date)
-  stays_clear(interval, interval.run(rates, house.cistern.capacity()))
-    and not may_hide_overflow(house, interval, assumed)
-}
-
-// If the gauge was only read at the dip, the log can't say when its rain fell.
-fn may_hide_overflow(house: House, interval: Interval, assumed: Model) -> Bool {
-  sooner = interval.with_rain_first() else return false
-  is_near_full(sooner, sooner.run(assumed.rates_from(interval.from.date), house.cistern.capacity()))
-}
-
-// An interval is clear if the water stayed away from both the overflow pipe and the floor.
-fn stays_clear(interval: Interval, run: water.Run) -> Bool {
-  claim if result {
-    run.total.rain_overflowed == 0 and run.total.delivery_spilled == 0
-  }
-
-  not is_near_full(interval, run) and not may_have_run_dry(interval, run)
-}
-
-fn is_near_full(interval: Interval, run: water.Run) -> Bool {
-  went_over(run) or came_near_the_brim(interval, run)
-}
-
-fn went_over(run: water.Run) -> Bool {
-  run.total.rain_overflowed > 0 or run.total.delivery_spilled > 0
-}
-
-// The rates may be off, so this allows for more rain than they predict, and for any water that the
-// closing dip found beyond that.
-fn came_near_the_brim(interval: Interval, run: water.Run) -> Bool {
-  margin = run.capacity / 100 + run.total.rain_stored / 8 + max(interval.to.volume - run.level, 0)
-  run.steps.any(step => step.flow.rain_stored > 0 and step.closing + margin >= run.capacity)
-}
-
-// If nothing came in and there's water left, the cistern can't have been empty in between.
-fn may_have_run_dry(interval: Interval, run: water.Run) -> Bool {
-  was_refilled = run.total.rain_stored + run.total.delivery_stored > 0
-  interval.to.volume == 0 or (run.total.unmet > 0 and was_refilled)
 }
 
 // A misread dip or a load that nobody logged stands out from the intervals on both sides of it. A
