@@ -82,6 +82,10 @@ pub fn Lesson.of(interval: Interval, house: House, rough: Model) -> Lesson {
   }
 }
 
+pub fn Lesson.of_each(intervals: [Interval], house: House, rough: Model) -> List<Lesson> {
+  intervals.map(interval => Lesson.of(interval, house, rough))
+}
+
 pub fn samples(lessons: [Lesson], changes: [time.Date] = []) -> List<Sample> {
   lessons.map(lesson => {
     var inputs: List<F64> = [lesson.rain, -lesson.nights]
@@ -93,6 +97,12 @@ pub fn samples(lessons: [Lesson], changes: [time.Date] = []) -> List<Sample> {
 
 pub fn fit(house: House, lessons: [Lesson], changes: [time.Date]) -> Model {
   Model.of(regression.fit(samples(lessons, changes), guesses(house, changes.size)), changes)
+}
+
+// This has just one loss, and gives little weight to an interval that's far out.
+pub fn rough_fit(house: House, intervals: [Interval], rough: Model) -> Model {
+  all = samples(Lesson.of_each(intervals, house, rough))
+  Model.of(regression.robust_fit(all, guesses(house)), [])
 }
 
 const max_changes = 3
