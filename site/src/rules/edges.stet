@@ -4,6 +4,7 @@ import ./cistern { Liters }
 import ./ledger { Interval }
 import ./logbook { House }
 import ./model { Model }
+import ./rates { Rates }
 import ./water { Run }
 
 // Water is near the brim within a hundredth of the capacity, plus an eighth of the rain stored.
@@ -31,7 +32,8 @@ pub fn at_rates(house: House, interval: Interval, assumed: Model) -> Trial {
 // Rough rates can make every week with a load seem to spill or run dry, and then nothing would be
 // left to correct them. So until the rates are fitted, the dips say how much was drawn.
 pub fn by_dips(house: House, interval: Interval, assumed: Model) -> Trial {
-  Trial.of(interval, it => run_to_the_dip(house, it, assumed))
+  (rates, capacity) = (assumed.rates_from(interval.from.date), house.cistern.capacity())
+  Trial.of(interval, it => run_to_the_dip(it, rates, capacity))
 }
 
 // The water stayed away from both the brim and the floor, whenever late rain fell.
@@ -48,12 +50,13 @@ pub fn Trial.overflows_with_soonest_rain(self) -> Bool {
   went_over(@with_rain_first else @as_logged)
 }
 
-pub type Edge = brim | floor
+pub type Edge = brim | brim_with_late_rain | floor
 
 // An interval may have been set aside by its dips, and touch neither edge at the learned rates.
 pub fn Trial.nearest_edge(self) -> Edge {
-  if @may_hide_overflow() { return :brim }
-  if @may_have_run_dry() or is_nearer_the_floor(@as_logged) { :floor } else { :brim }
+  if @may_hide_overflow() { return :brim_with_late_rain }
+  if @may_have_run_dry() or is_nearer_the_floor(@as_logged) { return :floor }
+  if @with_rain_first is none { :brim } else { :brim_with_late_rain }
 }
 
 fn Trial.may_hide_overflow(self) -> Bool {
@@ -88,8 +91,7 @@ fn is_nearer_the_floor(run: Run) -> Bool {
 
 // Plays an interval with just as much drawn as would lead to its closing dip, if nothing overflowed
 // or ran out. If something did, it still does here, since that water is spread over all the days.
-fn run_to_the_dip(house: House, interval: Interval, assumed: Model) -> Run {
-  rates = assumed.rates_from(interval.from.date)
+fn run_to_the_dip(interval: Interval, rates: Rates, capacity: Liters) -> Run {
   days = interval.days.map(facts => rates.apply(facts))
   gained = days.sum(day => day.delivery + day.runoff)
   drawn = max(interval.from.volume + gained - interval.to.volume, 0)
@@ -99,7 +101,7 @@ fn run_to_the_dip(house: House, interval: Interval, assumed: Model) -> Run {
     water.Day { ..day, demand: share.to_int_clamped(0, drawn), loss: 0 }
   })
 
-  water.run(interval.from.volume, scaled, house.cistern.capacity())
+  water.run(interval.from.volume, scaled, capacity)
 }
 
 // The extra liter shares the water out evenly over days on which none was expected to go.

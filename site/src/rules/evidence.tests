@@ -1,7 +1,7 @@
 import ./helpers { on }
-import ./learning { Standing }
 import ./ledger { Dip, Interval }
 import ./rates { Rates }
+import ./standing { Standing }
 import ./timeline { DayFacts }
 
 // The rates expect 10,000 + 1,000 - 600 - 200, and the dip finds 80 liters less.

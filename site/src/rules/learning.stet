@@ -1,5 +1,6 @@
-// Chooses the intervals that are fit to learn from. Water that overflowed leaves no trace on the
-// dipstick, so learning from such an interval would blame the guests, the roof or a leak for it.
+// Chooses the intervals that are fit to learn from, and learns the rates from them. Water that
+// overflowed leaves no trace on the dipstick, so learning from such an interval would blame the
+// guests, the roof or a leak for it.
 import time
 import ./edges
 import ./ledger { Interval }
@@ -10,7 +11,7 @@ import ./poor_roof
 import ./water
 
 // Habits and gutters change, so only the last three years are learned from.
-const memory_days = 3 * 365
+pub const memory_days = 3 * 365
 
 // `odd` has the first day of each interval that's too far from its neighbors to be believed.
 pub data Learned { model: Model, taught_by: List<Interval>, odd: List<time.Date> }
@@ -81,26 +82,7 @@ fn learn_from(house: House, intervals: [Interval], guess: Model) -> Learned {
   }
 }
 
-pub type Standing = taught | brimming | dry | odd | unlogged | forgotten
-
-// Says whether an interval was learned from, and if it wasn't, why.
-pub fn Learned.standing(self, house: House, interval: Interval, all: [Interval]) -> Standing {
-  claim (result == :taught) == any taught in @taught_by { taught.from.date == interval.from.date }
-  claim if result != :taught and interval.rose_by_itself() and all.last() is some(newest) {
-    spec age = newest.to.date.day_number() - interval.to.date.day_number()
-    result == (if age > memory_days { Standing.forgotten } else { Standing.odd })
-  }
-
-  if @was_taught_by(interval) { return :taught }
-  if is_forgotten(interval, all) { return :forgotten }
-  if @found_odd(interval) or interval.rose_by_itself() { return :odd }
-
-  // A cistern that was found empty ran dry, whether or not anybody was logging.
-  if not interval.absences.is_empty() and interval.to.volume > 0 { return :unlogged }
-  if edges.at_rates(house, interval, @model).nearest_edge() == :floor { :dry } else { :brimming }
-}
-
-fn is_forgotten(interval: Interval, all: [Interval]) -> Bool {
+pub fn is_forgotten(interval: Interval, all: [Interval]) -> Bool {
   newest = all.last() else return false
   time.days_between(interval.to.date, newest.to.date) > memory_days
 }

@@ -2,6 +2,7 @@ import ./cistern { Tenths }
 import ./helpers { empty_book, on, with_rain_at_dips }
 import ./logbook { Entry, Logbook }
 import ./rates { Rates }
+import ./standing { Standing }
 import ./timeline { later }
 
 const truth = Rates { roof_yield: 80, use_per_person: 100, loss: 0 }
@@ -30,8 +31,8 @@ fn showers(week: Int) -> Int { week % 3 * 20 }
 fn study(book: Logbook) -> (Rates, List<(Int, Standing)>) {
   all = ledger.intervals(book, ledger.dips(book, on("2040-01-01")))
   learned = learn(book.house, all)
-  weeks = List.filled_by(all.size, week => (week, learned.standing(book.house, all[week], all)))
-  (learned.model.rates_from(on("2040-01-01")), weeks.filter(((_, standing)) => standing != :taught))
+  weeks = List.filled_by(all.size, week => (week, standing.of(all[week], all, book.house, learned)))
+  (learned.model.rates_from(on("2040-01-01")), weeks.filter(((_, found)) => found != :taught))
 }
 
 test "with nothing logged, the rates are the first guesses" {
@@ -274,7 +275,7 @@ test "a storm that overflowed teaches nothing, even if it's logged with the next
   (book, peaks) = house.log(210, surplus: 100 * surplus)
   (_, set_aside) = study(with_rain_at_dips(book))
   for week, peak in peaks {
-    if peak > 21_000 { expect set_aside.has((week, :brimming)) }
+    if peak > 21_000 { expect set_aside.has((week, :brimming_with_late_rain)) }
   }
 }
 

@@ -1,10 +1,11 @@
 // All that the page works out from a logbook.
 import time
-import ./learning { Learned, Standing }
+import ./learning { Learned }
 import ./ledger { Balance, Dip, Interval }
 import ./logbook { Logbook }
 import ./outlook { Outlook }
 import ./rates { Rates }
+import ./standing { Standing }
 
 // One interval as the ledger shows it. `levels` has the level that's expected after each day.
 pub data Account {
@@ -111,7 +112,7 @@ pub fn Study.of(book: Logbook, today: time.Date) -> Study {
       interval,
       rates,
       balance: interval.balance(rates, capacity),
-      standing: learned.standing(book.house, interval, intervals),
+      standing: standing.of(interval, intervals, book.house, learned),
       levels: interval.run(rates, capacity).steps.map(step => step.closing),
     }
   })

@@ -2,7 +2,7 @@ import fields
 import icons { Icon }
 import time
 import extra/data_table
-import ../rules/learning { Standing }
+import ../rules/standing { Standing }
 import ../rules/study { Account }
 import ../store
 import ../words { signed, span }
@@ -53,6 +53,18 @@ pub view LedgerScreen() {
   }
 }
 
+// The table sorts by this, so all that are near full stay together.
+type Note = taught | brimming | dry | odd | unlogged | forgotten
+
+table note_for(standing: Standing) -> Note {
+  :taught                               => :taught
+  :brimming or :brimming_with_late_rain => :brimming
+  :dry                                  => :dry
+  :odd                                  => :odd
+  :unlogged                             => :unlogged
+  :forgotten                            => :forgotten
+}
+
 data IntervalRow {
   from: time.Date,
   to: time.Date,
@@ -64,7 +76,7 @@ data IntervalRow {
   unexplained: Int,
   closing: Int,
   overflowed: Int,
-  standing: Standing,
+  note: Note,
 }
 
 IntervalRow is fields.Fields
@@ -82,7 +94,7 @@ fn interval_row(account: Account) -> IntervalRow {
     unexplained: balance.unexplained,
     closing: balance.closing,
     overflowed: flow.rain_overflowed,
-    standing: account.standing,
+    note: note_for(account.standing),
   }
 }
 
@@ -100,7 +112,7 @@ view Intervals(on.choose: time.Date) {
     data_table.column("unexplained", "Unexplained"),
     data_table.column("closing", "Closing"),
     data_table.column("overflowed", "Overflowed"),
-    data_table.column("standing", "Note"),
+    data_table.column("note", "Note"),
   ]
   live table = data_table.table(
     @rows,
@@ -124,7 +136,7 @@ view Intervals(on.choose: time.Date) {
           "to" => <button class="link" on.click={on.choose(row.to)}>
             {span(row.from, row.to)}
           </button>
-          "standing" => <Note standing={row.standing}/>
+          "note" => <Badge note={row.note}/>
           else => "{figure(row, field)}"
         }
       }
@@ -133,8 +145,8 @@ view Intervals(on.choose: time.Date) {
   </section>
 }
 
-view Note(standing: Standing) {
-  match standing {
+view Badge(note: Note) {
+  match note {
     :taught => ""
     :brimming => <span class="badge primary">"Near full"</span>
     :dry => <span class="badge danger">"Ran dry"</span>

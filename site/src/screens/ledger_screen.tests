@@ -221,3 +221,20 @@ test "a rise that's over three years old is old, and its statement still tells o
     "The level rose with no rain or load logged. This interval is over three years old, so it's no longer learned from.",
   ]
 }
+
+test "sorting by the note keeps near-full intervals in order, whether or not their rain is late" {
+  var book = empty_book()
+  book.add(on("2027-02-01"), Entry { depth: 290, household: 2 })
+  for date in ["2027-02-08", "2027-02-15", "2027-02-22"] {
+    book.add(on(date), Entry { depth: 290 })
+  }
+
+  for date in ["2027-02-03", "2027-02-15", "2027-02-17"] { book.add(on(date), Entry { rain: 90 }) }
+
+  book.add(on("2027-03-01"), Entry { depth: 0 })
+  tab = open_with(book, screen: "ledger")
+  tab.click("Note")
+  expect notes(tab) == ["Near full", "Near full", "Near full", "Ran dry"]
+  expect tab.texts(css(".intervals td:first-child"))[..3]
+    == ["1 Feb – 8 Feb 2027", "8 Feb – 15 Feb 2027", "15 Feb – 22 Feb 2027"]
+}

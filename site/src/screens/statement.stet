@@ -1,5 +1,5 @@
 // One interval's balance, as a waterfall from its opening volume to its closing one.
-import ../rules/learning { Standing }
+import ../rules/standing { Standing }
 import ../rules/study { Account }
 import ../words { days, full_date, liters, signed, tenths }
 
@@ -100,20 +100,14 @@ fn remarks(account: Account) -> List<Text> {
 
   if account.interval.rose_by_itself() { all.push("The level rose with no rain or load logged.") }
 
-  if account.standing == :brimming and account.interval.with_rain_first() is not none {
-    all.push(
-      "Its only rain is logged on its last day, but may have fallen sooner and overflowed, so nothing was learned from this interval."
-    )
-  } else {
-    all.push(explanation(account.standing))
-  }
-
+  all.push(explanation(account.standing))
   all
 }
 
 table explanation(standing: Standing) -> Str {
   :taught    => "The rates were learned in part from this interval."
   :brimming  => "The water was at or near the overflow, so nothing was learned from this interval."
+  :brimming_with_late_rain => "Its only rain is logged on its last day, but may have fallen sooner and overflowed, so nothing was learned from this interval."
   :dry       => "The cistern may have been empty, so nothing was learned from this interval."
   :odd       => "This is too far out to learn from. Was a dip misread, a load not logged, or a tap left on?"
   :unlogged  => "Nobody seems to have been logging, so nothing was learned from this interval."
