@@ -1,6 +1,7 @@
 // Turns the schedule into the one thing that the owner should do next.
 import ./cistern { Liters }
 import ./schedule { Schedule, Terms }
+import ./spilling
 import ./water { Day, Run }
 
 part proofs/advice
@@ -190,7 +191,7 @@ pub spec fn is_right(
       and is_last_usable(day, low_day, terms)
       and fits_on(day, years, idle, terms)
       and day < order_day < has_load.size
-      and is_first_spilled(order_day, day, years, idle, terms)
+      and spilling.is_first_spilled(order_day, day, years, idle, terms)
     :cannot_come(_, first_usable) => is_unserved
       and (if first_usable is some(day) { low_day < day < has_load.size and terms.is_usable(day) })
       and every sooner in 0..(first_usable else has_load.size) { not terms.is_usable(sooner) }
@@ -246,26 +247,6 @@ spec fn is_short_of_room(
   is_overfilled = any y in 0..years.size { room_on(day, years[y], idle[y], terms) < 0 }
   not fits_on(day, years, idle, terms)
     and (if is_overfilled { room == 0 } else { is_least_room(room, day, years, idle, terms) })
-}
-
-// A load on `day` would make the order for `order_day` spill more in some year, and no earlier one.
-pub spec fn is_first_spilled(
-  order_day: Int,
-  day: Int,
-  years: [List<Day>],
-  idle: [Run],
-  terms: Terms,
-) -> Bool {
-  is_spilled = any y in 0..years.size {
-    years[y][order_day].delivery > 0
-      and schedule.spills_more(idle[y].steps[day].opening, years[y], day, order_day, terms)
-  }
-
-  is_spilled and every y in 0..years.size {
-    every sooner in day..order_day {
-      not schedule.spills_more(idle[y].steps[day].opening, years[y], day, sooner, terms)
-    }
-  }
 }
 
 // Some year ends the day below the reserve, or can't give the guests all that they'd use.

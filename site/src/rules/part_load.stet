@@ -1,10 +1,9 @@
 // Sizes a part load, for a day that may have too little room for a whole one. Suggested loads play
 // no part, since they may never be ordered.
-import ./advice
 import ./cistern { Liters }
 import ./logbook { Load, max_load }
-import ./moving
 import ./schedule { Terms }
+import ./spilling
 import ./water { Day, Run, Step }
 
 part proofs/part_load
@@ -32,9 +31,9 @@ pub fn suggest(day: Size, years: [List<Day>], idle: [Run], terms: Terms) -> Part
 
   levels = idle.map(run => run.steps[day].opening)
   limits = List.filled_by(years.size, y => {
-    // With the day's own order taken away, this is the most that all of its loads may fill it to.
-    highest = moving.highest_levels(years[y], idle[y].steps, day, terms)[day]
-    min(highest - levels[y], max_load) - years[y][day].delivery
+    highest = spilling.highest_levels(years[y], idle[y].steps, terms)[day]
+    room = schedule.room(levels[y], years[y][day], terms)
+    min(min(room, highest - levels[y]), max_load - years[y][day].delivery)
   })
 
   limit = limits.min() else panic("there's always a year to replay")
@@ -71,7 +70,7 @@ pub spec fn is_right(it: PartLoad, years: [List<Day>], idle: [Run], terms: Terms
     and if it.order_in_the_way is some(order_day) {
       larger = Terms { ..terms, load: liters + 1000 }
       (every year in years { it.day <= order_day < year.size })
-        and advice.is_first_spilled(order_day, it.day, years, idle, larger)
+        and spilling.is_first_spilled(order_day, it.day, years, idle, larger)
     }
 }
 
@@ -79,9 +78,9 @@ pub spec fn is_right(it: PartLoad, years: [List<Day>], idle: [Run], terms: Terms
 spec fn would_do(liters: Int, day: Int, years: [List<Day>], idle: [Run], terms: Terms) -> Bool {
   every y, year in years {
     total = year[day].delivery + liters
-    loaded = idle[y].steps[day].opening + total
+    opening = idle[y].steps[day].opening
     total <= 1_000_000
-      and loaded <= terms.capacity
-      and moving.spills_no_more(loaded, day, year, idle[y].steps, day, terms)
+      and opening + total <= terms.capacity
+      and spilling.spills_no_more(opening + liters, day, year, idle[y].steps, none, terms)
   }
 }

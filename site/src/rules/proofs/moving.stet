@@ -30,11 +30,18 @@ pub proof fn move_is_harmless(
     after[day].flow.delivery_spilled <= idle[y].steps[day].flow.delivery_spilled
   }
 
-  prove every day in 0..after.size {
-    keeps_up(day, after, idle[y].steps, years[y], it.order_day, to, terms)
-  } by {
-    replay_keeps_up(day, opening, years[y], idle[y].steps, moved, after, it.order_day, to, terms)
-  }
+  spec liters = years[y][it.order_day].delivery
+  spilling.replay_spills_no_more(
+    opening,
+    years[y],
+    idle[y].steps,
+    moved,
+    after,
+    to,
+    liters,
+    it.order_day,
+    terms,
+  )
 }
 
 pub spec fn is_moved(moved: [Day], year: [Day], from: Int, to: Int) -> Bool {
@@ -48,42 +55,5 @@ pub spec fn is_moved(moved: [Day], year: [Day], from: Int, to: Int) -> Bool {
     }
 
     moved[day] == Day { ..year[day], delivery }
-  }
-}
-
-// Nothing changes before the new day, and from then on `spills_no_more` follows the replay.
-pub spec fn keeps_up(
-  day: Int,
-  after: [Step],
-  before: [Step],
-  year: [Day],
-  from: Int,
-  to: Int,
-  terms: Terms,
-) -> Bool {
-  if day <= to { return after[day].opening == before[day].opening }
-  spills_no_more(after[day].opening, day, year, before, from, terms)
-}
-
-proof fn replay_keeps_up(
-  day: Int,
-  opening: Liters,
-  year: [Day],
-  before: [Step],
-  moved: [Day],
-  after: [Step],
-  from: Int,
-  to: Int,
-  terms: Terms,
-) {
-  require 0 <= day < year.size and 0 <= to < from and is_moved(moved, year, from, to)
-  require water.follows(before, opening, year, terms.capacity)
-  require water.follows(after, opening, moved, terms.capacity)
-  require year[to].delivery == 0
-  require spills_no_more(before[to].opening + year[from].delivery, to, year, before, from, terms)
-  claim keeps_up(day, after, before, year, from, to, terms)
-
-  if day > 0 {
-    replay_keeps_up(day - 1, opening, year, before, moved, after, from, to, terms)
   }
 }

@@ -29,45 +29,22 @@ pub proof fn part_load_is_harmless(
     after[day].flow.delivery_spilled <= idle[y].steps[day].flow.delivery_spilled
   }
 
-  prove every day in 0..after.size {
-    moving.keeps_up(day, after, idle[y].steps, years[y], it.day, it.day, terms)
-  } by {
-    replay_keeps_up(day, opening, years[y], idle[y].steps, ordered, after, it.day, liters, terms)
-  }
+  spilling.replay_spills_no_more(
+    opening,
+    years[y],
+    idle[y].steps,
+    ordered,
+    after,
+    it.day,
+    liters,
+    none,
+    terms,
+  )
 }
 
 pub spec fn is_added(ordered: [Day], year: [Day], on: Int, liters: Int) -> Bool {
   ordered.size == year.size and every day in 0..year.size {
     ordered[day] == Day { ..year[day], delivery: ordered[day].delivery }
       and ordered[day].delivery == year[day].delivery + (if day == on { liters } else { 0 })
-  }
-}
-
-proof fn replay_keeps_up(
-  day: Int,
-  opening: Liters,
-  year: [Day],
-  before: [Step],
-  ordered: [Day],
-  after: [Step],
-  on: Int,
-  liters: Int,
-  terms: Terms,
-) {
-  require 0 <= day < year.size and 0 <= on < year.size and is_added(ordered, year, on, liters)
-  require water.follows(before, opening, year, terms.capacity)
-  require water.follows(after, opening, ordered, terms.capacity)
-  require moving.spills_no_more(
-    before[on].opening + ordered[on].delivery,
-    on,
-    year,
-    before,
-    on,
-    terms,
-  )
-  claim moving.keeps_up(day, after, before, year, on, on, terms)
-
-  if day > 0 {
-    replay_keeps_up(day - 1, opening, year, before, ordered, after, on, liters, terms)
   }
 }
