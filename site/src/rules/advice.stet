@@ -1,5 +1,7 @@
 // Turns the schedule into the one thing that the owner should do next.
 import ./cistern { Liters }
+import ./moving { Offer }
+import ./part_load { PartLoad }
 import ./schedule { Schedule, Terms }
 import ./spilling
 import ./water { Day, Run }
@@ -17,14 +19,14 @@ pub data Suggestion {
   order_at_risk: Size? = none,
 }
 
-// `no_room` means that a whole load isn't sure to fit on `last_chance`, which is the last usable
-// day up to the low one. `order_too_late` means that it would fit, but would spill the order for
-// `order_day`. `cannot_come` means that there's no such day.
+// The last chance is the last usable day up to the low one. `no_room` means that a whole load isn't
+// sure to fit then, and its part load is for that day. `order_too_late` means that it would fit,
+// but would spill the order in its offer. `cannot_come` means that there's no such day.
 pub type Advice =
   | enough
   | order(Suggestion)
-  | no_room(low_day: Size, last_chance: Size, room: Liters)
-  | order_too_late(low_day: Size, last_chance: Size, order_day: Size)
+  | no_room(low_day: Size, room: Liters, part: PartLoad)
+  | order_too_late(low_day: Size, last_chance: Size, offer: Offer)
   | cannot_come(low_day: Size, first_usable: Size?)
 
 // `idle` has each year's replay from `opening`, without any suggested load.
@@ -68,10 +70,12 @@ pub fn advise(
 
     proof needed_on_last_chance(opening, years, idle, last_chance, low_day, terms)
     if plan.order_in_the_way[last_chance] is some(order_day) {
-      return :order_too_late(low_day, last_chance, order_day)
+      offer = moving.offer(order_day, low_day, years, idle, terms)
+      return :order_too_late(low_day, last_chance, offer)
     }
 
-    return :no_room(low_day, last_chance, max(least_room(years, idle, last_chance, terms), 0))
+    room = max(least_room(years, idle, last_chance, terms), 0)
+    return :no_room(low_day, room, part_load.suggest(last_chance, years, idle, terms))
   }
 
   earliest = earliest_fit(day, years, idle, terms)
@@ -184,14 +188,16 @@ pub spec fn is_right(
   is_first_low(low_day, terms.first_day, idle, terms) and match advice {
     :enough => false
     :order(suggestion) => is_first_load(suggestion, years, idle, has_load, terms)
-    :no_room(_, day, room) => is_unserved
-      and is_last_usable(day, low_day, terms)
-      and is_short_of_room(room, day, years, idle, terms)
-    :order_too_late(_, day, order_day) => is_unserved
+    :no_room(_, room, part) => is_unserved
+      and is_last_usable(part.day, low_day, terms)
+      and is_short_of_room(room, part.day, years, idle, terms)
+      and part_load.is_right(part, years, idle, terms)
+    :order_too_late(_, day, offer) => is_unserved
       and is_last_usable(day, low_day, terms)
       and fits_on(day, years, idle, terms)
-      and day < order_day < has_load.size
-      and spilling.is_first_spilled(order_day, day, years, idle, terms)
+      and day < offer.order_day < has_load.size
+      and spilling.is_first_spilled(offer.order_day, day, years, idle, terms)
+      and moving.is_right(offer, low_day, years, idle, terms)
     :cannot_come(_, first_usable) => is_unserved
       and (if first_usable is some(day) { low_day < day < has_load.size and terms.is_usable(day) })
       and every sooner in 0..(first_usable else has_load.size) { not terms.is_usable(sooner) }

@@ -5,7 +5,6 @@ import ./cistern { Liters, Tenths }
 import ./ledger { Dip }
 import ./logbook { Logbook }
 import ./moving { Offer }
-import ./part_load { PartLoad }
 import ./rain_years { RainYear, days_ahead }
 import ./rates { Rates }
 import ./schedule { Schedule, Terms }
@@ -17,8 +16,7 @@ import ./water { Day, Run }
 pub data Replay { key label: Text, rain: Tenths, idle: Run, planned: Run, hindsight: Schedule }
 
 // `level` is today's, and the lists of days begin tomorrow. `closed_orders` are those on days that
-// aren't open, and `late_order` is the one that the advice asks to come sooner. `part_load` goes
-// with the advice that there's no room for a whole one, and is in none of the replays.
+// aren't open. The advice's part load is in none of the replays.
 pub data Outlook {
   today: time.Date,
   last_dip: Dip,
@@ -31,8 +29,6 @@ pub data Outlook {
   order_in_the_way: List<Size?>,
   advice: Advice,
   closed_orders: List<Offer>,
-  late_order: Offer?,
-  part_load: PartLoad?,
 }
 
 pub fn look_ahead(book: Logbook, rates: Rates, last_dip: Dip, today: time.Date) -> Outlook {
@@ -109,44 +105,28 @@ pub fn look_ahead(book: Logbook, rates: Rates, last_dip: Dip, today: time.Date) 
       == (result.days[day].delivery > 0 and not book.timetable.is_open_on(day, today))
   }
 
-  // Each is offered the latest day that would do, and so is an order that comes too late.
+  // Each is offered the latest day that would do.
   claim every it in result.closed_orders {
     moving.is_right(it, it.order_day, futures, result.idle_runs(), result.terms)
   }
 
-  claim if result.advice is :order_too_late(low_day, _, order_day) {
-    result.late_order is some(it)
-      and it.order_day == order_day
-      and moving.is_right(it, low_day, futures, result.idle_runs(), result.terms)
-  } else {
-    result.late_order is none
-  }
-
   // No order is offered a day that's sooner than the tanker can come, or that isn't open.
   claim every it: Offer {
-    if (result.closed_orders.has(it) or result.late_order == it) and it.new_day is some(day) {
+    spec is_late = result.advice is :order_too_late(_, _, late) and late == it
+    if (result.closed_orders.has(it) or is_late) and it.new_day is some(day) {
       day + 1 >= book.house.notice_days and book.timetable.is_open_on(day, today)
     }
   }
 
-  // Just the advice that there's no room has a part load, which is for the day that it judges.
-  claim if result.advice is :no_room(_, last_chance, _) {
-    result.part_load is some(it)
-      and it.day == last_chance
-      and part_load.is_right(it, futures, result.idle_runs(), result.terms)
-  } else {
-    result.part_load is none
-  }
-
-  // It's less than a load, and for a usable day.
-  claim if result.part_load is some(it) and it.liters is some(liters) {
+  // A part load is less than a load, and for a usable day.
+  claim if result.advice is :no_room(_, _, it) and it.liters is some(liters) {
     liters < book.house.load
       and it.day + 1 >= book.house.notice_days
       and book.timetable.is_open_on(it.day, today)
   }
 
   // All of it fits, beside the day's order, in every year that the page shows.
-  claim if result.part_load is some(it) and it.liters is some(liters) {
+  claim if result.advice is :no_room(_, _, it) and it.liters is some(liters) {
     every y in 0..result.replays.size {
       spec opening = result.replays[y].idle.steps[it.day].opening
       opening + result.days[it.day].delivery + liters <= result.terms.capacity
@@ -180,25 +160,6 @@ pub fn look_ahead(book: Logbook, rates: Rates, last_dip: Dip, today: time.Date) 
     Replay { label: weather[y].label, rain, idle: idle[y], planned: plan.runs[y], hindsight }
   })
 
-  next_step = advice.advise(level, years, idle, plan, terms)
-  late_order = match next_step {
-    :order_too_late(low_day, _, order_day) =>
-      some(moving.offer(order_day, low_day, years, idle, terms))
-    else => none
-  }
-
-  smaller_load = match next_step {
-    :no_room(_, last_chance, _) => some(part_load.suggest(last_chance, years, idle, terms))
-    else => none
-  }
-
-  prove if smaller_load is some(it) and it.liters is some(liters) {
-    every y in 0..years.size {
-      years[y][it.day].delivery == days[it.day].delivery
-        and idle[y].steps[it.day].opening + days[it.day].delivery + liters <= capacity
-    }
-  }
-
   prove replays.map(replay => replay.idle) == idle
   Outlook {
     today,
@@ -210,10 +171,8 @@ pub fn look_ahead(book: Logbook, rates: Rates, last_dip: Dip, today: time.Date) 
     replays,
     has_load: plan.has_load,
     order_in_the_way: plan.order_in_the_way,
-    advice: next_step,
+    advice: advice.advise(level, years, idle, plan, terms),
     closed_orders: closed_orders(days, years, idle, terms),
-    late_order,
-    part_load: smaller_load,
   }
 }
 

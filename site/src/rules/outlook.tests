@@ -2,6 +2,7 @@ import ./advice { Suggestion }
 import ./helpers { booking, empty_book, log_dry_months, on, spell }
 import ./cistern { Depth }
 import ./logbook { Entry }
+import ./part_load { PartLoad }
 
 const known = Rates { roof_yield: 100, use_per_person: 100, loss: 50 }
 
@@ -58,8 +59,8 @@ test "if the wet year has no room when the dry one is in need, no load is sugges
   add_two_years(edit book, 250)
 
   // The storm leaves 29,250 liters on day 2, and five more days pass before day 8 opens.
-  expect on_june(1, book).advice == :no_room(8, 8, 2000)
-  expect on_june(1, book).part_load == PartLoad { day: 8, liters: 2000, order_in_the_way: none }
+  expect on_june(1, book).advice
+    == :no_room(8, 2000, PartLoad { day: 8, liters: 2000, order_in_the_way: none })
 }
 
 test "below the reserve, the load comes as soon as the notice allows" {
@@ -82,8 +83,8 @@ test "an order is behind a shortfall even if a storm leaves no room on the day i
   // A load would fit on days 1 and 2, before the storm, but the order would then spill more. With
   // a larger storm, the wet year is full either way.
   ahead = on_june(1, book)
-  expect ahead.advice == :no_room(4, 4, 7000) and ahead.order_behind(4) == 8
-  expect ahead.part_load == PartLoad { day: 4, liters: none, order_in_the_way: 8 }
+  expect ahead.advice == :no_room(4, 7000, PartLoad { day: 4, liters: none, order_in_the_way: 8 })
+  expect ahead.order_behind(4) == 8
   book.add(on("2025-06-04"), Entry { rain: 300 })
   expect on_june(1, book).advice is :order(Suggestion { day: 1, .. })
 }

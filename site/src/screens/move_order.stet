@@ -24,7 +24,9 @@ pub view ClosedOrders(ahead: Outlook) {
 
 // The headline's day is in time, so a second button could only offer the same or a worse one.
 fn is_offered_by_headline(ahead: Outlook, order_day: Size) -> Bool {
-  ahead.late_order is some(urgent) and urgent.order_day == order_day and urgent.new_day is not none
+  ahead.advice is :order_too_late(_, _, urgent)
+    and urgent.order_day == order_day
+    and urgent.new_day is not none
 }
 
 // With `is_urgent`, the order has to come by the low day.

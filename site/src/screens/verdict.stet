@@ -4,6 +4,7 @@ import time
 import ../drawing/section { Section }
 import ../rules/advice { Suggestion }
 import ../rules/logbook { Load, LogDate }
+import ../rules/moving { Offer }
 import ../rules/outlook { Outlook }
 import ../rules/part_load { PartLoad }
 import ../rules/schedule
@@ -22,17 +23,17 @@ pub view Verdict(ahead: Outlook) {
       <p class="eyebrow">"{store.book.house.name} · {spelled_out(ahead.today)}"</p>
       match ahead.advice {
         :order(suggestion) => <OrderAdvice ahead={ahead} suggestion={suggestion}/>
-        :no_room(low_day, last_chance, room) => <NoRoomAdvice
+        :no_room(low_day, room, part) => <NoRoomAdvice
           ahead={ahead}
           low_day={low_day}
-          last_chance={last_chance}
           room={room}
+          part={part}
         />
-        :order_too_late(low_day, last_chance, order_day) => <SoonerAdvice
+        :order_too_late(low_day, last_chance, offer) => <SoonerAdvice
           ahead={ahead}
           low_day={low_day}
           last_chance={last_chance}
-          order_day={order_day}
+          offer={offer}
         />
         :cannot_come(low_day, first_usable) => <CannotComeAdvice
           ahead={ahead}
@@ -102,28 +103,27 @@ view CallBy(ahead: Outlook, day: Size) {
   </span>
 }
 
-view NoRoomAdvice(ahead: Outlook, low_day: Size, last_chance: Size, room: Int) {
+view NoRoomAdvice(ahead: Outlook, low_day: Size, room: Int, part: PartLoad) {
   <h1>"You may need water by " <em>{spelled_out(ahead.date(low_day))}</em></h1>
   <p class="reason">
     "{driest(ahead)}, you'd be below the reserve that day. "
-    if last_chance < low_day {
-      "The tanker's last day before that is {spelled_out(ahead.date(last_chance))}, when "
+    if part.day < low_day {
+      "The tanker's last day before that is {spelled_out(ahead.date(part.day))}, when "
     } else {
       "But "
     }
     "there may be room for only "
     "{liters(room)} of the {liters(ahead.terms.load)} load, so no whole load is suggested. "
-    if ahead.part_load is some(offer) { "{about_part_load(ahead, offer)} " }
-    "Dip again nearer the time."
+    "{about_part_load(ahead, part)} Dip again nearer the time."
   </p>
-  if ahead.part_load is some(offer) and offer.liters is some(amount) {
-    <OrderPartLoad ahead={ahead} day={offer.day} amount={amount}/>
+  if part.liters is some(amount) {
+    <OrderPartLoad ahead={ahead} day={part.day} amount={amount}/>
   }
 }
 
-fn about_part_load(ahead: Outlook, offer: PartLoad) -> Text {
-  order = offer.order_in_the_way.map(day => "your order for {spelled_out(ahead.date(day))}")
-  match (offer.liters, order) {
+fn about_part_load(ahead: Outlook, part: PartLoad) -> Text {
+  order = part.order_in_the_way.map(day => "your order for {spelled_out(ahead.date(day))}")
+  match (part.liters, order) {
     (some(amount), none) => "A part load of {liters(amount)} should fit."
     (some(amount), some(spilled)) =>
       "A part load of {liters(amount)} should fit, but a larger one might make {spilled} spill."
@@ -146,19 +146,17 @@ view OrderPartLoad(ahead: Outlook, day: Size, amount: Load) {
   </div>
 }
 
-view SoonerAdvice(ahead: Outlook, low_day: Size, last_chance: Size, order_day: Size) {
+view SoonerAdvice(ahead: Outlook, low_day: Size, last_chance: Size, offer: Offer) {
   <h1>"You may need water by " <em>{spelled_out(ahead.date(low_day))}</em></h1>
   <p class="reason">
     "{driest(ahead)}, you'd be below the reserve that day. You have a load ordered for "
-    "{spelled_out(ahead.date(order_day))}, and there isn't room for both that and another"
+    "{spelled_out(ahead.date(offer.order_day))}, and there isn't room for both that and another"
     if last_chance < low_day {
       " on {spelled_out(ahead.date(last_chance))}, the tanker's last day before you'd be low"
     }
     ". Ask for that one to come sooner."
   </p>
-  if ahead.late_order is some(offer) {
-    <MoveOrder ahead={ahead} offer={offer} is_urgent={true}/>
-  }
+  <MoveOrder ahead={ahead} offer={offer} is_urgent={true}/>
 }
 
 view CannotComeAdvice(ahead: Outlook, low_day: Size, first_usable: Size?) {
