@@ -55,6 +55,12 @@ pub fn advise(
     }
   }
 
+  // A part load is less than a load, and fits beside its day's order in every year.
+  claim if result is :no_room(_, _, part) and part.liters is some(liters) {
+    liters < terms.load
+      and every y in 0..years.size { liters <= room_on(part.day, years[y], idle[y], terms) }
+  }
+
   prove every day in 0..plan.has_load.size {
     if not has_load_before(plan.has_load, day) {
       agrees_with_idle(opening, years, idle, plan.has_load, day, terms)

@@ -3,7 +3,7 @@ import time
 import ./advice { Advice }
 import ./cistern { Liters, Tenths }
 import ./ledger { Dip }
-import ./logbook { Logbook }
+import ./logbook { House, Logbook }
 import ./moving { Offer }
 import ./rain_years { RainYear, days_ahead }
 import ./rates { Rates }
@@ -34,106 +34,28 @@ pub data Outlook {
 pub fn look_ahead(book: Logbook, rates: Rates, last_dip: Dip, today: time.Date) -> Outlook {
   claim result.today == today and result.last_dip == last_dip
   claim (result.level, result.days) == catch_up(book, rates, last_dip, today)
-  claim result.terms == Terms {
-    capacity: book.house.cistern.capacity(),
-    load: book.house.load,
-    reserve: book.house.reserve,
-    first_day: book.house.notice_days - 1,
-    closed_days: book.timetable.closed_days(today, days_ahead),
-  }
+  claim result.has_the_terms_of(book)
 
   // There's a replay for each past year, or else for one with no rain.
   spec past = rain_years.past_years(book, today)
   spec rain = if past.is_empty() { [rain_years.rainless_year()] } else { past }
   claim result.has_history == not past.is_empty() and result.replays.size == rain.size
   claim every y, replay in result.replays { replay.label == rain[y].label }
+  claim result.replays.size > 0
 
   // The season's loads, each year's own loads and the headline all follow from those years.
   spec futures = with_each_rain(result.days, rain, rates)
   claim result.has_load.size == 365 and result.plays_the_schedule(futures)
   claim result.plays_each_year_alone(futures)
   claim advice.is_right(result.advice, futures, result.idle_runs(), result.has_load, result.terms)
+  claim result.lists_closed_orders(book, futures)
 
-  // If a year runs low on a day that the notice allows, the headline names no later day.
-  claim every replay in result.replays {
-    every day in book.house.notice_days - 1..days_ahead {
-      spec step = replay.idle.steps[day]
-      if step.closing < book.house.reserve or step.flow.unmet > 0 {
-        advice.low_day_of(result.advice) is some(low_day) and low_day <= day
-      }
-    }
-  }
-
-  // Every suggested load goes in whole in every year that the page shows.
-  claim every replay in result.replays {
-    every day in 0..days_ahead {
-      spec flow = replay.planned.steps[day].flow
-      if result.has_load[day] {
-        flow.delivery_stored >= book.house.load and flow.delivery_spilled == 0
-      }
-    }
-  }
-
-  // None is for a day that's sooner than the tanker can come, or that isn't open. Nor is any of a
-  // year's own loads.
-  claim every day in 0..days_ahead {
-    if result.has_load[day] or any replay in result.replays { replay.hindsight.has_load[day] } {
-      day + 1 >= book.house.notice_days and book.timetable.is_open_on(day, today)
-    }
-  }
-
-  // The load that the page tells the owner to order goes in whole in every year that it shows.
-  claim if result.advice is :order(suggestion) {
-    every replay in result.replays {
-      spec flow = replay.planned.steps[suggestion.day].flow
-      flow.delivery_stored >= book.house.load and flow.delivery_spilled == 0
-    }
-  }
-
-  // No order spills more with the suggested loads than without them, in any year that it shows.
-  claim every replay in result.replays {
-    every day in 0..days_ahead {
-      spec by_itself = replay.idle.steps[day].flow.delivery_spilled
-      replay.planned.steps[day].flow.delivery_spilled <= by_itself
-        and replay.hindsight.runs[0].steps[day].flow.delivery_spilled <= by_itself
-    }
-  }
-
-  // Just the orders on days that aren't open are warned of.
-  claim every day in 0..days_ahead {
-    (any it in result.closed_orders { it.order_day == day })
-      == (result.days[day].delivery > 0 and not book.timetable.is_open_on(day, today))
-  }
-
-  // Each is offered the latest day that would do.
-  claim every it in result.closed_orders {
-    moving.is_right(it, it.order_day, futures, result.idle_runs(), result.terms)
-  }
-
-  // No order is offered a day that's sooner than the tanker can come, or that isn't open.
-  claim every it: Offer {
-    spec is_late = result.advice is :order_too_late(_, _, late) and late == it
-    if (result.closed_orders.has(it) or is_late) and it.new_day is some(day) {
-      day + 1 >= book.house.notice_days and book.timetable.is_open_on(day, today)
-    }
-  }
-
-  // A part load is less than a load, and for a usable day.
-  claim if result.advice is :no_room(_, _, it) and it.liters is some(liters) {
-    liters < book.house.load
-      and it.day + 1 >= book.house.notice_days
-      and book.timetable.is_open_on(it.day, today)
-  }
-
-  // All of it fits, beside the day's order, in every year that the page shows.
-  claim if result.advice is :no_room(_, _, it) and it.liters is some(liters) {
-    every y in 0..result.replays.size {
-      spec opening = result.replays[y].idle.steps[it.day].opening
-      opening + result.days[it.day].delivery + liters <= result.terms.capacity
-    }
-  }
-
-  claim result.replays.size > 0
+  // Whatever those rules say, the owner can rely on these.
+  claim result.hides_no_low_day(book.house)
+  claim result.proposes_only_usable_days(book)
+  claim result.loads_go_in_whole(book.house)
+  claim result.part_load_fits(book.house)
+  claim result.loads_spill_no_order()
 
   house = book.house
   capacity = house.cistern.capacity()
@@ -160,6 +82,14 @@ pub fn look_ahead(book: Logbook, rates: Rates, last_dip: Dip, today: time.Date) 
     Replay { label: weather[y].label, rain, idle: idle[y], planned: plan.runs[y], hindsight }
   })
 
+  next_step = advice.advise(level, years, idle, plan, terms)
+  prove if next_step is :no_room(_, _, part) and part.liters is some(liters) {
+    every y in 0..years.size {
+      years[y][part.day].delivery == days[part.day].delivery
+        and idle[y].steps[part.day].opening + days[part.day].delivery + liters <= capacity
+    }
+  }
+
   prove replays.map(replay => replay.idle) == idle
   Outlook {
     today,
@@ -171,7 +101,7 @@ pub fn look_ahead(book: Logbook, rates: Rates, last_dip: Dip, today: time.Date) 
     replays,
     has_load: plan.has_load,
     order_in_the_way: plan.order_in_the_way,
-    advice: advice.advise(level, years, idle, plan, terms),
+    advice: next_step,
     closed_orders: closed_orders(days, years, idle, terms),
   }
 }
@@ -297,6 +227,16 @@ pub fn Outlook.order_behind(self, low_day: Size) -> Size? {
 
 // The rest of this file says what the claims above mean.
 
+spec fn Outlook.has_the_terms_of(self, book: Logbook) -> Bool {
+  @terms == Terms {
+    capacity: book.house.cistern.capacity(),
+    load: book.house.load,
+    reserve: book.house.reserve,
+    first_day: book.house.notice_days - 1,
+    closed_days: book.timetable.closed_days(@today, days_ahead),
+  }
+}
+
 // The loads are those that the rule picks. They're in each `planned`, and none is in an `idle`.
 spec fn Outlook.plays_the_schedule(self, years: [List<Day>]) -> Bool {
   schedule.keeps_the_rule(@has_load, @order_in_the_way, @level, years, @terms)
@@ -312,6 +252,80 @@ spec fn Outlook.plays_each_year_alone(self, years: [List<Day>]) -> Bool {
     own = replay.hindsight
     schedule.keeps_the_rule(own.has_load, own.order_in_the_way, @level, years[y..y + 1], @terms)
       and schedule.is_replay(own.runs[0].steps, @level, years[y], own.has_load, @terms)
+  }
+}
+
+// Just the orders on days that aren't open are listed, each with the latest day that would do.
+spec fn Outlook.lists_closed_orders(self, book: Logbook, years: [List<Day>]) -> Bool {
+  is_complete = every day in 0..days_ahead {
+    (any it in @closed_orders { it.order_day == day })
+      == (@days[day].delivery > 0 and not book.timetable.is_open_on(day, @today))
+  }
+
+  is_complete and every it in @closed_orders {
+    moving.is_right(it, it.order_day, years, @idle_runs(), @terms)
+  }
+}
+
+// If a year runs low on a day that the notice allows, the headline names no later day.
+spec fn Outlook.hides_no_low_day(self, house: House) -> Bool {
+  every replay in @replays {
+    every day in house.notice_days - 1..days_ahead {
+      step = replay.idle.steps[day]
+      if step.closing < house.reserve or step.flow.unmet > 0 {
+        advice.low_day_of(@advice) is some(low_day) and low_day <= day
+      }
+    }
+  }
+}
+
+// No day is proposed that's sooner than the tanker can come, or that isn't open.
+spec fn Outlook.proposes_only_usable_days(self, book: Logbook) -> Bool {
+  every day: Size {
+    if @proposes(day) {
+      day + 1 >= book.house.notice_days and book.timetable.is_open_on(day, @today)
+    }
+  }
+}
+
+// The day has one of the season's loads, one of a year's own, an order's new day or the part load.
+spec fn Outlook.proposes(self, day: Size) -> Bool {
+  @has_load.get(day) == true
+    or (any replay in @replays { replay.hindsight.has_load.get(day) == true })
+    or (any offer in @closed_orders { offer.new_day == day })
+    or (@advice is :order_too_late(_, _, late) and late.new_day == day)
+    or (@advice is :no_room(_, _, part) and part.day == day)
+}
+
+// Every suggested load goes in whole in every year that the page shows. The headline's is one.
+spec fn Outlook.loads_go_in_whole(self, house: House) -> Bool {
+  every replay in @replays {
+    every day in 0..days_ahead {
+      flow = replay.planned.steps[day].flow
+      if @has_load[day] {
+        flow.delivery_stored >= house.load and flow.delivery_spilled == 0
+      }
+    }
+  }
+}
+
+// A part load is less than a load, and fits beside the day's order in every year that's shown.
+spec fn Outlook.part_load_fits(self, house: House) -> Bool {
+  if @advice is :no_room(_, _, part) and part.liters is some(liters) {
+    liters < house.load and every replay in @replays {
+      replay.idle.steps[part.day].opening + @days[part.day].delivery + liters <= @terms.capacity
+    }
+  }
+}
+
+// No order spills more with the suggested loads than without them, in any year that's shown.
+spec fn Outlook.loads_spill_no_order(self) -> Bool {
+  every replay in @replays {
+    every day in 0..days_ahead {
+      by_itself = replay.idle.steps[day].flow.delivery_spilled
+      replay.planned.steps[day].flow.delivery_spilled <= by_itself
+        and replay.hindsight.runs[0].steps[day].flow.delivery_spilled <= by_itself
+    }
   }
 }
 
