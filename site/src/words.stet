@@ -52,9 +52,5 @@ pub fn relative(date: time.Date, today: time.Date) -> Text {
   }
 }
 
-pub fn water_is_missing(amount: Int) -> Text {
-  "{liters(amount)} is missing in the last three intervals. Check the log, and look for a leak."
-}
-
 expect signed(-1200) == "−1,200" and signed(0) == "0" and signed(7) == "+7"
 expect tenths(12.5) == "12.5" and tenths(12) == "12"

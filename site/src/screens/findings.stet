@@ -7,7 +7,8 @@ import ../rules/model { Model, doubt, whole }
 import ../rules/regression { Estimate }
 import ../rules/study { Study }
 import ../store
-import ../words { full_date, liters, water_is_missing }
+import ../words { full_date, liters }
+import ./warning_list { water_is_missing }
 
 pub view Findings() {
   live count = store.findings.learned.taught_by.size

@@ -1,9 +1,9 @@
 import ../drawing/section { Section }
 import ../store
-import ./gaps { Gaps }
 import ./replay_chart { ReplayChart }
 import ./season { Loads, Years }
 import ./verdict { Verdict }
+import ./warning_list { WhatTheLogLacks }
 
 pub view OutlookScreen() {
   if store.findings.outlook is some(ahead) {
@@ -27,7 +27,7 @@ view FirstDip() {
         "Lower a stick to the floor of the cistern, and log its wet length. One dip gives a first "
         "forecast. After that, a dip each week and a note of each rain teach the page your house."
       </p>
-      <Gaps/>
+      <WhatTheLogLacks/>
       <div class="row">
         <a class="button primary" href="?screen=log">"Log a dip"</a>
         <a class="button" href="?screen=house">"Bring in past rain"</a>

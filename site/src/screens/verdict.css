@@ -4,8 +4,6 @@ h1 em { font-style: normal; color: var(--tanker); white-space: nowrap }
 .reason { font-size: 1.05rem; line-height: 1.55 }
 .reason b { font-weight: 600; white-space: nowrap }
 
-.leak { display: flex; gap: 0.5rem; align-items: center; color: var(--loss) }
-
 .today {
   display: grid;
   grid-template-columns: repeat(3, auto);

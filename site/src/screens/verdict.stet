@@ -1,6 +1,5 @@
 // The answer that the owner came for: when the next tanker should come.
 import icons { Icon }
-import time
 import ../drawing/section { Section }
 import ../rules/advice { Suggestion }
 import ../rules/logbook { Load, LogDate }
@@ -9,13 +8,10 @@ import ../rules/outlook { Outlook }
 import ../rules/part_load { PartLoad }
 import ../rules/schedule
 import ../store
-import ../words { day_and_month, liters, relative, spelled_out, water_is_missing }
-import ./gaps { Gaps }
-import ./move_order { ClosedOrders, MoveOrder }
+import ../words { day_and_month, liters, relative, spelled_out }
+import ./move_order { MoveOrder }
 import ./once_button { OnceButton }
-
-// After this long, the level is more of a guess than a measurement.
-const stale_dip_days = 21
+import ./warning_list { WarningList }
 
 pub view Verdict(ahead: Outlook) {
   <section class="panel verdict">
@@ -42,18 +38,7 @@ pub view Verdict(ahead: Outlook) {
         />
         :enough => <EnoughAdvice ahead={ahead}/>
       }
-      for caution in cautions(ahead) { <p class="alert warning">{caution}</p> }
-      <ClosedOrders ahead={ahead}/>
-      <Gaps/>
-      if store.findings.leak_report() == :named {
-        <p class="leak">
-          <Icon name={icons.droplets}/>
-          <span>
-            "A steady loss of {liters(store.findings.rates.loss)} a day suggests a leak. "
-            <a href="?screen=ledger">"See the evidence"</a>
-          </span>
-        </p>
-      }
+      <WarningList ahead={ahead}/>
       <Today ahead={ahead}/>
     </div>
     <Section house={store.book.house} level={ahead.level}/>
@@ -225,43 +210,4 @@ fn driest(ahead: Outlook) -> Text {
     1 => "With the rain of {ahead.replays[0].label}"
     count => "In the hardest of {count} past years"
   }
-}
-
-fn cautions(ahead: Outlook) -> List<Text> {
-  var found = List<Text>()
-  if ahead.first_shortfall() is some(day) and day < ahead.terms.first_day {
-    found.push(
-      "You may be below the reserve on {day_and_month(ahead.date(day))}, before a new order could come."
-    )
-  }
-
-  for arrival in ahead.arrivals() {
-    if arrival.is_ordered and arrival.spill > 0 {
-      date = day_and_month(ahead.date(arrival.day))
-      found.push(
-        "The load that's ordered for {date} may not fit. Up to {liters(arrival.spill)} could spill."
-      )
-    }
-  }
-
-  if time.days_between(ahead.last_dip.date, ahead.today) > stale_dip_days {
-    found.push("The last dip is over three weeks old. Take a new one before you order.")
-  }
-
-  if not ahead.has_history {
-    found.push(
-      "There isn't a whole year of rain in the log yet, so this assumes none. Real rain would leave less room."
-    )
-  }
-
-  if store.findings.leak_report() is :missing(amount) { found.push(water_is_missing(amount)) }
-
-  taught_by = store.findings.learned.taught_by
-  if taught_by.size < 4 {
-    found.push("There are few dips to learn from so far, so the rates are still largely guesses.")
-  } else if ahead.has_history and taught_by.all(interval => interval.rain() == 0) {
-    found.push("No rainy interval has been learned from yet, so the roof's yield is still a guess.")
-  }
-
-  found
 }
