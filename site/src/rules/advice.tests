@@ -1,19 +1,9 @@
+import ./by_hand { Tank, Weather }
+
 const terms = Terms { capacity: 400, load: 120, reserve: 100, first_day: 1 }
+const tank = Tank { opening: 300, capacity: 400 }
 
-data Weather { demand: u8, ordered: u8, runoff: u8, is_closed: Bool }
 type Days = List<Weather> where it.size <= 24
-
-// Plays a year from 300 liters, and returns all that its deliveries spill.
-fn spill_by_hand(year: [Day], load_day: Int?) -> Int {
-  var level = 300, spill = 0
-  for at, day in year {
-    arrived = level + day.delivery + (if load_day == at { 120 } else { 0 })
-    spill += max(arrived - 400, 0)
-    level = min(max(min(arrived, 400) - day.demand, 0) + day.runoff, 400)
-  }
-
-  spill
-}
 
 test "a tanker that comes on any day from when it should fit spills nothing more" (
   days: Days,
@@ -27,7 +17,7 @@ test "a tanker that comes on any day from when it should fit spills nothing more
   years = [0, 1].map(wetness => {
     first = days.map(day => {
       delivery = if day.ordered % 5 == 1 { day.ordered } else { 0 }
-      Day { delivery, demand: day.demand / 4, runoff: wetness * day.runoff / 8 }
+      Day { delivery, demand: day.demand / 4, runoff: wetness * day.wet_runoff / 8 }
     })
 
     first + List.filled(20, Day { demand: 30 }) + [Day { delivery: 250 }]
@@ -41,6 +31,8 @@ test "a tanker that comes on any day from when it should fit spills nothing more
   expect has_timetable or suggestion.order_at_risk is none
   for day in (suggestion.order_at_risk else suggestion.earliest)..=suggestion.day {
     if closed.has(day) { continue }
-    for year in years { expect spill_by_hand(year, day) == spill_by_hand(year, none) }
+    for year in years {
+      expect tank.spills(year, loads: [day], load: 120).sum() == tank.spills(year).sum()
+    }
   }
 }

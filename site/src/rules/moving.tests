@@ -1,21 +1,13 @@
-data Weather { demand: u8, ordered: u8, runoff: u8, is_closed: Bool }
+import ./by_hand { Tank, Weather }
+
+const tank = Tank { opening: 200, capacity: 400 }
+
 type Days = List<Weather> where it.size <= 16
-
-// Plays a year from 200 liters in a cistern of 400, and returns each day's spill.
-fn spills_by_hand(year: [Day]) -> List<Int> {
-  var level = 200, spills = List<Int>()
-  for day in year {
-    spills.push(max(level + day.delivery - 400, 0))
-    level = min(max(min(level + day.delivery, 400) - day.demand - day.loss, 0) + day.runoff, 400)
-  }
-
-  spills
-}
 
 fn moves_well(year: [Day], from: Int, to: Int) -> Bool {
   var moved: List<Day> = year
   (moved[from].delivery, moved[to].delivery) = (0, year[from].delivery)
-  (before, after) = (spills_by_hand(year), spills_by_hand(moved))
+  (before, after) = (tank.spills(year), tank.spills(moved))
   year[to].delivery == 0
     and after[to] == 0
     and List.filled_by(year.size, day => after[day] <= before[day]).all(it => it)
@@ -38,7 +30,7 @@ test "each order's new day is the one that's found by moving it to every day by 
   years = [0, 1].map(wetness => {
     days.map(day => {
       delivery = if day.ordered % 3 == 1 { day.ordered } else { 0 }
-      Day { delivery, demand: day.demand / 2, loss: 5, runoff: wetness * day.runoff / 2 }
+      Day { delivery, demand: day.demand / 2, loss: 5, runoff: wetness * day.wet_runoff / 2 }
     })
   })
 

@@ -1,3 +1,5 @@
+import ./by_hand { Tank, Weather }
+
 const usual = Terms { capacity: 12_000, load: 10_000, reserve: 3000, first_day: 0 }
 
 fn on_day(day: Size, opening: Int, years: [List<Day>], terms: Terms = usual) -> PartLoad {
@@ -41,20 +43,9 @@ test "a part load doesn't take its day past what the log can hold" {
   expect on_day(0, 0, [year], terms: terms).liters == 399_000
 }
 
-data Weather { demand: u8, ordered: u8, dry_runoff: u8, wet_runoff: u8 }
+const tank = Tank { opening: 2000, capacity: 12_000 }
+
 type Days = List<Weather> where 1 <= it.size <= 16
-
-// Plays a year from 2,000 liters in a cistern of 12,000, and returns what each day spills.
-fn spills_by_hand(year: [Day], day: Int, liters: Int) -> List<Int> {
-  var level = 2000, spills = List<Int>()
-  for at, facts in year {
-    arrived = level + facts.delivery + (if at == day { liters } else { 0 })
-    spills.push(max(arrived - 12_000, 0))
-    level = min(max(min(arrived, 12_000) - facts.demand, 0) + facts.runoff, 12_000)
-  }
-
-  spills
-}
 
 test "the amount and the order in its way are those found by trying each thousand by hand" (
   days: Days,
@@ -74,7 +65,7 @@ test "the amount and the order in its way are those found by trying each thousan
     // The first day that spills more with each amount, from 1,000 to 13,000 liters.
     first_spills = List.filled_by(13, n => {
       plays = years.map(year => {
-        (spills_by_hand(year, day, 0), spills_by_hand(year, day, 1000 * (n + 1)))
+        (tank.spills(year), tank.spills(year, loads: [day], load: 1000 * (n + 1)))
       })
 
       all_days.first_where(at => plays.any(((plain, loaded)) => loaded[at] > plain[at]))

@@ -1,3 +1,5 @@
+import ./by_hand { Played, Tank, Weather }
+
 const usual = Terms { capacity: 10_000, load: 5000, reserve: 1000, first_day: 0 }
 
 fn dry(length: Size) -> List<Day> { List.filled(length, Day { demand: 500 }) }
@@ -61,7 +63,7 @@ test "loads that can't keep up with the guests begin early" {
   expect load_days(1000, [year], terms: Terms { ..usual, load: 1000 }) == [5, 6, 7, 8, 9, 10]
 }
 
-data Weather { demand: u8, ordered: u8, dry_runoff: u8, wet_runoff: u8, is_closed: Bool }
+const tank = Tank { opening: 200, capacity: 400 }
 
 test "a suggested load fits when each year is played again by hand" (
   days: List<Weather>,
@@ -76,27 +78,14 @@ test "a suggested load fits when each year is played again by hand" (
   })
 
   has_load = make(200, years, days.size, terms).has_load
+  loads = List.filled_by(days.size, at => Int(at)).filter(at => has_load[at])
   for year in years {
-    var level = 200
-    for at, day in year {
-      level += day.delivery + (if has_load[at] { load } else { 0 })
-      if has_load[at] { expect level <= 400 }
-      level = min(max(min(level, 400) - day.demand, 0) + day.runoff, 400)
-    }
+    spills = tank.spills(year, loads: loads, load: load)
+    for at in loads { expect spills[at] == 0 }
   }
 }
 
-// Plays a year from 200 liters in a cistern of 400. Returns each day's spill, and whether it's low.
-fn by_hand(year: [Day], loads: [Int], load: Int) -> List<(Int, Bool)> {
-  var level = 200, found = List<(Int, Bool)>()
-  for at, day in year {
-    arrived = level + day.delivery + (if loads.has(at) { load } else { 0 })
-    level = min(max(min(arrived, 400) - day.demand, 0) + day.runoff, 400)
-    found.push((max(arrived - 400, 0), level < 150 or min(arrived, 400) < day.demand))
-  }
-
-  found
-}
+fn is_short(day: Played) -> Bool { day.closing < 150 or day.ran_dry }
 
 type Days = List<Weather> where it.size <= 24
 
@@ -124,22 +113,27 @@ test "loads and the orders in their way are those found by trying each day by ha
   for day in 0..days.size {
     later = all_days.filter(at => at > day and not closed.has(at)).map(at => at + 3)
     is_needed = years.any(year => {
-      play = by_hand(year, loads + later, load)
-      stop = all_days.first_where(at => later.has(at) and play[at].0 > 0) else days.size
-      play[day..stop].any(it => it.1)
+      play = tank.play(year, loads: loads + later, load: load)
+      stop = all_days.first_where(at => later.has(at) and play[at].spill > 0) else days.size
+      play[day..stop].any(is_short)
     })
 
     // With every day open and a load that covers any day, the rule is the one from before there
     // was a timetable: some year is low within three more days.
-    plays = years.map(year => (by_hand(year, loads, load), by_hand(year, loads + [day], load)))
+    plays = years.map(year => {
+      plain = tank.play(year, loads: loads, load: load)
+      (plain, tank.play(year, loads: loads + [day], load: load))
+    })
+
     if closed.is_empty() and years[0].all(it => it.demand <= load) {
       expect is_needed
-        == plays.any(((plain, _)) => plain[day..min(day + 4, days.size)].any(it => it.1))
+        == plays.any(((plain, _)) => plain[day..min(day + 4, days.size)].any(is_short))
     }
 
     is_usable = day >= 1 and not closed.has(day)
-    is_timely = is_usable and is_needed and plays.all(((_, loaded)) => loaded[day].0 == 0)
-    spilled = all_days.first_where(at => plays.any(((plain, loaded)) => loaded[at].0 > plain[at].0))
+    is_timely = is_usable and is_needed and plays.all(((_, loaded)) => loaded[day].spill == 0)
+    spilled =
+      all_days.first_where(at => plays.any(((plain, loaded)) => loaded[at].spill > plain[at].spill))
 
     expect plan.has_load[day] == (is_timely and spilled is none)
     if is_timely {
