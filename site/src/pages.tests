@@ -28,6 +28,18 @@ pub fn saved_book(tab: BrowserTab) -> Logbook {
   json.try_decode<Logbook>(tab.stored(:unsent, "logbook") else "") else panic("nothing is saved")
 }
 
+pub const changed_meanwhile = "That was changed meanwhile, so it's been left as it is."
+
+// These two work on the Cistern screen.
+pub fn choose_rain_file(tab: BrowserTab, contents: [u8]) { choose(tab, ".csv", "text/csv", contents) }
+
+pub fn choose_backup(tab: BrowserTab, contents: [u8]) { choose(tab, ".json", "application/json", contents) }
+
+fn choose(tab: BrowserTab, extension: Str, content_type: Str, contents: [u8]) {
+  tab.add_file("chosen{extension}", content_type, contents)
+  tab.type(css("input[accept^='{extension}']"), "chosen{extension}")
+}
+
 // With a single dip, the first guesses stand: 100 liters a millimeter, and 300 a day for two
 // people. So today's level is 11,400. Of the two past years, one is dry and one has 100 mm on 3
 // March.

@@ -1,7 +1,8 @@
 import json
 import test_tabs { BrowserTab, css, open_tab }
 import ./pages {
-  damaged_text, dipped_book, leaking_book, open_damaged, open_with, saved_book, two_year_book,
+  changed_meanwhile, choose_backup, choose_rain_file, damaged_text, dipped_book, leaking_book,
+  open_damaged, open_with, saved_book, two_year_book,
 }
 import ./rules/helpers { booking, on, spell }
 
@@ -94,7 +95,7 @@ test "a day's open dialog doesn't wipe out a load that another tab has logged si
   tab.type(css("dialog [aria-label='Dipstick (cm)']"), "121")
   tab.click("Save")
   expect saved_book(tab).entry(on("2027-02-27")).delivery == 8000
-  expect tab.is_visible("That was changed meanwhile, so it's been left as it is.")
+  expect tab.is_visible(changed_meanwhile)
 }
 
 fn open_a_booking() -> BrowserTab {
@@ -124,8 +125,7 @@ test "undoing a booking's removal doesn't overwrite the one that a backup has br
   var backup = two_year_book()
   backup.bookings["one"] = booking("2027-04-01", "2027-04-09", 5)
   tab.click("Cistern")
-  tab.add_file("backup.json", "application/json", json.encode(backup).bytes)
-  tab.type(css("input[accept='.json']"), "backup.json")
+  choose_backup(tab, json.encode(backup))
   tab.click("Replace")
   tab.click("Undo")
   expect saved_book(tab) == backup
@@ -214,14 +214,12 @@ fn make_change(tab: BrowserTab, change: Str) -> Text {
     }
     "Add rain" => {
       tab.click("Cistern")
-      tab.add_file("rain.csv", "text/csv", "2020-01-01,4".bytes)
-      tab.type(css("input[accept^='.csv']"), "rain.csv")
+      choose_rain_file(tab, "2020-01-01,4")
       "Added 1 day"
     }
     else => {
       tab.click("Cistern")
-      tab.add_file("backup.json", "application/json", json.encode(leaking_book()).bytes)
-      tab.type(css("input[accept='.json']"), "backup.json")
+      choose_backup(tab, json.encode(leaking_book()))
       tab.click("Replace")
       "Restored."
     }

@@ -1,17 +1,13 @@
 import json
 import test_tabs { BrowserTab, css }
 import ../pages {
-  damaged_text, dipped_book, leaking_book, open_damaged, open_with, saved_book, two_year_book,
+  choose_backup, choose_rain_file, damaged_text, dipped_book, leaking_book, open_damaged, open_with,
+  saved_book, two_year_book,
 }
 import ../rules/helpers { empty_book, on }
 import ../rules/logbook { Entry }
 
 with test_tabs
-
-fn choose(tab: BrowserTab, accept: Str, name: Str, text: Str) {
-  tab.add_file(name, "text/plain", text.bytes)
-  tab.type(css("input[accept^='{accept}']"), name)
-}
 
 test "a station's file adds a year to replay, and adding it twice changes nothing" {
   tab = open_with(two_year_book(), screen: "house")
@@ -19,12 +15,12 @@ test "a station's file adds a year to replay, and adding it twice changes nothin
   expect tab.has_text(css(".past-rain"), "more than 45 days in November to March")
   expect tab.has_text(css(".past-rain"), "those two dates are over 240 days apart")
   rain = "date,mm\n2024-02-20,4\n2024-08-01,0\n2024-12-16,0\n2025-01-10,0\n2026-03-03,1"
-  choose(tab, ".csv", "rain.csv", rain)
+  choose_rain_file(tab, rain)
   expect tab.is_visible(
     "Added 4 days of rainfall. Left out 1 already logged, still to come, or in a stretch that your rain log covers."
   )
   expect tab.has_text(css(".past-rain"), "The log has 3 whole years")
-  choose(tab, ".csv", "rain.csv", rain)
+  choose_rain_file(tab, rain)
   expect tab.has_text(css(".past-rain"), "Added 0 days")
 }
 
@@ -38,7 +34,7 @@ test "a station that dates each storm a day early doesn't make it count twice" {
   book.add(on("2027-02-24"), Entry { rain: 10 })
   book.add(on("2027-02-27"), Entry { depth: 97 })
   tab = open_with(book, screen: "house")
-  choose(tab, ".csv", "rain.csv", "2027-01-20,15\n2027-02-09,20\n2027-02-16,30\n2027-02-23,10")
+  choose_rain_file(tab, "2027-01-20,15\n2027-02-09,20\n2027-02-16,30\n2027-02-23,10")
   message = tab.texts(css(".past-rain [role=status]"))[0]
 
   tab.click("Ledger")
@@ -55,15 +51,14 @@ test "a station that dates each storm a day early doesn't make it count twice" {
 
 test "a file with a bad line adds nothing at all" {
   tab = open_with(two_year_book(), screen: "house")
-  choose(tab, ".csv", "rain.csv", "2024-02-01,4\n2024-02-02,heavy")
+  choose_rain_file(tab, "2024-02-01,4\n2024-02-02,heavy")
   expect tab.is_visible("Line 2 isn't a date and a rainfall, so nothing was added.")
   expect saved_book(tab) == two_year_book()
 }
 
 test "a file that isn't UTF-8 adds nothing and says why" {
   tab = open_with(dipped_book(), screen: "house")
-  tab.add_file("rain.csv", "text/csv", [0xC7, 0xEC, 0xE5, 0xF1, 0x0A])
-  tab.type(css("input[accept^='.csv']"), "rain.csv")
+  choose_rain_file(tab, [0xC7, 0xEC, 0xE5, 0xF1, 0x0A])
   expect tab.is_visible("That isn't a UTF-8 text file, so nothing was added.")
   expect saved_book(tab) == dipped_book()
 }
@@ -77,7 +72,7 @@ test "a backup has the whole log, and brings it back after it's been erased" {
   tab.click("Erase the log")
   tab.click("Erase")
   expect tab.value("Name") == "Meltemi Rooms"
-  choose(tab, ".json", backup.name, backup.text())
+  choose_backup(tab, backup.text())
   tab.click("Replace")
   expect saved_book(tab) == leaking_book() and tab.value("Name") == "Test"
 }
@@ -86,16 +81,16 @@ test "saying no, or choosing the wrong file, leaves the log alone" {
   tab = open_with(two_year_book(), screen: "house")
   tab.click("Erase the log")
   tab.click("Cancel")
-  choose(tab, ".json", "other.json", json.encode(leaking_book()))
+  choose_backup(tab, json.encode(leaking_book()))
   tab.click("Cancel")
-  choose(tab, ".json", "recipe.json", `{"eggs": 2}`)
+  choose_backup(tab, `{"eggs": 2}`)
   expect tab.is_visible("That file isn't a backup from this page.")
   expect saved_book(tab) == two_year_book()
 }
 
 test "a rain file isn't saved over a log that can't be read" {
   tab = open_damaged("house")
-  choose(tab, ".csv", "rain.csv", "2001-02-01,4")
+  choose_rain_file(tab, "2001-02-01,4")
   expect tab.stored(:unsent, "logbook") == damaged_text
   expect tab.is_visible("The saved log couldn't be read, so nothing was added.")
 }
@@ -104,7 +99,7 @@ test "the sample isn't offered as the backup of a log that can't be read, and a 
   tab = open_damaged("house")
   expect tab.is_disabled("Download a backup")
   tab.click("Restore a backup")
-  choose(tab, ".json", "backup.json", json.encode(two_year_book()))
+  choose_backup(tab, json.encode(two_year_book()))
   expect tab.stored(:unsent, "logbook") == damaged_text
   tab.click("Replace")
   expect saved_book(tab) == two_year_book() and not tab.is_disabled("Download a backup")
@@ -120,7 +115,7 @@ fn open_with_rain(file: Str) -> BrowserTab {
   var book = empty_book()
   book.add(on("2027-03-01"), Entry { depth: 60, household: 2 })
   tab = open_with(book, screen: "house")
-  choose(tab, ".csv", "rain.csv", file)
+  choose_rain_file(tab, file)
   tab
 }
 
@@ -164,7 +159,7 @@ test "a file fills in a winter that the owner spent away" {
   book.add(on("2026-10-25"), Entry { depth: 60, rain: 5 })
   book.add(on("2027-03-01"), Entry { rain: 2 })
   tab = open_with(book, screen: "house")
-  choose(tab, ".csv", "rain.csv", "2026-11-15,100\n2026-12-15,100\n2027-01-15,100\n2027-02-15,100")
+  choose_rain_file(tab, "2026-11-15,100\n2026-12-15,100\n2027-01-15,100\n2027-02-15,100")
   expect tab.texts(css(".past-rain [role=status]")) == ["Added 4 days of rainfall."]
   expect saved_book(tab).entries.count((_, entry) => entry.rain == 100) == 4
 }

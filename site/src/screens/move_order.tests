@@ -1,11 +1,9 @@
 import test_tabs { BrowserTab, css, open_tab, wait }
-import ../pages { closed_book, dipped_book, open_with, ordered_book, saved_book }
+import ../pages { changed_meanwhile, closed_book, dipped_book, open_with, ordered_book, saved_book }
 import ../rules/helpers { on, spell }
 import ../rules/logbook { Entry, Logbook }
 
 with test_tabs
-
-const refused = "That was changed meanwhile, so it's been left as it is."
 
 fn warnings(tab: BrowserTab) -> List<Text> { tab.texts(css(".closed-order p")) }
 fn offers(tab: BrowserTab) -> List<Text> { tab.texts(css(".move")) }
@@ -88,7 +86,7 @@ test "a move isn't undone once either of its days has changed" {
   other.click("Add to the log")
   changed = saved_book(tab)
   tab.click("Undo")
-  expect saved_book(tab) == changed and tab.is_visible(refused)
+  expect saved_book(tab) == changed and tab.is_visible(changed_meanwhile)
 }
 
 test "an order isn't moved to a day that the notice allowed only until midnight" {
@@ -101,7 +99,7 @@ test "an order isn't moved to a day that the notice allowed only until midnight"
   tab.reload()
   wait(15h - 20s)
   tab.click("Move the order to Wednesday 3 March")
-  expect saved_book(tab) == book and tab.is_visible(refused)
+  expect saved_book(tab) == book and tab.is_visible(changed_meanwhile)
   expect not tab.is_visible("Move the order to Wednesday 3 March")
 }
 

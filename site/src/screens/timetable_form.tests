@@ -1,5 +1,5 @@
 import test_tabs { BrowserTab, css, open_tab, wait }
-import ../pages { closed_book, dipped_book, open_with, saved_book }
+import ../pages { choose_backup, closed_book, dipped_book, open_with, saved_book }
 import ../rules/helpers { spell }
 
 with test_tabs
@@ -18,8 +18,7 @@ fn add_spell(tab: BrowserTab, first: Str, last: Str) {
 
 fn restore(tab: BrowserTab, text: Str) {
   tab.click("Restore a backup")
-  tab.add_file("backup.json", "application/json", text.bytes)
-  tab.type(css("input[accept='.json']"), "backup.json")
+  choose_backup(tab, text)
   tab.click("Replace")
 }
 

@@ -1,6 +1,8 @@
 import json
 import test_tabs { BrowserTab, css, open_tab, wait }
-import ../pages { closed_book, dipped_book, open_with, ordered_book, saved_book, two_year_book }
+import ../pages {
+  changed_meanwhile, closed_book, dipped_book, open_with, ordered_book, saved_book, two_year_book,
+}
 import ../rules/helpers { booking, empty_book, log_dry_months, on, spell }
 import ../rules/logbook { Entry, Logbook }
 
@@ -308,7 +310,6 @@ test "a load that should fit before an order on a closed day says if that order 
 fn buttons(tab: BrowserTab) -> List<Text> { tab.texts(css(".verdict button")) }
 
 const first_part = "Order 9,000 L for Friday 12 March"
-const refused = "That was changed meanwhile, so it's been left as it is."
 
 test "with no room for a whole load, a part load is suggested, and counts for nothing yet" {
   tab = open_with(dipped_book(height: 120))
@@ -416,7 +417,7 @@ test "a part load isn't ordered for a day that the notice allowed only until mid
   tab.reload()
   wait(15h - 20s)
   tab.click("Order 9,000 L for Wednesday 3 March")
-  expect saved_book(tab) == book and tab.is_visible(refused)
+  expect saved_book(tab) == book and tab.is_visible(changed_meanwhile)
   expect buttons(tab) == ["Order 9,000 L for Thursday 4 March"]
 }
 
@@ -426,7 +427,9 @@ test "a part load isn't ordered once another tab has changed the log that it was
   changed.add(on(each("2027-03-12", "2027-03-14")), Entry { delivery: 9000 })
   tab.store(:unsent, "logbook", json.encode(changed), is_heard: false)
   tab.click(first_part)
-  expect saved_book(tab) == changed and tab.is_visible(refused) and not tab.is_visible(first_part)
+  expect saved_book(tab) == changed
+    and tab.is_visible(changed_meanwhile)
+    and not tab.is_visible(first_part)
 }
 
 test "a part load isn't undone once another tab has changed its day" {
@@ -438,7 +441,7 @@ test "a part load isn't undone once another tab has changed its day" {
   other.click("Add to the log")
   tab.click("Undo")
   expect saved_book(tab).entry(on("2027-03-12")) == Entry { delivery: 9000, household: 5 }
-  expect tab.is_visible(refused)
+  expect tab.is_visible(changed_meanwhile)
 }
 
 test "a part load's button fits a phone, even with a long date" {
