@@ -28,6 +28,10 @@ pub fn saved_book(tab: BrowserTab) -> Logbook {
   json.try_decode<Logbook>(tab.stored(:unsent, "logbook") else "") else panic("nothing is saved")
 }
 
+pub fn headline(book: Logbook) -> Text { open_with(book).texts(css("h1"))[0] }
+
+pub fn load_dates(tab: BrowserTab) -> List<Text> { tab.texts(css(".arrivals strong")) }
+
 pub const changed_meanwhile = "That was changed meanwhile, so it's been left as it is."
 
 // These two work on the Cistern screen.
