@@ -30,7 +30,7 @@ pub view Plot(
   </div>
 }
 
-// Names a level at the right-hand end of its line.
+// Names a level at the left-hand end of its line.
 pub view RuleLabel(axes: Axes, at: Int, children: view(), ...span) {
   <span class="rule-label" style.top="{axes.y(at)}%" ...>children()</span>
 }

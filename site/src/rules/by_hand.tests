@@ -17,7 +17,11 @@ pub fn Tank.play(self, year: [Day], loads: [Int] = [], load: Int = 0) -> List<Pl
     arrived = level + day.delivery + (if loads.has(at) { load } else { 0 })
     drawable = min(arrived, @capacity)
     level = min(max(drawable - day.demand - day.loss, 0) + day.runoff, @capacity)
-    played.push(Played { spill: arrived - drawable, closing: level, ran_dry: drawable < day.demand })
+    played.push(Played {
+      spill: arrived - drawable,
+      closing: level,
+      ran_dry: drawable < day.demand,
+    })
   }
 
   played

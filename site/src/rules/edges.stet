@@ -74,7 +74,9 @@ fn Trial.is_near_full(self, run: Run) -> Bool {
   run.steps.any(step => step.flow.rain_stored > 0 and step.closing + margin >= run.capacity)
 }
 
-fn went_over(run: Run) -> Bool { run.total.rain_overflowed > 0 or run.total.delivery_spilled > 0 }
+fn went_over(run: Run) -> Bool {
+  run.total.rain_overflowed > 0 or run.total.delivery_spilled > 0
+}
 
 // If nothing came in and there's water left, the cistern can't have been empty in between.
 fn Trial.may_have_run_dry(self) -> Bool {

@@ -1,16 +1,16 @@
 // Accounts for every liter between one dip and the next.
 import time
 import ./cistern { Depth, Liters, Tenths }
+import ./gaps { Gap }
 import ./logbook { Logbook }
 import ./rates { Rates }
-import ./silence { Silence }
 import ./timeline { DayFacts }
 import ./water { Flow }
 
 pub data Dip { date: time.Date, depth: Depth, volume: Liters }
 
 // What was measured and logged from one dip to the next. Nobody was logging in its `absences`.
-pub data Interval { from: Dip, to: Dip, days: List<DayFacts>, absences: List<Silence> = [] }
+pub data Interval { from: Dip, to: Dip, days: List<DayFacts>, absences: List<Gap> = [] }
 
 pub fn Interval.rain(self) -> Tenths { @days.sum(day => Tenths.units(day.rain.units)) }
 pub fn Interval.nights(self) -> Int { @days.sum(day => day.people) }
@@ -82,9 +82,9 @@ pub fn intervals(book: Logbook, readings: [Dip]) -> List<Interval> {
 
   claim every interval in result { interval.has_logged_days(book) }
   claim every interval in result {
-    every it: Silence {
+    every it: Gap {
       interval.absences.has(it)
-        == (silence.is_absence(it, book) and overlaps(it, interval.from, interval.to))
+        == (gaps.is_absence(it, book) and overlaps(it, interval.from, interval.to))
     }
   }
 
@@ -95,7 +95,7 @@ pub fn intervals(book: Logbook, readings: [Dip]) -> List<Interval> {
   [first, ..] = readings else return []
   day_of = readings.map(dip => time.days_between(first.date, dip.date))
   days = timeline.days_after(book, first.date, day_of[readings.size - 1])
-  absences = silence.absences(book)
+  absences = gaps.absences(book)
   List.filled_by(readings.size - 1, i => {
     (from, to) = (readings[i], readings[i + 1])
     Interval {
@@ -107,7 +107,7 @@ pub fn intervals(book: Logbook, readings: [Dip]) -> List<Interval> {
   })
 }
 
-fn overlaps(absence: Silence, from: Dip, to: Dip) -> Bool {
+fn overlaps(absence: Gap, from: Dip, to: Dip) -> Bool {
   absence.from < to.date.day_number() and from.date.day_number() < absence.to
 }
 
@@ -122,8 +122,8 @@ pub spec fn Interval.has_logged_days(self, book: Logbook) -> Bool {
 pub spec fn Interval.has_no_absence(self, book: Logbook) -> Bool {
   opaque
   (from, to) = (@from.date.day_number(), @to.date.day_number())
-  every it: Silence {
-    not silence.is_absence(it, book) or it.to <= from or to <= it.from
+  every it: Gap {
+    not gaps.is_absence(it, book) or it.to <= from or to <= it.from
   }
 }
 

@@ -2,8 +2,8 @@
 import csv
 import time
 import ./cistern { Tenths }
+import ./gaps { Gap }
 import ./logbook { Entry, LogDate, Logbook, Rainfall }
-import ./silence { Silence }
 
 pub data Reading { date: LogDate, rain: Rainfall }
 
@@ -117,10 +117,10 @@ fn outside_log(book: Logbook, readings: [Reading]) -> List<Reading> {
   rain_days = book.days_with(entry => entry.rain is not none)
 
   // The claims speak of the log, and is_in_dry_spell of this list.
-  prove every day: time.DayNumber { rain_days.has(day) == silence.has_rain(book, day) }
+  prove every day: time.DayNumber { rain_days.has(day) == gaps.has_rain(book, day) }
   prove every from: time.DayNumber {
     every to: time.DayNumber {
-      silence.has_no_rain_between(book, from, to)
+      gaps.has_no_rain_between(book, from, to)
         == every other in rain_days { other <= from or to <= other }
     }
   }
@@ -128,7 +128,7 @@ fn outside_log(book: Logbook, readings: [Reading]) -> List<Reading> {
   var fresh = List<Reading>()
   for reading in readings {
     day = reading.date.day_number()
-    prove silence.has_rain(book, day) == (book.entry(reading.date).rain is not none)
+    prove gaps.has_rain(book, day) == (book.entry(reading.date).rain is not none)
     if day <= first_dip or not is_in_dry_spell(day, rain_days) {
       prove not is_covered(book, reading.date)
       fresh.push(reading)
@@ -150,13 +150,13 @@ fn is_in_dry_spell(day: time.DayNumber, rain_days: [time.DayNumber]) -> Bool {
     any to in rain_days {
       from < day <= to
         and (every other in rain_days { other <= from or to <= other })
-        and not silence.nobody_was_logging(from, to)
+        and not gaps.nobody_was_logging(from, to)
     }
   }
 
   next = rain_days.partition_point(other => other < day)
   0 < next < rain_days.size
-    and not Silence { from: rain_days[next - 1], to: rain_days[next] }.is_unlogged()
+    and not Gap { from: rain_days[next - 1], to: rain_days[next] }.is_unlogged()
 }
 
 // The day is after a dip, and in a silence between two rainfalls in which somebody was logging.
@@ -169,10 +169,10 @@ spec fn is_covered(book: Logbook, date: LogDate) -> Bool {
   is_after_a_dip and any from: time.DayNumber {
     any to: time.DayNumber {
       from < day < to
-        and silence.has_rain(book, from)
-        and silence.has_rain(book, to)
-        and silence.has_no_rain_between(book, from, to)
-        and not silence.nobody_was_logging(from, to)
+        and gaps.has_rain(book, from)
+        and gaps.has_rain(book, to)
+        and gaps.has_no_rain_between(book, from, to)
+        and not gaps.nobody_was_logging(from, to)
     }
   }
 }

@@ -1,7 +1,7 @@
 // Finds the past years whose rain can stand in for the coming one's.
 import time
+import ./gaps { Gap }
 import ./logbook { Logbook, Rainfall }
-import ./silence { Silence }
 import ./timeline
 
 pub const days_ahead = 365
@@ -29,15 +29,15 @@ fn recorded_eves(book: Logbook, today: time.Date) -> List<time.Date> {
     }
   }
 
-  unlogged = silence.unlogged(book, today)
+  unlogged = gaps.unlogged_silences(book, today)
   eves_since_first_rain(book, today).filter(eve => not unlogged.any(it => is_in_year(it, eve)))
 }
 
 // A year that would be replayed, but for silences that have too much of a winter in them.
-pub data LostYear { key label: Text, silences: List<Silence> }
+pub data LostYear { key label: Text, silences: List<Gap> }
 
 pub fn lost_to_winter(book: Logbook, today: time.Date) -> List<LostYear> {
-  unlogged = silence.unlogged(book, today)
+  unlogged = gaps.unlogged_silences(book, today)
   eves_since_first_rain(book, today)
     .map(eve => LostYear {
       label: label(timeline.later(eve, 1)),
@@ -63,7 +63,7 @@ fn eves_since_first_rain(book: Logbook, today: time.Date) -> List<time.Date> {
   eves
 }
 
-fn is_in_year(it: Silence, eve: time.Date) -> Bool {
+fn is_in_year(it: Gap, eve: time.Date) -> Bool {
   it.from < eve.day_number() + days_ahead and it.to > eve.day_number() + 1
 }
 
@@ -88,8 +88,8 @@ fn label(first: time.Date) -> Text {
 // The rain log had begun by the day after `eve`, and somebody was logging on all 365 from then.
 spec fn is_recorded(book: Logbook, today: time.Date, eve: time.Date) -> Bool {
   (first, last, now) = (eve.day_number() + 1, eve.day_number() + 365, today.day_number())
-  has_begun(book, eve) and every it: Silence {
-    if silence.is_silence(it, book, now) and silence.nobody_was_logging(it.from, it.to) {
+  has_begun(book, eve) and every it: Gap {
+    if gaps.is_silence(it, book, now) and gaps.nobody_was_logging(it.from, it.to) {
       it.to <= first or last <= it.from
     }
   }

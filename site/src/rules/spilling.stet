@@ -9,7 +9,12 @@ part proofs/spilling
 // Returns the most that each day may open with, if no order is to spill more than it does in
 // `steps`. The order for the day `removed`, if there is one, doesn't come. Working back from the
 // year's end judges every day at once.
-pub fn highest_levels(year: [Day], steps: [Step], terms: Terms, removed: Size? = none) -> List<Int> {
+pub fn highest_levels(
+  year: [Day],
+  steps: [Step],
+  terms: Terms,
+  removed: Size? = none,
+) -> List<Int> {
   require steps.size == year.size
   claim result.size == year.size + 1
   claim every at in 0..=year.size { is_highest(result[at], at, year, steps, removed, terms) }
@@ -49,14 +54,7 @@ pub spec fn spills_no_more(
   (some(logged), some(step)) = (year.get(at), steps.get(at)) else return true
   day = if removed == at { Day { ..logged, delivery: 0 } } else { logged }
   level + day.delivery - terms.capacity <= step.flow.delivery_spilled
-    and spills_no_more(
-      schedule.next_level(level, day, terms),
-      at + 1,
-      year,
-      steps,
-      removed,
-      terms,
-    )
+    and spills_no_more(schedule.next_level(level, day, terms), at + 1, year, steps, removed, terms)
 }
 
 spec fn is_highest(

@@ -124,8 +124,9 @@ pub fn Study.of(book: Logbook, today: time.Date) -> Study {
 
 const worrying_daily_shortage = 100
 
-// What the page says about a leak. `missing` has the liters that the last three intervals lack.
-pub type LeakReport = named | missing(liters: Int) | too_soon | no_sign
+// What the page says about a leak. That's the model's finding, unless water is `missing`, which has
+// the liters that the last three intervals lack.
+pub type LeakReport = likely | unclear | unlikely | missing(liters: Int)
 
 pub fn Study.leak_report(self) -> LeakReport {
   spec count = @accounts.size
@@ -134,15 +135,15 @@ pub fn Study.leak_report(self) -> LeakReport {
   }
 
   // The owner is never put at ease while water keeps going missing, whatever the notes say.
-  claim if is_short { result is :named | :missing(_) }
+  claim if is_short { result is :likely | :missing(_) }
 
-  claim (result == :named) == (@learned.model.leak() == :likely)
+  claim (result == :likely) == (@learned.model.leak() == :likely)
   claim if result is :missing(liters) {
     is_short and liters == -@accounts[count - 3..].sum(account => account.balance.unexplained)
   }
 
   leak = @learned.model.leak()
-  if leak == :likely { return :named }
+  if leak == :likely { return :likely }
 
   // Nothing is learned near full or dry, so the learned loss can't show a leak that starts there.
   latest = @accounts[max(@accounts.size - 3, 0)..]
@@ -150,7 +151,7 @@ pub fn Study.leak_report(self) -> LeakReport {
     return :missing(-latest.sum(account => account.balance.unexplained))
   }
 
-  if leak == :unlikely { :no_sign } else { :too_soon }
+  if leak == :unlikely { :unlikely } else { :unclear }
 }
 
 fn Account.is_short(self) -> Bool {

@@ -73,9 +73,9 @@ test "water is reported missing only if each of the last three intervals lacks o
   // Each of the winter's dips is 288 cm when nothing is missing, and 7 cm is 100 liters a day.
   (depths, report) = each(
     ([2809, 2809, 2809], LeakReport.missing(2130)),
-    ([2810, 2809, 2809], :no_sign),
-    ([2700, 2810, 2700], :no_sign),
-    ([2700, 2700, 2810], :no_sign),
+    ([2810, 2809, 2809], :unlikely),
+    ([2700, 2810, 2700], :unlikely),
+    ([2700, 2700, 2810], :unlikely),
   )
 
   var book = Year {}.log()

@@ -4,11 +4,11 @@ import icons { Icon }
 import json
 import uploads
 import widgets/dialog
+import ../rules/gaps
 import ../rules/logbook { Logbook }
 import ../rules/rain_file
 import ../rules/rain_years
 import ../rules/sample
-import ../rules/silence
 import ../store
 import ../words { full_date }
 
@@ -33,8 +33,8 @@ pub view PastRain() {
     </p>
     <p>
       "A silence is the days between one logged rainfall and the next, or today. A logged 0 counts, "
-      "and so does rain from an earlier file. If it has more than {silence.most_dry_winter_days} "
-      "days in November to March, or those two dates are over {silence.longest_dry_spell} days apart, "
+      "and so does rain from an earlier file. If it has more than {gaps.most_dry_winter_days} "
+      "days in November to March, or those two dates are over {gaps.longest_dry_spell} days apart, "
       "then nobody was logging. No year with any of its days is replayed, and a file may fill it."
     </p>
     <p>

@@ -157,12 +157,12 @@ fn about_leaks(found: Study) -> Text {
   learned = found.learned.model
   since = learned.changes.last().map(date => " since about {full_date(date)}") else ""
   match found.leak_report() {
-    :named => {
+    :likely => {
       loads = F64(365 * whole(learned.latest_loss())) / F64(store.book.house.load)
       "That suggests a leak{since}. In a year it comes to {loads.to_fixed(1)} tanker loads."
     }
     :missing(amount) => water_is_missing(amount)
-    :no_sign => "There's no sign of a leak{since}."
-    :too_soon => "It's too soon to tell a leak from use. Dips in dry weeks, with few people here, will settle it."
+    :unlikely => "There's no sign of a leak{since}."
+    :unclear => "It's too soon to tell a leak from use. Dips in dry weeks, with few people here, will settle it."
   }
 }

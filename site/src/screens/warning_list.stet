@@ -42,7 +42,7 @@ pub view WarningList(ahead: Outlook) {
   }
   for offer in ahead.closed_orders { <ClosedOrder ahead={ahead} offer={offer}/> }
   <WhatTheLogLacks/>
-  if @leak == :named { <Leak/> }
+  if @leak == :likely { <Leak/> }
 }
 
 // These need no outlook, so they're also shown before the first dip.

@@ -1,5 +1,7 @@
-// A silence is the days strictly between one logged rainfall and the next, or today. It was either
-// dry, or else nobody was logging.
+// A gap is the days strictly between two dates. It's unlogged if it's too long to have just been
+// dry, so that nobody can have been logging. There are two kinds:
+// - A silence runs from one logged rainfall to the next, or to today. Only some are unlogged.
+// - An absence is an unlogged gap from one dip or rainfall to the next of either.
 import time { DayNumber }
 import ./logbook { Logbook }
 
@@ -8,14 +10,14 @@ pub const longest_dry_spell = 240
 pub const most_dry_winter_days = 45
 
 // `from` and `to` are the days on either side of it.
-pub data Silence { from: DayNumber, to: DayNumber }
+pub data Gap { from: DayNumber, to: DayNumber }
 
-pub fn Silence.first_date(self) -> time.Date { time.Date.from_day_number(@from + 1) }
-pub fn Silence.last_date(self) -> time.Date { time.Date.from_day_number(@to - 1) }
+pub fn Gap.first_date(self) -> time.Date { time.Date.from_day_number(@from + 1) }
+pub fn Gap.last_date(self) -> time.Date { time.Date.from_day_number(@to - 1) }
 
-pub fn Silence.is_too_long(self) -> Bool { @to - @from > longest_dry_spell }
+pub fn Gap.is_too_long(self) -> Bool { @to - @from > longest_dry_spell }
 
-pub fn Silence.is_unlogged(self) -> Bool {
+pub fn Gap.is_unlogged(self) -> Bool {
   claim result == nobody_was_logging(@from, @to)
 
   if @is_too_long() { return true }
@@ -29,42 +31,25 @@ pub fn Silence.is_unlogged(self) -> Bool {
 }
 
 // Returns the silences up to today in which nobody was logging, oldest first.
-pub fn unlogged(book: Logbook, today: time.Date) -> List<Silence> {
-  claim every it: Silence {
+pub fn unlogged_silences(book: Logbook, today: time.Date) -> List<Gap> {
+  claim every it: Gap {
     result.has(it)
       == (is_silence(it, book, today.day_number()) and nobody_was_logging(it.from, it.to))
   }
 
-  between(marks(book, today.day_number())).filter(it => it.is_unlogged())
+  between(silence_ends(book, today.day_number())).filter(it => it.is_unlogged())
 }
 
-// Returns the stretches with no dip or rainfall in which nobody was logging, oldest first.
-pub fn absences(book: Logbook) -> List<Silence> {
-  claim every it: Silence { result.has(it) == is_absence(it, book) }
+// Returns the absences, oldest first.
+pub fn absences(book: Logbook) -> List<Gap> {
+  claim every it: Gap { result.has(it) == is_absence(it, book) }
 
-  between(measured_days(book)).filter(it => it.is_unlogged())
+  measured = book.days_with(entry => entry.depth is not none or entry.rain is not none)
+  between(measured).filter(it => it.is_unlogged())
 }
 
-fn measured_days(book: Logbook) -> List<DayNumber> {
-  claim every day in result { is_measured(book, day) }
-  claim every date, entry in book.entries {
-    if entry.depth is not none or entry.rain is not none { result.has(date.day_number()) }
-  }
-
-  claim every j in 0..result.size {
-    every i in 0..j { result[i] < result[j] }
-  }
-
-  var found = List<DayNumber>()
-  for (date, entry) in book.entries_in_order() {
-    if entry.depth is not none or entry.rain is not none { found.push(date.day_number()) }
-  }
-
-  found
-}
-
-// Returns the days before today that have rain logged, and then today.
-fn marks(book: Logbook, today: DayNumber) -> List<DayNumber> {
+// Silences lie between these days: each one before today that has rain logged, and then today.
+fn silence_ends(book: Logbook, today: DayNumber) -> List<DayNumber> {
   claim every day: DayNumber {
     result.has(day) == (day == today or (day < today and has_rain(book, day)))
   }
@@ -76,7 +61,7 @@ fn marks(book: Logbook, today: DayNumber) -> List<DayNumber> {
   book.days_with(entry => entry.rain is not none).filter(day => day < today) + [today]
 }
 
-fn between(days: [DayNumber]) -> List<Silence> {
+fn between(days: [DayNumber]) -> List<Gap> {
   proved require every j in 0..days.size {
     every i in 0..j { days[i] < days[j] }
   }
@@ -91,17 +76,17 @@ fn between(days: [DayNumber]) -> List<Silence> {
   claim every from in days {
     every to in days {
       if from < to and every day in days { day <= from or to <= day } {
-        result.has(Silence { from, to })
+        result.has(Gap { from, to })
       }
     }
   }
 
-  List.filled_by(max(days.size - 1, 0), i => Silence { from: days[i], to: days[i + 1] })
+  List.filled_by(max(days.size - 1, 0), i => Gap { from: days[i], to: days[i + 1] })
 }
 
-// The rest of this file says what the claims about silences mean.
+// The rest of this file says what the claims about gaps mean.
 
-pub spec fn is_silence(it: Silence, book: Logbook, today: Int) -> Bool {
+pub spec fn is_silence(it: Gap, book: Logbook, today: Int) -> Bool {
   it.from < it.to
     and has_rain(book, it.from)
     and (it.to == today or (it.to < today and has_rain(book, it.to)))
@@ -109,7 +94,7 @@ pub spec fn is_silence(it: Silence, book: Logbook, today: Int) -> Bool {
 }
 
 // An absence is the days between one dip or rainfall and the next, if nobody was logging in them.
-pub spec fn is_absence(it: Silence, book: Logbook) -> Bool {
+pub spec fn is_absence(it: Gap, book: Logbook) -> Bool {
   it.from < it.to
     and is_measured(book, it.from)
     and is_measured(book, it.to)
