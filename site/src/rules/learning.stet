@@ -65,8 +65,14 @@ fn learn_from(house: House, intervals: [Interval], guess: Model) -> Learned {
   // A leak that starts partway makes good intervals look odd, so they're judged a second time once
   // its date is known.
   candidates = Lesson.of_each(clear, house, rough)
-  odd = outliers.find(candidates, fit_without(house, candidates, outliers.find(candidates, rough)))
-  changes = fit_without(house, candidates, odd).changes
+  suspects = outliers.find(candidates, rough)
+  dated = fit_without(house, candidates, suspects)
+  odd = outliers.find(candidates, dated)
+  changes = if odd == suspects {
+    dated.changes
+  } else {
+    fit_without(house, candidates, odd).changes
+  }
 
   // Leaving out an interval moves the rates, which can make another one overflow.
   var taught_by = clear.filter(interval => not odd.has(interval.from.date))
