@@ -45,6 +45,7 @@ pub fn absences(book: Logbook) -> List<Gap> {
   claim every it: Gap { result.has(it) == is_absence(it, book) }
 
   measured = book.days_with(entry => entry.depth is not none or entry.rain is not none)
+  prove every day: DayNumber { measured.has(day) == is_measured(book, day) }
   between(measured).filter(it => it.is_unlogged())
 }
 

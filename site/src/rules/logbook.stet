@@ -121,9 +121,13 @@ pub fn Logbook.days_with(self, has: fn(Entry) -> Bool) -> List<time.DayNumber> {
     every i in 0..j { result[i] < result[j] }
   }
 
-  @entries
-    .filter_map((date, entry) => if has(entry) { some(date.day_number()) } else { none })
-    .sorted()
+  days =
+    @entries.filter_map((date, entry) => if has(entry) { some(date.day_number()) } else { none })
+  prove every j in 0..days.size {
+    every i in 0..j { days[i] != days[j] }
+  }
+
+  days.sorted()
 }
 
 // An order counts as delivered once its day has passed. So if the tanker came a little early or
