@@ -74,6 +74,10 @@ pub fn look_ahead(book: Logbook, rates: Rates, last_dip: Dip, today: time.Date) 
   if not has_history { weather.push(rain_years.rainless_year()) }
 
   years = with_each_rain(days, weather, rates)
+  prove every y in 0..years.size {
+    every day in 0..days_ahead { years[y][day].delivery == days[day].delivery }
+  }
+
   idle = years.map(year => water.run(level, year, capacity))
   plan = schedule.make(level, years, days_ahead, terms)
   replays = List.filled_by(weather.size, y => {
@@ -82,12 +86,9 @@ pub fn look_ahead(book: Logbook, rates: Rates, last_dip: Dip, today: time.Date) 
     Replay { label: weather[y].label, rain, idle: idle[y], planned: plan.runs[y], hindsight }
   })
 
-  next_step = advice.advise(level, years, idle, plan, terms)
-  prove if next_step is :no_room(_, _, part) and part.liters is some(liters) {
-    every y in 0..years.size {
-      years[y][part.day].delivery == days[part.day].delivery
-        and idle[y].steps[part.day].opening + days[part.day].delivery + liters <= capacity
-    }
+  prove every y, replay in replays {
+    spec own = replay.hindsight
+    schedule.is_replay(own.runs[0].steps, level, years[y], own.has_load, terms)
   }
 
   prove replays.map(replay => replay.idle) == idle
@@ -101,7 +102,7 @@ pub fn look_ahead(book: Logbook, rates: Rates, last_dip: Dip, today: time.Date) 
     replays,
     has_load: plan.has_load,
     order_in_the_way: plan.order_in_the_way,
-    advice: next_step,
+    advice: advice.advise(level, years, idle, plan, terms),
     closed_orders: closed_orders(days, years, idle, terms),
   }
 }

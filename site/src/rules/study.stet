@@ -106,6 +106,12 @@ pub fn Study.of(book: Logbook, today: time.Date) -> Study {
     interval.absences.is_empty() and not interval.rose_by_itself()
   }
 
+  prove every interval in intervals {
+    every taught in learned.taught_by {
+      if taught.from.date == interval.from.date { taught == interval }
+    }
+  }
+
   accounts = intervals.map(interval => {
     rates = learned.model.rates_from(interval.from.date)
     Account {
