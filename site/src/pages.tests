@@ -35,9 +35,13 @@ pub fn load_dates(tab: BrowserTab) -> List<Text> { tab.texts(css(".arrivals stro
 pub const changed_meanwhile = "That was changed meanwhile, so it's been left as it is."
 
 // These two work on the Cistern screen.
-pub fn choose_rain_file(tab: BrowserTab, contents: [u8]) { choose(tab, ".csv", "text/csv", contents) }
+pub fn choose_rain_file(tab: BrowserTab, contents: [u8]) {
+  choose(tab, ".csv", "text/csv", contents)
+}
 
-pub fn choose_backup(tab: BrowserTab, contents: [u8]) { choose(tab, ".json", "application/json", contents) }
+pub fn choose_backup(tab: BrowserTab, contents: [u8]) {
+  choose(tab, ".json", "application/json", contents)
+}
 
 fn choose(tab: BrowserTab, extension: Str, content_type: Str, contents: [u8]) {
   tab.add_file("chosen{extension}", content_type, contents)

@@ -105,11 +105,11 @@ fn remarks(account: Account) -> List<Text> {
 }
 
 table explanation(standing: Standing) -> Str {
-  :taught    => "The rates were learned in part from this interval."
-  :brimming  => "The water was at or near the overflow, so nothing was learned from this interval."
+  :taught                  => "The rates were learned in part from this interval."
+  :brimming                => "The water was at or near the overflow, so nothing was learned from this interval."
   :brimming_with_late_rain => "Its only rain is logged on its last day, but may have fallen sooner and overflowed, so nothing was learned from this interval."
-  :dry       => "The cistern may have been empty, so nothing was learned from this interval."
-  :odd       => "This is too far out to learn from. Was a dip misread, a load not logged, or a tap left on?"
-  :unlogged  => "Nobody seems to have been logging, so nothing was learned from this interval."
-  :forgotten => "This interval is over three years old, so it's no longer learned from."
+  :dry                     => "The cistern may have been empty, so nothing was learned from this interval."
+  :odd                     => "This is too far out to learn from. Was a dip misread, a load not logged, or a tap left on?"
+  :unlogged                => "Nobody seems to have been logging, so nothing was learned from this interval."
+  :forgotten               => "This interval is over three years old, so it's no longer learned from."
 }
